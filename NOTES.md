@@ -1,0 +1,12 @@
+# Notes
+
+## Open questions
+- **Which exponent settings are "possible"?** SPEC.md doesn't say. Every width has 0 to 5 exponent bits. Up to 5, every number of every format is exactly an F64, and the widest accumulator is about 2 KB. Each further bit would double both the range and the accumulator.
+- **Should rounding match the posit standard?** SPEC.md calls the format invented, so it doesn't have to. A result rounds to the nearest value, which gives the least relative error. The standard rounds the bit string, which gives another answer near the ends of the range, where exponent bits are cut off.
+
+## Rules that must always hold
+1. Bit patterns sort as signed integers in the same order as their values.
+2. A nonzero result never rounds to zero or to the error value.
+3. Every result is the number nearest to the exact answer, as far as rule 2 allows.
+4. A dot product is exact until it's read, and is then rounded once.
+5. The recommended setting has the smallest worst relative error on the sample.
