@@ -1,0 +1,94 @@
+// A slow, plain statement of the format in exact arithmetic. It shares no code with the package,
+// and only takes a number's format and bits from it.
+import big { Integer }
+import random { Rng }
+import tapered { Format, Number }
+
+// The value units * 2^exponent.
+pub data Exact { units: Integer, exponent: Int }
+
+pub fn Exact.of(units: Int, exponent: Int = 0) -> Exact {
+  Exact { units: Integer.from_int(units), exponent }
+}
+
+pub fn Exact.of_float(x: F64) -> Exact {
+  (fraction, exponent) = x.frexp()
+  Exact.of(fraction.ldexp(53).to_int() else panic("the float isn't finite"), exponent - 53)
+}
+
+pub fn Exact.neg(self) -> Exact { Exact { units: @units.neg(), exponent: @exponent } }
+
+pub fn Exact.add(self, other: Exact) -> Exact {
+  exponent = min(@exponent, other.exponent)
+  units = @units.shl(@exponent - exponent).add(other.units.shl(other.exponent - exponent))
+  Exact { units, exponent }
+}
+
+// Returns -1, 0 or 1.
+pub fn Exact.compare(self, other: Exact) -> Int { @add(other.neg()).units.sign() }
+
+pub fn largest_pattern(format: Format) -> Int { 2.pow(Int(format.width) - 1) - 1 }
+
+pub fn is_error(number: Number) -> Bool { number.bits < -largest_pattern(number.format) }
+
+pub fn value(number: Number) -> Exact { pattern_value(number.format, number.bits) }
+
+// Reads a pattern one bit at a time.
+fn pattern_value(format: Format, pattern: Int) -> Exact {
+  require pattern.abs() <= largest_pattern(format)
+
+  if pattern == 0 { return Exact.of(0) }
+  if pattern < 0 { return pattern_value(format, -pattern).neg() }
+
+  digits = pattern.to_radix(2, Int(format.width) - 1)
+  run_length = digits.bytes.find_where(digit => digit != digits[0]) else digits.size
+  var scale = if digits[0] == '1' { run_length - 1 } else { -run_length }
+  var at = run_length + 1, significand = 1
+  for _ in 0..Int(format.exponent_bits) {
+    scale = 2 * scale + Int(digits.get(at) == '1')
+    at += 1
+  }
+
+  while at < digits.size {
+    significand = 2 * significand + Int(digits[at] == '1')
+    scale -= 1
+    at += 1
+  }
+
+  Exact.of(significand, scale)
+}
+
+pub fn format_of(width: Int, exponent_bits: Int) -> Format {
+  Format.of(width, exponent_bits) else panic("there's no such format")
+}
+
+pub fn number_of(format: Format, bits: Int) -> Number {
+  format.from_bits(bits) else panic("the pattern doesn't fit")
+}
+
+pub fn formats_up_to(max_width: Int) -> List<Format> {
+  var formats = List<Format>()
+  for width in 6..=max_width {
+    for exponent_bits in 0..=5 { formats.push(format_of(width, exponent_bits)) }
+  }
+
+  formats
+}
+
+// Every number but the error value, in the order of their patterns.
+pub fn real_numbers(format: Format) -> List<Number> {
+  largest = largest_pattern(format)
+  List.filled_by(2 * largest + 1, i => number_of(format, i - largest))
+}
+
+// Any number but the error value. Uniform patterns would almost never have a long run or a short
+// fraction, and those are where the edge cases and ties are.
+pub fn random_number(format: Format, edit rng: Rng) -> Number {
+  largest = largest_pattern(format)
+  body_bits = Int(format.width) - 1
+  var bits = rng.below(largest + 1)
+  if rng.chance(0.5) { bits >>= rng.below(body_bits) }
+  if rng.chance(0.5) { bits = largest - bits }
+  if rng.chance(0.3) { bits = bits.round_down(1 << rng.below(body_bits)) }
+  number_of(format, if rng.chance(0.5) { -bits } else { bits })
+}
