@@ -81,3 +81,11 @@ pub fn Number.to_float(self) -> F64 {
   fraction = u64(magnitude.significand - (1 << point)) << (float_point - point)
   F64.from_bits(sign | (u64(magnitude.scale + float_bias) << float_point) | fraction)
 }
+
+// Returns the nearest number, or the error value for a NaN or an infinity.
+pub fn Format.from_float(self, x: F64) -> Number {
+  if not x.is_finite() { return @error() }
+  if x == 0.0 { return @zero() }
+
+  @round(x < 0.0, float_magnitude(x))
+}

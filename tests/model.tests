@@ -58,6 +58,33 @@ fn pattern_value(format: Format, pattern: Int) -> Exact {
   Exact.of(significand, scale)
 }
 
+// Whether a number is the right rounding of an answer. The answer is given by how it compares with
+// any other value, so that it can be a quotient or a root.
+pub fn is_rounding_by(number: Number, compare_answer: fn(Exact) -> Int) -> Bool {
+  if is_error(number) { return false }
+
+  sign = compare_answer(Exact.of(0))
+  if sign != Int(number.bits).sign() { return false }
+  if sign == 0 { return true }
+
+  // No neighbor may be nearer, or as near with an even pattern. Zero and the error value don't
+  // count.
+  for step in [-1, 1] {
+    neighbor = number.bits + step
+    if neighbor == 0 or neighbor.abs() > largest_pattern(number.format) { continue }
+
+    sum = value(number).add(pattern_value(number.format, neighbor))
+    side = compare_answer(Exact { ..sum, exponent: sum.exponent - 1 })
+    if side == step or (side == 0 and neighbor % 2 == 0) { return false }
+  }
+
+  true
+}
+
+pub fn is_rounding_of(number: Number, answer: Exact) -> Bool {
+  is_rounding_by(number, other => answer.compare(other))
+}
+
 pub fn format_of(width: Int, exponent_bits: Int) -> Format {
   Format.of(width, exponent_bits) else panic("there's no such format")
 }

@@ -1,0 +1,80 @@
+import random
+import tapered { Number }
+import ./model {
+  Exact, format_of, formats_up_to, is_rounding_of, number_of, random_number, real_numbers,
+}
+
+fn rounded(width: Int, exponent_bits: Int, x: F64) -> F64 {
+  format_of(width, exponent_bits).from_float(x).to_float()
+}
+
+test "a float rounds to the nearest number, and a tie to the even pattern" {
+  expect rounded(8, 0, 3.14159) == 3.125
+  expect rounded(8, 0, 1.015625) == 1.0
+  expect rounded(8, 0, 1.046875) == 1.0625
+  expect rounded(8, 0, -1.046875) == -1.0625
+}
+
+// Its two largest numbers are 2^20 and 2^24. The posit standard would round up from 2^22.
+test "nearness is by value even where exponent bits are cut off" {
+  expect rounded(8, 2, 8_912_895.0) == 1_048_576.0
+  expect rounded(8, 2, 8_912_897.0) == 16_777_216.0
+}
+
+test "a float that's out of range becomes the largest or the smallest number" {
+  for format in formats_up_to(32) {
+    for tiny in [F64.from_bits(1), F64.smallest_normal(), format.smallest().to_float() / 2.0] {
+      expect format.from_float(tiny) == format.smallest()
+      expect format.from_float(-tiny).bits == -1
+    }
+
+    for huge in [F64.max_value(), format.largest().to_float() * 2.0] {
+      expect format.from_float(huge) == format.largest()
+      expect format.from_float(-huge).bits == -format.largest().bits
+    }
+  }
+}
+
+test "both zeros are zero, and NaN and the infinities are the error value" {
+  format = format_of(16, 1)
+  expect format.from_float(each(0.0, -0.0)).is_zero()
+  expect format.from_float(each(F64.nan(), F64.infinity(), -F64.infinity())).is_error()
+}
+
+// Tries a number, the midpoint above it, and the floats on either side of each.
+fn check_floats_near(number: Number) {
+  format = number.format
+  expect format.from_float(number.to_float()) == number
+
+  above = format.from_bits(Int(number.bits) + 1) else return
+  for x in [number.to_float(), (number.to_float() + above.to_float()) / 2.0] {
+    for near in [x.nextafter(-F64.infinity()), x, x.nextafter(F64.infinity())] {
+      expect is_rounding_of(format.from_float(near), Exact.of_float(near))
+    }
+  }
+}
+
+test "floats round correctly around every narrow number and midpoint" {
+  for format in formats_up_to(9) {
+    for number in real_numbers(format) { check_floats_near(number) }
+  }
+}
+
+test "floats round correctly at the ends of every format" {
+  for format in formats_up_to(32) {
+    for step in 0..16 {
+      check_floats_near(number_of(format, step))
+      check_floats_near(number_of(format, format.largest().bits - step))
+    }
+  }
+}
+
+test "floats round correctly in every format" (seed: Int, x: F64) {
+  var rng = random.new(seed)
+  for format in formats_up_to(32) {
+    check_floats_near(random_number(format, edit rng))
+    if x.is_finite() {
+      expect is_rounding_of(format.from_float(x), Exact.of_float(x))
+    }
+  }
+}
