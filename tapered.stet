@@ -11,7 +11,7 @@
 
 pub module
 
-part encoding
+part arithmetic, encoding
 
 pub const max_exponent_bits = 5
 

@@ -24,8 +24,14 @@ pub fn Exact.add(self, other: Exact) -> Exact {
   Exact { units, exponent }
 }
 
+pub fn Exact.mul(self, other: Exact) -> Exact {
+  Exact { units: @units.mul(other.units), exponent: @exponent + other.exponent }
+}
+
+pub fn Exact.sign(self) -> Int { @units.sign() }
+
 // Returns -1, 0 or 1.
-pub fn Exact.compare(self, other: Exact) -> Int { @add(other.neg()).units.sign() }
+pub fn Exact.compare(self, other: Exact) -> Int { @add(other.neg()).sign() }
 
 pub fn largest_pattern(format: Format) -> Int { 2.pow(Int(format.width) - 1) - 1 }
 

@@ -1,0 +1,80 @@
+// Each operation rounds its exact answer once. Its operands must have the same format, and if
+// either is the error value, so is the result.
+
+part of tapered
+
+pub fn Number.neg(self) -> Number {
+  if @is_error() { self } else { Number { format: @format, bits: -@bits } }
+}
+
+pub fn Number.abs(self) -> Number {
+  if @bits < 0 { @neg() } else { self }
+}
+
+pub fn Number.add(self, other: Number) -> Number {
+  require @format == other.format
+
+  if @is_error() or other.is_error() { return @format.error() }
+  if @is_zero() { return other }
+  if other.is_zero() { return self }
+  if @bits == -other.bits { return @format.zero() }
+
+  // Patterns sort as their values do, so they show which operand is larger, and the sum's sign.
+  large = @format.decode(max(Int(@bits).abs(), Int(other.bits).abs()))
+  small = @format.decode(min(Int(@bits).abs(), Int(other.bits).abs()))
+  is_negative = Int(@bits) + Int(other.bits) < 0
+
+  // A shift of 62 already leaves nothing but the sticky bit.
+  guard_bits = 31
+  aligned = shift_sticky(small.significand << guard_bits, min(large.scale - small.scale, 62))
+  units = (large.significand << guard_bits)
+    + if (@bits ^ other.bits) < 0 { -aligned } else { aligned }
+  @format.round(is_negative, Unrounded.of(units, large.scale - point - guard_bits))
+}
+
+pub fn Number.sub(self, other: Number) -> Number {
+  require @format == other.format
+
+  @add(other.neg())
+}
+
+pub fn Number.mul(self, other: Number) -> Number {
+  require @format == other.format
+
+  if @is_error() or other.is_error() { return @format.error() }
+  if @is_zero() or other.is_zero() { return @format.zero() }
+
+  a = @magnitude()
+  b = other.magnitude()
+  product = Unrounded.of(a.significand * b.significand, a.scale + b.scale - 2 * point)
+  @format.round((@bits ^ other.bits) < 0, product)
+}
+
+// Dividing by zero gives the error value.
+pub fn Number.div(self, divisor: Number) -> Number {
+  require @format == divisor.format
+
+  if @is_error() or divisor.is_error() or divisor.is_zero() { return @format.error() }
+  if @is_zero() { return self }
+
+  // The quotient has at least 32 fraction bits, and then a sticky bit.
+  a = @magnitude()
+  b = divisor.magnitude()
+  dividend = a.significand << 33
+  units = 2 * (dividend / b.significand) + Int(dividend % b.significand != 0)
+  @format.round((@bits ^ divisor.bits) < 0, Unrounded.of(units, a.scale - b.scale - 34))
+}
+
+// The root of a negative number is the error value.
+pub fn Number.sqrt(self) -> Number {
+  if @bits < 0 { return @format.error() }
+  if @is_zero() { return self }
+
+  // The root has 30 fraction bits, and then a sticky bit. Only the midpoints in a format's longest
+  // runs can need more, and a root has half the scale of its square, so it never gets that far.
+  square = @magnitude()
+  radicand = square.significand << (31 + (square.scale & 1))
+  root = radicand.isqrt()
+  units = 2 * root + Int(root * root != radicand)
+  @format.round(false, Unrounded.of(units, (square.scale >> 1) - 31))
+}
