@@ -11,7 +11,7 @@
 
 pub module
 
-part arithmetic, encoding
+part accumulator, arithmetic, encoding
 
 pub const max_exponent_bits = 5
 
@@ -47,6 +47,8 @@ fn Format.largest_bits(self) -> Int { (1 << (Int(@width) - 1)) - 1 }
 fn Format.error_bits(self) -> Int { -@largest_bits() - 1 }
 
 pub fn Format.zero(self) -> Number { Number { format: self, bits: 0 } }
+
+pub fn Format.one(self) -> Number { Number { format: self, bits: i32(1 << (Int(@width) - 2)) } }
 
 // The result of an operation that has no real answer.
 pub fn Format.error(self) -> Number { Number { format: self, bits: i32(@error_bits()) } }

@@ -1,0 +1,30 @@
+// These tests set up states that would take billions of calls to reach. The rest are in tests/.
+
+test "carrying partway through a long sum doesn't change it" {
+  format = Format { width: 32, exponent_bits: each(0, 5) }
+  xs = [-3.0, 1.0e8, 0.001, -1.0e8, 3.0].map(x => format.from_float(x))
+  var sum = Accumulator { ..Accumulator.new(format), terms_since_carry: terms_between_carries - 3 }
+  for x in xs[..3] { sum.add(x) }
+  expect sum.terms_since_carry == 0 and sum.slots.all(slot => 0 <= slot <= digit_mask)
+
+  for x in xs[3..] { sum.add(x) }
+  expect sum.round() == xs[2]
+}
+
+test "2^100 of the largest product fit" {
+  exponent_bits: ExponentBits = each(0, 1, 5)
+  is_negative = each(false, true)
+  for width in 6..=32 {
+    format = Format { width: u8(width), exponent_bits }
+    huge = if is_negative { format.largest().neg() } else { format.largest() }
+    var sum = Accumulator.new(format)
+    sum.add_product(huge, format.largest())
+    for _ in 0..100 {
+      for edit slot in sum.slots { slot *= 2 }
+      carry(edit sum.slots)
+    }
+
+    expect sum.round() == huge
+    expect sum.slots[sum.slots.size - 1].abs() <= digit_mask
+  }
+}
