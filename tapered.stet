@@ -11,7 +11,9 @@
 
 pub module
 
-part accumulator, arithmetic, encoding
+import big { Nat }
+
+part accumulator, arithmetic, encoding, recommendation
 
 pub const max_exponent_bits = 5
 

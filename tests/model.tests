@@ -18,6 +18,8 @@ pub fn Exact.of_float(x: F64) -> Exact {
 
 pub fn Exact.neg(self) -> Exact { Exact { units: @units.neg(), exponent: @exponent } }
 
+pub fn Exact.abs(self) -> Exact { Exact { units: @units.abs(), exponent: @exponent } }
+
 pub fn Exact.add(self, other: Exact) -> Exact {
   exponent = min(@exponent, other.exponent)
   units = @units.shl(@exponent - exponent).add(other.units.shl(other.exponent - exponent))

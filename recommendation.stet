@@ -1,0 +1,106 @@
+// Measures each exponent setting on a sample, and picks the best.
+//
+// Errors are compared exactly. As floats, those of values far above a format's range would all be
+// 1, and those far below it infinite, so that a worse setting could tie with a better one.
+
+part of tapered
+
+// `worst_error` is the largest |rounded - value| / |value| in the sample, to the nearest F64, and
+// `worst_at` is the position of a value that has it. A zero has no error.
+pub data Measurement { format: Format, worst_error: F64, worst_at: Size }
+
+// There's a measurement for each setting, in order from 0 exponent bits.
+pub data Recommendation { format: Format, measurements: List<Measurement> }
+
+pub type SampleError = empty | not_finite(Size)
+
+SampleError is Shown {
+  fn text(self) -> Text {
+    match self {
+      :empty => "the sample is empty"
+      :not_finite(at) => "the sample's value at position {at} isn't finite"
+    }
+  }
+}
+
+// Recommends the format of this width that has the smallest worst relative error on the sample. Of
+// several that tie, it's the one with the fewest exponent bits.
+pub fn recommend(width: Width, sample: [F64]) -> Recommendation fails SampleError {
+  if sample.is_empty() { fail :empty }
+  if sample.find_where(x => not x.is_finite()) is some(at) { fail :not_finite(at) }
+
+  var measurements = List<Measurement>(), errors = List<RelativeError>()
+  for exponent_bits in 0..=max_exponent_bits {
+    format = Format { width, exponent_bits: u8(exponent_bits) }
+    (error, worst_at) = format.worst_error(sample)
+    measurements.push(Measurement { format, worst_error: error.to_float(), worst_at })
+    errors.push(error)
+  }
+
+  Recommendation { format: measurements[find_smallest(errors)].format, measurements }
+}
+
+fn find_smallest(errors: [RelativeError]) -> Size {
+  require not errors.is_empty()
+
+  var best = 0
+  for at, error in errors {
+    if error.is_below(errors[best]) { best = at }
+  }
+
+  best
+}
+
+// The worst error belongs to the highest or the lowest ratio of a rounded value to the original.
+// Ratios are cheap to compare, so only those two need big numbers.
+fn Format.worst_error(self, sample: [F64]) -> (RelativeError, Size) {
+  var highest = no_change, highest_at = 0, lowest = no_change, lowest_at = 0
+  for at, x in sample {
+    if x == 0.0 { continue }
+
+    original = float_magnitude(x)
+    ratio = Ratio { rounded: @decode(@encode(original)), original }
+    if ratio.is_above(highest) { (highest, highest_at) = (ratio, at) }
+    if lowest.is_above(ratio) { (lowest, lowest_at) = (ratio, at) }
+  }
+
+  over = highest.error()
+  under = lowest.error()
+  if over.is_below(under) { (under, lowest_at) } else { (over, highest_at) }
+}
+
+// The exact quotient rounded / original.
+type Ratio { rounded: Magnitude, original: Unrounded }
+
+const no_change = Ratio {
+  rounded: Magnitude { scale: 0, significand: 1 << point },
+  original: Unrounded { scale: 0, significand: 1 << float_point },
+}
+
+inline fn Ratio.is_above(self, other: Ratio) -> Bool {
+  left = i128(@rounded.significand) * other.original.significand
+  right = i128(other.rounded.significand) * @original.significand
+
+  // Neither product can be four times the other, so a larger gap decides as a gap of 2 does.
+  gap = (@rounded.scale - @original.scale) - (other.rounded.scale - other.original.scale)
+  left << (2 + gap.clamp(-2, 2)) > right << 2
+}
+
+fn Ratio.error(self) -> RelativeError {
+  gap = (@rounded.scale - point) - (@original.scale - float_point)
+  rounded = Nat.from_u64(u64(@rounded.significand)).shl(max(gap, 0))
+  original = Nat.from_u64(u64(@original.significand)).shl(max(-gap, 0))
+  RelativeError { difference: rounded.to_integer().sub(original.to_integer()).magnitude, original }
+}
+
+// The exact quotient difference / original.
+type RelativeError { difference: Nat, original: Nat }
+
+fn RelativeError.is_below(self, other: RelativeError) -> Bool {
+  @difference.mul(other.original).compare(other.difference.mul(@original)) < 0
+}
+
+// The error of a value that's far below the smallest number can be too large for an F64.
+fn RelativeError.to_float(self) -> F64 {
+  @difference.to_integer().divide_to_float(@original.to_integer()) else F64.infinity()
+}

@@ -1,0 +1,115 @@
+import random
+import tapered { Format, Width, recommend }
+import ./model { Exact, format_of, random_number, value }
+
+fn recommended(width: Width, sample: [F64]) -> Int { recommend(width, sample).format.exponent_bits }
+
+test "values further from one need more exponent bits" {
+  expect recommended(16, [0.7, 1.1, -1.9]) == 0
+  expect recommended(8, [1.0, 4096.0]) == 1
+  expect recommended(8, [1.0, -16_777_216.0]) == 2
+}
+
+test "each setting is measured" {
+  measurements = recommend(8, [0.0, 1.0625, 128.0]).measurements
+  expect measurements.map(each => each.format) == List.filled_by(6, bits => format_of(8, bits))
+  expect measurements[0].worst_error == 0.5 and measurements[0].worst_at == 2
+  expect measurements[1].worst_error == 0.0
+  expect measurements[2].worst_error == 1.0 / 17.0 and measurements[2].worst_at == 1
+}
+
+test "a tie goes to the fewest exponent bits" {
+  expect recommended(32, [0.0, -0.0]) == 0
+  expect recommended(32, [1.0, 2.0, 0.5]) == 0
+  expect recommended(8, [1.0, 256.0]) == 1
+}
+
+test "errors that are equal as floats are still told apart" {
+  huge = recommend(8, [1.0e300])
+  expect huge.measurements.all(each => each.worst_error == 1.0)
+  expect huge.format.exponent_bits == 5
+
+  tiny = recommend(6, [F64.from_bits(1)])
+  expect tiny.measurements[0].worst_error == F64.infinity()
+  expect tiny.format.exponent_bits == 5
+}
+
+test "a sample has to have values, and they have to be finite" {
+  expect recommend(16, []) fails :empty
+  expect recommend(16, [1.0, each(F64.nan(), F64.infinity(), -F64.infinity())]) fails :not_finite(1)
+  expect "{tapered.SampleError.empty}" == "the sample is empty"
+  expect "{tapered.SampleError.not_finite(3)}" == "the sample's value at position 3 isn't finite"
+}
+
+// The relative error difference / original.
+data Error { difference: Exact, original: Exact }
+
+fn Error.compare(self, other: Error) -> Int {
+  @difference.mul(other.original).compare(other.difference.mul(@original))
+}
+
+fn error_of(format: Format, x: F64) -> Error {
+  if x == 0.0 {
+    return Error { difference: Exact.of(0), original: Exact.of(1) }
+  }
+
+  original = Exact.of_float(x)
+  Error {
+    difference: value(format.from_float(x)).add(original.neg()).abs(),
+    original: original.abs(),
+  }
+}
+
+fn check_recommendation(width: Width, sample: [F64]) {
+  recommendation = recommend(width, sample)
+  expect recommendation.measurements.size == 6
+
+  var worst = List<Error>()
+  for exponent_bits, measured in recommendation.measurements {
+    format = format_of(width, exponent_bits)
+    x = sample[measured.worst_at]
+    error = error_of(format, x)
+    expect measured.format == format
+    expect sample.all(other => error_of(format, other).compare(error) <= 0)
+    worst.push(error)
+
+    // Working it out in floats rounds twice.
+    rough = if x == 0.0 { 0.0 } else { ((format.from_float(x).to_float() - x) / x).abs() }
+    expect measured.worst_error == rough or (measured.worst_error / rough - 1.0).abs() < 1.0e-15
+  }
+
+  chosen = Int(recommendation.format.exponent_bits)
+  expect recommendation.format.width == width
+  expect worst.all(error => worst[chosen].compare(error) <= 0)
+  expect worst[..chosen].all(error => worst[chosen].compare(error) < 0)
+}
+
+test "no setting beats the recommended one on any floats" (width: Width, floats: List<F64>) {
+  sample = floats.filter(x => x.is_finite())
+  if not sample.is_empty() { check_recommendation(width, sample) }
+}
+
+test "no setting beats the recommended one at any spread of scales" (width: Width, seed: Int) {
+  var rng = random.new(seed)
+  for spread in [1, 4, 16, 60, 250, 1020] {
+    sample = List.filled_by(rng.between(1, 8), _ => {
+      (rng.float() - 0.5).ldexp(rng.between(-spread, spread))
+    })
+
+    check_recommendation(width, sample)
+  }
+}
+
+test "no setting beats the recommended one when errors tie or nearly do" (width: Width, seed: Int) {
+  var rng = random.new(seed)
+  x = random_number(format_of(32, rng.below(6)), edit rng).to_float()
+  check_recommendation(width, [
+    x,
+    -x,
+    x.nextafter(0.0),
+    2.0 * x,
+    x.nextafter(F64.infinity()),
+    x / 2.0,
+  ])
+  check_recommendation(width, [random_number(format_of(width, rng.below(6)), edit rng).to_float()])
+}
