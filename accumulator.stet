@@ -5,6 +5,7 @@ part of tapered
 // The register has a slot for each 32-bit digit. A slot is much wider than its digit and may be
 // negative, so a product goes into a single slot, and carries can wait.
 const digit_bits = 32
+const digits_per_slot = 4
 const digit_mask: i128 = (1 << digit_bits) - 1
 
 // A term adds less than 2^91 to a slot, so this many can't overflow one.
@@ -56,7 +57,7 @@ pub inline fn Accumulator.add_product(edit self, x: Number, y: Number) {
   a = x.magnitude()
   b = y.magnitude()
   product = a.significand * b.significand
-  signed = if (x.bits ^ y.bits) < 0 { -product } else { product }
+  signed = if (x.word ^ y.word) < 0 { -product } else { product }
   position = a.scale + b.scale + 2 * @format.max_scale()
   @slots[position >> 5] += i128(signed) * (1 << (position & (digit_bits - 1)))
 
@@ -71,7 +72,10 @@ pub inline fn Accumulator.add_product(edit self, x: Number, y: Number) {
 pub fn Accumulator.round(self) -> Number {
   if @has_error { return @format.error() }
 
-  var digits = copy @slots
+  // A short sum only touches a few of a wide register's slots.
+  first = @slots.find_where(slot => slot != 0) else return @format.zero()
+  last = @slots.find_last_where(slot => slot != 0) else never
+  var digits = copy @slots[first..min(last + digits_per_slot, @slots.size)]
   carry(edit digits)
   is_negative = digits[digits.size - 1] < 0
   if is_negative {
@@ -81,19 +85,19 @@ pub fn Accumulator.round(self) -> Number {
 
   top = digits.find_last_where(digit => digit != 0) else return @format.zero()
 
-  // The top three digits have at least 65 bits, of which an Int takes the first 62.
+  // The top three digits have at least 65 bits, of which the first 60 are kept.
   var window: i128 = 0
   for at in reverse top - 2..=top {
     window = (window << digit_bits) | if at >= 0 { digits[at] } else { 0 }
   }
 
-  extra_bits = Int(digits[top]).bit_width() + 2 * digit_bits - 62
+  extra_bits = Int(digits[top]).bit_width() + 2 * digit_bits - (wide_point + 1)
   units = Int(window >> extra_bits)
   is_inexact =
     i128(units) << extra_bits != window or digits[..max(top - 2, 0)].any(digit => digit != 0)
 
   // Bit 0 of the register is the last bit of the smallest product's significand.
-  exponent = (top - 2) * digit_bits + extra_bits - 2 * (@format.max_scale() + point)
+  exponent = (first + top - 2) * digit_bits + extra_bits - 2 * (@format.max_scale() + point)
   @format.round(is_negative, Unrounded.of(units | Int(is_inexact), exponent))
 }
 
@@ -106,7 +110,7 @@ fn carry(edit slots: [i128]) {
 }
 
 // Returns the sum of the products of two lists' numbers, rounded once.
-pub fn Format.dot(self, xs: [Number], ys: [Number]) -> Number {
+pub simd fn Format.dot(self, xs: [Number], ys: [Number]) -> Number {
   require xs.size == ys.size
 
   var sum = Accumulator.new(self)

@@ -4,11 +4,11 @@
 part of tapered
 
 pub fn Number.neg(self) -> Number {
-  if @is_error() { self } else { Number { format: @format, bits: -@bits } }
+  if @is_error() { self } else { Number { format: @format, word: -@word } }
 }
 
 pub fn Number.abs(self) -> Number {
-  if @bits < 0 { @neg() } else { self }
+  if @word < 0 { @neg() } else { self }
 }
 
 pub fn Number.add(self, other: Number) -> Number {
@@ -17,19 +17,26 @@ pub fn Number.add(self, other: Number) -> Number {
   if @is_error() or other.is_error() { return @format.error() }
   if @is_zero() { return other }
   if other.is_zero() { return self }
-  if @bits == -other.bits { return @format.zero() }
+  if @word == -other.word { return @format.zero() }
 
   // Patterns sort as their values do, so they show which operand is larger, and the sum's sign.
-  large = @format.decode(max(Int(@bits).abs(), Int(other.bits).abs()))
-  small = @format.decode(min(Int(@bits).abs(), Int(other.bits).abs()))
-  is_negative = Int(@bits) + Int(other.bits) < 0
+  large = decode(max(@word.abs(), other.word.abs()), @format.exponent_bits)
+  small = decode(min(@word.abs(), other.word.abs()), @format.exponent_bits)
+  is_negative = Int(@word) + Int(other.word) < 0
 
   // A shift of 62 already leaves nothing but the sticky bit.
-  guard_bits = 31
+  guard_bits = wide_point - point - 1
   aligned = shift_sticky(small.significand << guard_bits, min(large.scale - small.scale, 62))
   units = (large.significand << guard_bits)
-    + if (@bits ^ other.bits) < 0 { -aligned } else { aligned }
+    + if (@word ^ other.word) < 0 { -aligned } else { aligned }
   @format.round(is_negative, Unrounded.of(units, large.scale - point - guard_bits))
+}
+
+// Shifts right, and sets the lowest bit if any ones were lost.
+inline fn shift_sticky(n: Int, count: Int) -> Int {
+  require n >= 0, 0 <= count <= 62
+
+  (n >> count) | Int((n & ((1 << count) - 1)) != 0)
 }
 
 pub fn Number.sub(self, other: Number) -> Number {
@@ -47,7 +54,7 @@ pub fn Number.mul(self, other: Number) -> Number {
   a = @magnitude()
   b = other.magnitude()
   product = Unrounded.of(a.significand * b.significand, a.scale + b.scale - 2 * point)
-  @format.round((@bits ^ other.bits) < 0, product)
+  @format.round((@word ^ other.word) < 0, product)
 }
 
 // Dividing by zero gives the error value.
@@ -62,12 +69,12 @@ pub fn Number.div(self, divisor: Number) -> Number {
   b = divisor.magnitude()
   dividend = a.significand << 33
   units = 2 * (dividend / b.significand) + Int(dividend % b.significand != 0)
-  @format.round((@bits ^ divisor.bits) < 0, Unrounded.of(units, a.scale - b.scale - 34))
+  @format.round((@word ^ divisor.word) < 0, Unrounded.of(units, a.scale - b.scale - 34))
 }
 
 // The root of a negative number is the error value.
 pub fn Number.sqrt(self) -> Number {
-  if @bits < 0 { return @format.error() }
+  if @word < 0 { return @format.error() }
   if @is_zero() { return self }
 
   // The root has 30 fraction bits, and then a sticky bit. Only the midpoints in a format's longest

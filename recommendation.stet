@@ -53,15 +53,21 @@ fn find_smallest(errors: [RelativeError]) -> Size {
 
 // The worst error belongs to the highest or the lowest ratio of a rounded value to the original.
 // Ratios are cheap to compare, so only those two need big numbers.
-fn Format.worst_error(self, sample: [F64]) -> (RelativeError, Size) {
+simd fn Format.worst_error(self, sample: [F64]) -> (RelativeError, Size) {
   var highest = no_change, highest_at = 0, lowest = no_change, lowest_at = 0
+
+  // An estimate is a ratio that's been rounded once, so if two differ, they're in the right order.
+  var high_estimate = 1.0, low_estimate = 1.0
   for at, x in sample {
     if x == 0.0 { continue }
 
     original = float_magnitude(x)
-    ratio = Ratio { rounded: @decode(@encode(original)), original }
-    if ratio.is_above(highest) { (highest, highest_at) = (ratio, at) }
-    if lowest.is_above(ratio) { (lowest, lowest_at) = (ratio, at) }
+    ratio = Ratio { rounded: decode(u32(@encode(original)), @exponent_bits), original }
+    estimate = ratio.rounded.to_float() / x.abs()
+    if low_estimate < estimate < high_estimate { continue }
+
+    if ratio.is_above(highest) { (highest, highest_at, high_estimate) = (ratio, at, estimate) }
+    if lowest.is_above(ratio) { (lowest, lowest_at, low_estimate) = (ratio, at, estimate) }
   }
 
   over = highest.error()
@@ -74,12 +80,12 @@ type Ratio { rounded: Magnitude, original: Unrounded }
 
 const no_change = Ratio {
   rounded: Magnitude { scale: 0, significand: 1 << point },
-  original: Unrounded { scale: 0, significand: 1 << float_point },
+  original: Unrounded { scale: 0, fraction: 0 },
 }
 
 inline fn Ratio.is_above(self, other: Ratio) -> Bool {
-  left = i128(@rounded.significand) * other.original.significand
-  right = i128(other.rounded.significand) * @original.significand
+  left = i128(@rounded.significand) * other.original.significand()
+  right = i128(other.rounded.significand) * @original.significand()
 
   // Neither product can be four times the other, so a larger gap decides as a gap of 2 does.
   gap = (@rounded.scale - @original.scale) - (other.rounded.scale - other.original.scale)
@@ -87,9 +93,9 @@ inline fn Ratio.is_above(self, other: Ratio) -> Bool {
 }
 
 fn Ratio.error(self) -> RelativeError {
-  gap = (@rounded.scale - point) - (@original.scale - float_point)
+  gap = (@rounded.scale - point) - (@original.scale - wide_point)
   rounded = Nat.from_u64(u64(@rounded.significand)).shl(max(gap, 0))
-  original = Nat.from_u64(u64(@original.significand)).shl(max(-gap, 0))
+  original = Nat.from_u64(u64(@original.significand())).shl(max(-gap, 0))
   RelativeError { difference: rounded.to_integer().sub(original.to_integer()).magnitude, original }
 }
 

@@ -26,9 +26,10 @@ pub data Format { width: Width, exponent_bits: ExponentBits }
 
 Format is Ordered
 
-// A number carries its format, so that its bits can't be read as another format's.
-pub type Number { pub readonly format: Format, pub readonly bits: i32 }
-  claim @format.error_bits() <= @bits <= @format.largest_bits()
+// A number carries its format, so that its bits can't be read as another format's. Its pattern is
+// at the top of `word`.
+pub type Number { pub readonly format: Format, word: i32 }
+  claim @word.trailing_zeros() >= @format.unused_bits()
 
 // Numbers of one format are ordered by their bits, which is by value, with the error value first.
 Number is Ordered
@@ -44,46 +45,46 @@ pub fn Format.of(width: Int, exponent_bits: Int) -> Format? {
   Format { width: try Width.of(width), exponent_bits: try ExponentBits.of(exponent_bits) }
 }
 
-fn Format.largest_bits(self) -> Int { (1 << (Int(@width) - 1)) - 1 }
+fn Format.unused_bits(self) -> Int { 32 - Int(@width) }
 
-fn Format.error_bits(self) -> Int { -@largest_bits() - 1 }
+fn Format.largest_bits(self) -> Int { Int(i32.max_value()) >> @unused_bits() }
 
-pub fn Format.zero(self) -> Number { Number { format: self, bits: 0 } }
+inline fn Format.word_of(self, bits: Int) -> i32 { i32(bits << @unused_bits()) }
 
-pub fn Format.one(self) -> Number { Number { format: self, bits: i32(1 << (Int(@width) - 2)) } }
+pub fn Format.zero(self) -> Number { Number { format: self, word: 0 } }
+
+pub fn Format.one(self) -> Number { Number { format: self, word: 1 << 30 } }
 
 // The result of an operation that has no real answer.
-pub fn Format.error(self) -> Number { Number { format: self, bits: i32(@error_bits()) } }
+pub fn Format.error(self) -> Number { Number { format: self, word: i32.min_value() } }
 
 // The smallest positive number, which is the reciprocal of the largest.
-pub fn Format.smallest(self) -> Number { Number { format: self, bits: 1 } }
+pub fn Format.smallest(self) -> Number { Number { format: self, word: @word_of(1) } }
 
-pub fn Format.largest(self) -> Number { Number { format: self, bits: i32(@largest_bits()) } }
+pub fn Format.largest(self) -> Number { Number { format: self, word: @word_of(@largest_bits()) } }
 
 // Takes a pattern as a signed integer, and returns none if it doesn't fit in the format's width.
 pub fn Format.from_bits(self, bits: Int) -> Number? {
-  if @error_bits() <= bits <= @largest_bits() {
-    Number { format: self, bits: i32(bits) }
-  } else {
-    none
-  }
+  if bits < -@largest_bits() - 1 or bits > @largest_bits() { return none }
+
+  Number { format: self, word: @word_of(bits) }
 }
 
-pub fn Number.is_zero(self) -> Bool { @bits == 0 }
+// Returns the pattern as a signed integer of the format's width.
+pub fn Number.bits(self) -> Int { Int(@word) >> @format.unused_bits() }
 
-pub fn Number.is_error(self) -> Bool { @bits == @format.error_bits() }
+pub fn Number.is_zero(self) -> Bool { @word == 0 }
 
-pub fn Number.is_negative(self) -> Bool { @bits < 0 and not @is_error() }
+pub fn Number.is_error(self) -> Bool { @word == i32.min_value() }
+
+pub fn Number.is_negative(self) -> Bool { @word < 0 and not @is_error() }
 
 // Returns the exact value, or NaN for the error value.
 pub fn Number.to_float(self) -> F64 {
   if @is_zero() { return 0.0 }
   if @is_error() { return F64.nan() }
 
-  magnitude = @magnitude()
-  sign = u64(Int(@bits < 0)) << 63
-  fraction = u64(magnitude.significand - (1 << point)) << (float_point - point)
-  F64.from_bits(sign | (u64(magnitude.scale + float_bias) << float_point) | fraction)
+  @magnitude().to_float().copysign(F64(@word))
 }
 
 // Returns the nearest number, or the error value for a NaN or an infinity.

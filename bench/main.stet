@@ -9,13 +9,16 @@ data Operands { format: Format, floats: List<F64>, xs: List<Number>, ys: List<Nu
 
 fn Operands.sum(self, operation: fn(Number, Number) -> Number) -> Int {
   var total = 0
-  for i, x in @xs { total += operation(x, @ys[i]).bits }
+  for i, x in @xs { total += operation(x, @ys[i]).bits() }
   total
 }
 
 fn Operands.sum_of_short_dots(self) -> Int {
   var total = 0
-  for at in 0..count by 4 { total += @format.dot(@xs[at..at + 4], @ys[at..at + 4]).bits }
+  for at in 0..count by 4 {
+    total += @format.dot(@xs[at..at + 4], @ys[at..at + 4]).bits()
+  }
+
   total
 }
 
@@ -24,7 +27,7 @@ fn time_format(format: Format, floats: [F64]) {
   operands = Operands { format, floats, xs, ys: xs.reversed() }
   inputs = timing.inputs_with_size([operands], "item", _ => count)
   report = timing.run(timing.Options { rounds: 5 }, (edit bench) => {
-    bench.time("from_float", inputs, on => on.floats.sum(x => Int(on.format.from_float(x).bits)))
+    bench.time("from_float", inputs, on => on.floats.sum(x => on.format.from_float(x).bits()))
     bench.time("to_float", inputs, on => on.xs.count(x => x.to_float() > 1.0))
     bench.time("add", inputs, on => on.sum((x, y) => x.add(y)))
     bench.time("mul", inputs, on => on.sum((x, y) => x.mul(y)))

@@ -12,7 +12,7 @@ fn main() {
 
   format = recommendation.format
   two = format.from_float(2.0)
-  Console.print("sqrt(2) = {two.sqrt()}, with the pattern {Int(two.sqrt().bits).to_radix(2, 16)}")
+  Console.print("sqrt(2) = {two.sqrt()}, with the pattern {two.sqrt().bits().to_radix(2, 16)}")
 
   // The large products cancel, and only the accumulator still has the small one by then.
   xs = [940.0, 1.5, -940.0].map(x => format.from_float(x))

@@ -40,7 +40,7 @@ test "a term of any size decides a tie" (seed: Int) {
   var rng = random.new(seed)
   for format in formats_up_to(32) {
     low = random_number(format, edit rng)
-    high = format.from_bits(Int(low.bits) + 1) else continue
+    high = format.from_bits(low.bits() + 1) else continue
     half = format.from_float(0.5)
     var sum = Accumulator.new(format)
     sum.add_product(low, half)

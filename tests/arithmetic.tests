@@ -79,7 +79,7 @@ test "every format gives the nearest answers" (seed: Int) {
     check_root(a.abs())
 
     // A difference of close numbers cancels most of their bits.
-    close = format.from_bits(a.bits + rng.between(-4, 4)) else continue
+    close = format.from_bits(a.bits() + rng.between(-4, 4)) else continue
     if not close.is_error() { check_pair(a, close) }
   }
 }
@@ -89,14 +89,14 @@ test "answers that barely miss a midpoint round the right way" {
   for exponent_bits in 0..=5 {
     format = format_of(32, exponent_bits)
     for base in [1.0, 1.5, 2.0, 4.0] {
-      near = List.filled_by(13, i => number_of(format, format.from_float(base).bits + i - 6))
+      near = List.filled_by(13, i => number_of(format, format.from_float(base).bits() + i - 6))
       for a in near {
         check_root(a)
         for b in near { check_pair(a, b) }
         for scale in -34..-22 {
           half_step = format.from_float((1.0).ldexp(scale))
           for step in -1..=1 {
-            if format.from_bits(half_step.bits + step) is some(b) { check_pair(a, b) }
+            if format.from_bits(half_step.bits() + step) is some(b) { check_pair(a, b) }
           }
         }
       }

@@ -37,9 +37,9 @@ pub fn Exact.compare(self, other: Exact) -> Int { @add(other.neg()).sign() }
 
 pub fn largest_pattern(format: Format) -> Int { 2.pow(Int(format.width) - 1) - 1 }
 
-pub fn is_error(number: Number) -> Bool { number.bits < -largest_pattern(number.format) }
+pub fn is_error(number: Number) -> Bool { number.bits() < -largest_pattern(number.format) }
 
-pub fn value(number: Number) -> Exact { pattern_value(number.format, number.bits) }
+pub fn value(number: Number) -> Exact { pattern_value(number.format, number.bits()) }
 
 // Reads a pattern one bit at a time.
 fn pattern_value(format: Format, pattern: Int) -> Exact {
@@ -72,13 +72,13 @@ pub fn is_rounding_by(number: Number, compare_answer: fn(Exact) -> Int) -> Bool 
   if is_error(number) { return false }
 
   sign = compare_answer(Exact.of(0))
-  if sign != Int(number.bits).sign() { return false }
+  if sign != number.bits().sign() { return false }
   if sign == 0 { return true }
 
   // No neighbor may be nearer, or as near with an even pattern. Zero and the error value don't
   // count.
   for step in [-1, 1] {
-    neighbor = number.bits + step
+    neighbor = number.bits() + step
     if neighbor == 0 or neighbor.abs() > largest_pattern(number.format) { continue }
 
     sum = value(number).add(pattern_value(number.format, neighbor))

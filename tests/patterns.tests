@@ -67,7 +67,7 @@ test "patterns of every format have the model's values, and sort as those do" (s
     b = random_number(format, edit rng)
     expect Exact.of_float(a.to_float()).compare(value(a)) == 0
     expect a.is_negative() == (a.to_float() < 0.0)
-    expect (a.bits < b.bits) == (a.to_float() < b.to_float())
-    expect (a < b) == (a.bits < b.bits)
+    expect (a.bits() < b.bits()) == (a.to_float() < b.to_float())
+    expect (a < b) == (a.bits() < b.bits())
   }
 }

@@ -25,12 +25,12 @@ test "a float that's out of range becomes the largest or the smallest number" {
   for format in formats_up_to(32) {
     for tiny in [F64.from_bits(1), F64.smallest_normal(), format.smallest().to_float() / 2.0] {
       expect format.from_float(tiny) == format.smallest()
-      expect format.from_float(-tiny).bits == -1
+      expect format.from_float(-tiny).bits() == -1
     }
 
     for huge in [F64.max_value(), format.largest().to_float() * 2.0] {
       expect format.from_float(huge) == format.largest()
-      expect format.from_float(-huge).bits == -format.largest().bits
+      expect format.from_float(-huge).bits() == -format.largest().bits()
     }
   }
 }
@@ -46,7 +46,7 @@ fn check_floats_near(number: Number) {
   format = number.format
   expect format.from_float(number.to_float()) == number
 
-  above = format.from_bits(Int(number.bits) + 1) else return
+  above = format.from_bits(number.bits() + 1) else return
   for x in [number.to_float(), (number.to_float() + above.to_float()) / 2.0] {
     for near in [x.nextafter(-F64.infinity()), x, x.nextafter(F64.infinity())] {
       expect is_rounding_of(format.from_float(near), Exact.of_float(near))
@@ -64,7 +64,7 @@ test "floats round correctly at the ends of every format" {
   for format in formats_up_to(32) {
     for step in 0..16 {
       check_floats_near(number_of(format, step))
-      check_floats_near(number_of(format, format.largest().bits - step))
+      check_floats_near(number_of(format, format.largest().bits() - step))
     }
   }
 }
