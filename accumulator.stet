@@ -70,6 +70,8 @@ pub inline fn Accumulator.add_product(edit self, x: Number, y: Number) {
 
 // Returns the number nearest to the sum so far. The sum stays exact, and can be added to again.
 pub fn Accumulator.round(self) -> Number {
+  claim result.format == @format and result.is_error() == @has_error
+
   if @has_error { return @format.error() }
 
   // A short sum only touches a few of a wide register's slots.

@@ -4,6 +4,8 @@
 part of tapered
 
 pub fn Number.neg(self) -> Number {
+  claim result.format == @format and result.bits() == if @is_error() { @bits() } else { -@bits() }
+
   if @is_error() { self } else { Number { format: @format, word: -@word } }
 }
 
@@ -13,6 +15,9 @@ pub fn Number.abs(self) -> Number {
 
 pub fn Number.add(self, other: Number) -> Number {
   require @format == other.format
+  claim result.format == @format
+  claim result.is_error() == (@is_error() or other.is_error())
+  claim result.is_error() or result.sign() == (@bits() + other.bits()).sign()
 
   if @is_error() or other.is_error() { return @format.error() }
   if @is_zero() { return other }
@@ -41,12 +46,18 @@ inline fn shift_sticky(n: Int, count: Int) -> Int {
 
 pub fn Number.sub(self, other: Number) -> Number {
   require @format == other.format
+  claim result.format == @format
+  claim result.is_error() == (@is_error() or other.is_error())
+  claim result.is_error() or result.sign() == (@bits() - other.bits()).sign()
 
   @add(other.neg())
 }
 
 pub fn Number.mul(self, other: Number) -> Number {
   require @format == other.format
+  claim result.format == @format
+  claim result.is_error() == (@is_error() or other.is_error())
+  claim result.is_error() or result.sign() == @sign() * other.sign()
 
   if @is_error() or other.is_error() { return @format.error() }
   if @is_zero() or other.is_zero() { return @format.zero() }
@@ -60,6 +71,9 @@ pub fn Number.mul(self, other: Number) -> Number {
 // Dividing by zero gives the error value.
 pub fn Number.div(self, divisor: Number) -> Number {
   require @format == divisor.format
+  claim result.format == @format
+  claim result.is_error() == (@is_error() or divisor.is_error() or divisor.is_zero())
+  claim result.is_error() or result.sign() == @sign() * divisor.sign()
 
   if @is_error() or divisor.is_error() or divisor.is_zero() { return @format.error() }
   if @is_zero() { return self }
@@ -74,6 +88,10 @@ pub fn Number.div(self, divisor: Number) -> Number {
 
 // The root of a negative number is the error value.
 pub fn Number.sqrt(self) -> Number {
+  claim result.format == @format
+  claim result.is_error() == (@is_error() or @is_negative())
+  claim result.is_error() or result.sign() == @sign()
+
   if @word < 0 { return @format.error() }
   if @is_zero() { return self }
 

@@ -80,12 +80,17 @@ inline fn Format.max_scale(self) -> Int { (Int(@width) - 2) << Int(@exponent_bit
 
 // All rounding happens here.
 inline fn Format.round(self, is_negative: Bool, exact: Unrounded) -> Number {
+  claim result.format == self and not result.is_error()
+  claim result.sign() == if is_negative { -1 } else { 1 }
+
   word = @encode(exact)
   Number { format: self, word: if is_negative { -word } else { word } }
 }
 
 // Returns the word of the nearest positive number, or of the even pattern if two are as near.
 inline fn Format.encode(self, exact: Unrounded) -> i32 {
+  claim result > 0 and @holds(result)
+
   exponent_bits = Int(@exponent_bits)
   run = exact.scale >> exponent_bits
   extra_run = max(run, -run - 1)      // The length of the run, less 1
@@ -102,6 +107,7 @@ inline fn Format.encode(self, exact: Unrounded) -> i32 {
   start = Int.min_value() ^ ((run >> 63) & (3 <<% 62))
   body = (start | Int(tail >> 2)) >> extra_run
   below = Int(u64.wrap(body) >> (65 - Int(@width)))
+  prove below > 0 by { cases @width }
 
   lost = tail <<% room
   midpoint = midpoints[max(exponent_bits - room, 0)]

@@ -29,7 +29,7 @@ Format is Ordered
 // A number carries its format, so that its bits can't be read as another format's. Its pattern is
 // at the top of `word`.
 pub type Number { pub readonly format: Format, word: i32 }
-  claim @word.trailing_zeros() >= @format.unused_bits()
+  claim @format.holds(@word)
 
 // Numbers of one format are ordered by their bits, which is by value, with the error value first.
 Number is Ordered
@@ -47,9 +47,16 @@ pub fn Format.of(width: Int, exponent_bits: Int) -> Format? {
 
 fn Format.unused_bits(self) -> Int { 32 - Int(@width) }
 
+// Whether a word has only zeros below the pattern.
+spec fn Format.holds(self, word: i32) -> Bool { (Int(word) & ((1 << @unused_bits()) - 1)) == 0 }
+
 fn Format.largest_bits(self) -> Int { Int(i32.max_value()) >> @unused_bits() }
 
-inline fn Format.word_of(self, bits: Int) -> i32 { i32(bits << @unused_bits()) }
+inline fn Format.word_of(self, bits: Int) -> i32 {
+  claim @holds(result) and Int(result) >> @unused_bits() == bits by { cases @width }
+
+  i32(bits << @unused_bits())
+}
 
 pub fn Format.zero(self) -> Number { Number { format: self, word: 0 } }
 
@@ -79,6 +86,9 @@ pub fn Number.is_error(self) -> Bool { @word == i32.min_value() }
 
 pub fn Number.is_negative(self) -> Bool { @word < 0 and not @is_error() }
 
+// It's -1, 0 or 1 for any number but the error value.
+pub spec fn Number.sign(self) -> Int { Int(@word).sign() }
+
 // Returns the exact value, or NaN for the error value.
 pub fn Number.to_float(self) -> F64 {
   if @is_zero() { return 0.0 }
@@ -89,6 +99,10 @@ pub fn Number.to_float(self) -> F64 {
 
 // Returns the nearest number, or the error value for a NaN or an infinity.
 pub fn Format.from_float(self, x: F64) -> Number {
+  claim result.format == self
+  claim result.is_error() == not x.is_finite()
+  claim result.is_error() or result.sign() == if x < 0.0 { -1 } else if x > 0.0 { 1 } else { 0 }
+
   if not x.is_finite() { return @error() }
   if x == 0.0 { return @zero() }
 
