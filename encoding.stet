@@ -30,16 +30,23 @@ inline fn Number.magnitude(self) -> Magnitude {
 inline fn decode(word: u32, exponent_bits: ExponentBits) -> Magnitude {
   require 0 < word < 1 << 31
 
+  // The shift moves the exponent out of the level's fraction, and joins it to the run.
+  fixed = level(word) << Int(exponent_bits)
+  Magnitude { scale: fixed >> point, significand: (1 << point) + (fixed & ((1 << point) - 1)) }
+}
+
+// Returns a fixed-point number, whose whole part is what the run stands for, and whose fraction is
+// the bits that follow the run's closing bit.
+inline fn level(word: u32) -> Int {
+  require 0 < word < 1 << 31
+
   // Flipping a run of ones lets one instruction measure either kind of run.
   body = i32.wrap(word << 1)
   flip = body >> 31
   run_length = (body ^ flip).leading_zeros()
   run = if flip < 0 { run_length - 1 } else { -run_length }
-
-  // With the remaining bits as its fraction, the run only has to shift to take in the exponent.
   tail = ((Int(word) <<% run_length) >> 1) & ((1 << point) - 1)
-  fixed = ((run << point) + tail) << Int(exponent_bits)
-  Magnitude { scale: fixed >> point, significand: (1 << point) + (fixed & ((1 << point) - 1)) }
+  (run << point) + tail
 }
 
 inline fn Magnitude.to_float(self) -> F64 {

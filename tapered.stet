@@ -13,7 +13,7 @@ pub module
 
 import big { Nat }
 
-part accumulator, arithmetic, encoding, recommendation
+part accumulator, arithmetic, encoding, order, recommendation
 
 pub const max_exponent_bits = 5
 

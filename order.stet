@@ -1,0 +1,92 @@
+// The proof that patterns sort as their values do. None of this is compiled.
+
+part of tapered
+
+pub proof fn patterns_sort_as_values(a: Number, b: Number) {
+  require a.format == b.format, not a.is_error(), not b.is_error()
+  claim (a.bits() < b.bits()) == (a.value() < b.value())
+  claim (a.bits() == b.bits()) == (a.value() == b.value())
+  claim (a < b) == (a.value() < b.value())
+
+  prove (a.bits() < b.bits()) == (a.word < b.word)
+      and (a.bits() == b.bits()) == (a.word == b.word) by {
+    cases a.format.width
+  }
+
+  x = a.word.abs()
+  y = b.word.abs()
+  if 0 < x < y { larger_word_is_larger(x, y, a.format.exponent_bits) }
+  if 0 < y < x { larger_word_is_larger(y, x, a.format.exponent_bits) }
+}
+
+pub proof fn error_sorts_first(x: Number) {
+  require not x.is_error()
+  claim x.format.error().bits() < x.bits() and x.format.error() < x by { cases x.format.width }
+}
+
+// The exact value of any number but the error value, times a constant that makes it whole.
+pub spec fn Number.value(self) -> Int {
+  if @is_zero() or @is_error() {
+    0
+  } else if @is_negative() {
+    -@magnitude().value()
+  } else {
+    @magnitude().value()
+  }
+}
+
+spec fn Magnitude.value(self) -> Int {
+  claim result > 0
+
+  @significand * Int(2).power(@scale + 4096)
+}
+
+proof fn larger_word_is_larger(low: u32, high: u32, exponent_bits: ExponentBits) {
+  require 0 < low < high < 1 << 31
+  claim decode(low, exponent_bits).value() < decode(high, exponent_bits).value()
+
+  a = decode(low, exponent_bits)
+  b = decode(high, exponent_bits)
+  decoding_keeps_order(low, high, exponent_bits)
+  scale_outweighs_significand(a, b)
+}
+
+spec fn Magnitude.precedes(self, other: Magnitude) -> Bool {
+  @scale < other.scale or (@scale == other.scale and @significand < other.significand)
+}
+
+proof fn decoding_keeps_order(low: u32, high: u32, exponent_bits: ExponentBits) {
+  require 0 < low < high < 1 << 31
+  claim decode(low, exponent_bits).precedes(decode(high, exponent_bits)) by { cases exponent_bits }
+
+  level_rises(low, high)
+}
+
+// Two words that start with the same long run keep their order when each loses a bit of it.
+proof fn level_rises(low: u32, high: u32) {
+  require 0 < low < high < 1 << 31
+  claim level(low) < level(high)
+  decreases (1 << 31) - (high - low)
+
+  level_follows_layout(low)
+  level_follows_layout(high)
+  if high < 1 << 29 { level_rises(2 * low, 2 * high) }
+  if low >= 3 << 29 { level_rises(2 * low - (1 << 31), 2 * high - (1 << 31)) }
+}
+
+// Each further bit of a run moves the level by one, and the shortest runs leave the rest as it is.
+proof fn level_follows_layout(word: u32) {
+  require 0 < word < 1 << 31
+  claim if word < 1 << 29 { level(word) == level(2 * word) - (1 << point) } by bits
+  claim if word >= 3 << 29 { level(word) == level(2 * word - (1 << 31)) + (1 << point) } by bits
+  claim if 1 << 29 <= word < 3 << 29 { level(word) == Int(word) - (1 << 30) } by bits
+  claim (word < 1 << 29) == (level(word) < -(1 << point)) by bits
+  claim (word >= 3 << 29) == (level(word) >= 1 << point) by bits
+}
+
+proof fn scale_outweighs_significand(a: Magnitude, b: Magnitude) {
+  require a.precedes(b)
+  claim a.value() < b.value()
+
+  power_of_sum(2, a.scale + 4096, b.scale - a.scale)
+}
