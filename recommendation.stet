@@ -26,11 +26,26 @@ SampleError is Shown {
 // Recommends the format of this width that has the smallest worst relative error on the sample. Of
 // several that tie, it's the one with the fewest exponent bits.
 pub fn recommend(width: Width, sample: [F64]) -> Recommendation fails SampleError {
+  claim fails == (sample.is_empty() or sample.any(x => not x.is_finite()))
+  claim if succeeds {
+    result.format.width == width and every other: Format {
+      if other.width == width {
+        result.format.worst_error(sample).0.is_at_most(other.worst_error(sample).0)
+      }
+    }
+  }
+
   if sample.is_empty() { fail :empty }
   if sample.find_where(x => not x.is_finite()) is some(at) { fail :not_finite(at) }
 
   var measurements = List<Measurement>(), errors = List<RelativeError>()
-  for exponent_bits in 0..=max_exponent_bits {
+  for exponent_bits in 0..max_exponent_bits + 1 {
+    invariant measurements.size == exponent_bits and errors.size == exponent_bits
+    invariant every bits in 0..exponent_bits {
+      measurements[bits].format == Format { width, exponent_bits: u8(bits) }
+        and errors[bits] == measurements[bits].format.worst_error(sample).0
+    }
+
     format = Format { width, exponent_bits: u8(exponent_bits) }
     (error, worst_at) = format.worst_error(sample)
     measurements.push(Measurement { format, worst_error: error.to_float(), worst_at })
@@ -42,9 +57,13 @@ pub fn recommend(width: Width, sample: [F64]) -> Recommendation fails SampleErro
 
 fn find_smallest(errors: [RelativeError]) -> Size {
   require not errors.is_empty()
+  claim result < errors.size and every error in errors { errors[result].is_at_most(error) }
 
   var best = 0
   for at, error in errors {
+    invariant 0 <= best < errors.size
+    invariant every i in 0..at { errors[best].is_at_most(errors[i]) }
+
     if error.is_below(errors[best]) { best = at }
   }
 
@@ -100,9 +119,15 @@ fn Ratio.error(self) -> RelativeError {
 }
 
 // The exact quotient difference / original.
-type RelativeError { difference: Nat, original: Nat }
+type RelativeError { difference: Nat, original: Nat } where not original.is_zero()
+
+spec fn RelativeError.is_at_most(self, other: RelativeError) -> Bool {
+  @difference.value() * other.original.value() <= other.difference.value() * @original.value()
+}
 
 fn RelativeError.is_below(self, other: RelativeError) -> Bool {
+  claim result == not other.is_at_most(self)
+
   @difference.mul(other.original).compare(other.difference.mul(@original)) < 0
 }
 
