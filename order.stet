@@ -8,10 +8,7 @@ pub proof fn patterns_sort_as_values(a: Number, b: Number) {
   claim (a.bits() == b.bits()) == (a.value() == b.value())
   claim (a < b) == (a.value() < b.value())
 
-  prove (a.bits() < b.bits()) == (a.word < b.word)
-      and (a.bits() == b.bits()) == (a.word == b.word) by {
-    cases a.format.width
-  }
+  prove (a.bits() < b.bits()) == (a.word < b.word) and (a.bits() == b.bits()) == (a.word == b.word)
 
   x = a.word.abs()
   y = b.word.abs()
@@ -21,7 +18,7 @@ pub proof fn patterns_sort_as_values(a: Number, b: Number) {
 
 pub proof fn error_sorts_first(x: Number) {
   require not x.is_error()
-  claim x.format.error().bits() < x.bits() and x.format.error() < x by { cases x.format.width }
+  claim x.format.error().bits() < x.bits() and x.format.error() < x
 }
 
 // The exact value of any number but the error value, times a constant that makes it whole.
@@ -57,7 +54,7 @@ spec fn Magnitude.precedes(self, other: Magnitude) -> Bool {
 
 proof fn decoding_keeps_order(low: u32, high: u32, exponent_bits: ExponentBits) {
   require 0 < low < high < 1 << 31
-  claim decode(low, exponent_bits).precedes(decode(high, exponent_bits)) by { cases exponent_bits }
+  claim decode(low, exponent_bits).precedes(decode(high, exponent_bits))
 
   level_rises(low, high)
 }

@@ -40,6 +40,7 @@ pub fn recommend(width: Width, sample: [F64]) -> Recommendation fails SampleErro
 
   var measurements = List<Measurement>(), errors = List<RelativeError>()
   for exponent_bits in 0..max_exponent_bits + 1 {
+    // Each setting so far has its measurement and its exact error, at its own position.
     invariant measurements.size == exponent_bits and errors.size == exponent_bits
     invariant every bits in 0..exponent_bits {
       measurements[bits].format == Format { width, exponent_bits: u8(bits) }
@@ -52,6 +53,11 @@ pub fn recommend(width: Width, sample: [F64]) -> Recommendation fails SampleErro
     errors.push(error)
   }
 
+  // So every format of this width has been measured.
+  prove every other: Format {
+    if other.width == width { errors[other.exponent_bits] == other.worst_error(sample).0 }
+  }
+
   Recommendation { format: measurements[find_smallest(errors)].format, measurements }
 }
 
@@ -61,7 +67,7 @@ fn find_smallest(errors: [RelativeError]) -> Size {
 
   var best = 0
   for at, error in errors {
-    invariant 0 <= best < errors.size
+    // No error so far is below the best one.
     invariant every i in 0..at { errors[best].is_at_most(errors[i]) }
 
     if error.is_below(errors[best]) { best = at }
@@ -122,6 +128,8 @@ fn Ratio.error(self) -> RelativeError {
 type RelativeError { difference: Nat, original: Nat } where not original.is_zero()
 
 spec fn RelativeError.is_at_most(self, other: RelativeError) -> Bool {
+  opaque
+
   @difference.value() * other.original.value() <= other.difference.value() * @original.value()
 }
 

@@ -53,7 +53,7 @@ spec fn Format.holds(self, word: i32) -> Bool { (Int(word) & ((1 << @unused_bits
 fn Format.largest_bits(self) -> Int { Int(i32.max_value()) >> @unused_bits() }
 
 inline fn Format.word_of(self, bits: Int) -> i32 {
-  claim @holds(result) and Int(result) >> @unused_bits() == bits by { cases @width }
+  claim @holds(result) and Int(result) >> @unused_bits() == bits
 
   i32(bits << @unused_bits())
 }
