@@ -4,7 +4,8 @@ part of tapered
 
 // The register has a slot for each 32-bit digit. A slot is much wider than its digit and may be
 // negative, so a product goes into a single slot, and carries can wait.
-const digit_bits = 32
+const digit_shift = 5
+const digit_bits = 1 << digit_shift
 const digits_per_slot = 4
 const digit_mask: i128 = (1 << digit_bits) - 1
 
@@ -59,7 +60,7 @@ pub inline fn Accumulator.add_product(edit self, x: Number, y: Number) {
   product = a.significand * b.significand
   signed = if (x.word ^ y.word) < 0 { -product } else { product }
   position = a.scale + b.scale + 2 * @format.max_scale()
-  @slots[position >> 5] += i128(signed) * (1 << (position & (digit_bits - 1)))
+  @slots[position >> digit_shift] += i128(signed) * (1 << (position & (digit_bits - 1)))
 
   @terms_since_carry += 1
   if @terms_since_carry == terms_between_carries {

@@ -28,3 +28,16 @@ test "2^100 of the largest product fit" {
     expect sum.slots[sum.slots.size - 1].abs() <= digit_mask
   }
 }
+
+test "a slot that's as full as it can get rounds correctly" {
+  format = Format { width: 32, exponent_bits: 2 }
+  y = format.from_float(each(1.9375, -1.9375))
+  for scale in 0..digit_bits {
+    x = format.from_float((1.9375).ldexp(scale))
+    var sum = Accumulator.new(format)
+    sum.add_product(x, y)
+    for edit slot in sum.slots { slot *= terms_between_carries - 1 }
+    total = x.to_float() * y.to_float() * F64(terms_between_carries - 1)
+    expect sum.round() == format.from_float(total)
+  }
+}
