@@ -10,3 +10,13 @@
 3. Every result is the number nearest to the exact answer, as far as rule 2 allows.
 4. A dot product is exact until it's read, and is then rounded once.
 5. The recommended setting has the smallest worst relative error on the sample.
+
+## Other rules
+- A value's relative error is |rounded - value| / |value|, and a zero in a sample has none.
+- Of several settings with the same worst error, the one with the fewest exponent bits is recommended.
+- Errors are compared exactly, and reported as the nearest F64. So two settings can show the same error without being tied, and an error too large for an F64 shows as infinity.
+- A setting whose range doesn't cover the sample can still be recommended, since a value above the range has an error under 100%.
+- There's one zero, so -0.0 becomes 0.
+- The error value times zero is the error value. An accumulator that's been given it stays in error until it's cleared.
+- The dot product of two empty lists is zero.
+- A number prints as its F64 does, and the error value as `error`.

@@ -1,4 +1,4 @@
-// Checks the sizes that are too slow for the tests. It takes a few minutes.
+// Checks the sizes that are too slow for the tests. It takes over a minute.
 import tapered { Accumulator, Format }
 
 // Every positive 32-bit pattern is above the one before it, and survives a trip through a float.
