@@ -1,30 +1,64 @@
 import sim
-import tapered { Accumulator, Number }
+import tapered { Accumulator, Format, Number }
 import tasks
 import ./model { format_of }
 
-type Call = add | sub | mul | div | accumulate | dot | uneven_dot
+type Call = add | sub | mul | div | add_product | dot
 
-fn make_call(call: Call, x: Number, y: Number) -> Number {
+// The first four calls don't use `format`.
+fn make_call(call: Call, format: Format, x: Number, y: Number) -> Number {
   match call {
     :add => x.add(y)
     :sub => x.sub(y)
     :mul => x.mul(y)
     :div => x.div(y)
-    :accumulate => {
-      var sum = Accumulator.new(x.format)
-      sum.add(y)
+    :add_product => {
+      var sum = Accumulator.new(format)
+      sum.add_product(x, y)
       sum.round()
     }
-    :dot => x.format.dot([x], [y])
-    :uneven_dot => x.format.dot([x], [x, x])
+    :dot => format.dot([format.one(), x], [format.one(), y])
   }
 }
 
-test "mixed formats and lists of different sizes panic, and give no answer" {
+const usual = Format { width: 16, exponent_bits: 1 }
+
+// Zero and the error value take shortcuts, which mustn't skip the check.
+fn each_stranger() -> Number {
+  format = each(format_of(16, 2), format_of(17, 1))
+  each(format.one(), format.zero(), format.error())
+}
+
+test "either operand in another format panics, and gives no answer" {
   sim.allow_panics(1)
   call = each(Call.all)
-  x = format_of(16, 1).one()
-  y = each(format_of(16, 2), format_of(17, 1)).one()
-  expect tasks.isolated(() => make_call(call, x, y)) fails tasks.StopReport { .. }
+  stranger = each_stranger()
+  (x, y) = each((usual.one(), stranger), (stranger, usual.one()))
+  expect make_call(call, usual, usual.one(), usual.one()).format == usual
+  expect tasks.isolated(() => make_call(call, usual, x, y)) fails tasks.StopReport { .. }
+}
+
+test "a sum refuses another format's operands, even if they match each other" {
+  sim.allow_panics(1)
+  call = each(Call.add_product, Call.dot)
+  x = each_stranger()
+  expect tasks.isolated(() => make_call(call, usual, x, x)) fails tasks.StopReport { .. }
+}
+
+test "an accumulator refuses a number of another format" {
+  sim.allow_panics(1)
+  x = each_stranger()
+  expect tasks.isolated(() => {
+    var sum = Accumulator.new(usual)
+    sum.add(x)
+    sum.round()
+  }) fails tasks.StopReport { .. }
+}
+
+test "a dot product panics if either list is longer" {
+  sim.allow_panics(1)
+  (x_count, y_count) = each((1, 2), (2, 1), (0, 1))
+  xs = List.filled(x_count, usual.one())
+  ys = List.filled(y_count, usual.one())
+  expect tasks.isolated(() => usual.dot(xs, ys)) fails tasks.StopReport { .. }
 }
