@@ -10,6 +10,8 @@ pub proof fn patterns_sort_as_values(a: Number, b: Number) {
 
   prove (a.bits() < b.bits()) == (a.word < b.word) and (a.bits() == b.bits()) == (a.word == b.word)
 
+  value_is_decoded(a)
+  value_is_decoded(b)
   x = a.word.abs()
   y = b.word.abs()
   if 0 < x < y { larger_word_is_larger(x, y, a.format.exponent_bits) }
@@ -19,23 +21,6 @@ pub proof fn patterns_sort_as_values(a: Number, b: Number) {
 pub proof fn error_sorts_first(x: Number) {
   require not x.is_error()
   claim x.format.error().bits() < x.bits() and x.format.error() < x
-}
-
-// The exact value of any number but the error value, times a constant that makes it whole.
-pub spec fn Number.value(self) -> Int {
-  if @is_zero() or @is_error() {
-    0
-  } else if @is_negative() {
-    -@magnitude().value()
-  } else {
-    @magnitude().value()
-  }
-}
-
-spec fn Magnitude.value(self) -> Int {
-  claim result > 0
-
-  @significand * Int(2).power(@scale + 4096)
 }
 
 proof fn larger_word_is_larger(low: u32, high: u32, exponent_bits: ExponentBits) {
@@ -85,5 +70,5 @@ proof fn scale_outweighs_significand(a: Magnitude, b: Magnitude) {
   require a.precedes(b)
   claim a.value() < b.value()
 
-  power_of_sum(2, a.scale + 4096, b.scale - a.scale)
+  two_to_shifts(a.scale - point, b.scale - a.scale)
 }

@@ -13,7 +13,8 @@ pub module
 
 import big { Nat }
 
-part accumulator, arithmetic, encoding, order, recommendation
+part accumulator, arithmetic, encoding, meaning, order, recommendation
+part proofs/decoding, proofs/powers
 
 pub const max_exponent_bits = 5
 

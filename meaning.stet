@@ -1,0 +1,87 @@
+// What the claims mean by a value. It follows README.md, and uses none of the code that it judges,
+// apart from `Number.bits`. None of this is compiled.
+
+part of tapered
+
+// A claim has only whole numbers, so it counts each value in units of 2^-8192. That's far less than
+// any number, product or float needs.
+const lowest_exponent = -8192
+
+// The value 2^exponent.
+pub spec fn two_to(exponent: Int) -> Int {
+  opaque
+
+  claim result > 0
+
+  Int(2).power(exponent - lowest_exponent)
+}
+
+// The exact value of any number but the error value.
+pub spec fn Number.value(self) -> Int {
+  opaque
+
+  if @bits() == 0 or @bits() == -(1 << (@format.width - 1)) {
+    0
+  } else if @bits() < 0 {
+    -@format.fields(-@bits()).value(@format)
+  } else {
+    @format.fields(@bits()).value(@format)
+  }
+}
+
+// What a positive pattern has after its sign.
+spec data Fields { run: Int, exponent: Int, fraction: Int, fraction_bits: Int }
+  where fraction_bits >= 0
+
+// 2^(run * 2^exponent_bits + exponent) * 1.fraction
+spec fn Fields.value(self, format: Format) -> Int {
+  scale = @run * (1 << Int(format.exponent_bits)) + @exponent
+  ((1 << @fraction_bits) + @fraction) * two_to(scale - @fraction_bits)
+}
+
+spec fn Format.fields(self, pattern: Int) -> Fields {
+  body_bits = Int(@width) - 1
+  first = bit_at(pattern, body_bits - 1)
+  length = run_length(pattern, body_bits, first)
+
+  // The rest comes after the run's closing bit. Exponent bits that don't fit count as zeros.
+  rest_bits = max(body_bits - length - 1, 0)
+  rest = low_bits(pattern, rest_bits) << max(Int(@exponent_bits) - rest_bits, 0)
+  fraction_bits = max(rest_bits - Int(@exponent_bits), 0)
+  Fields {
+    run: if first == 1 { length - 1 } else { -length },
+    exponent: rest >> fraction_bits,
+    fraction: low_bits(rest, fraction_bits),
+    fraction_bits,
+  }
+}
+
+// How many times a bit is repeated at the top of a pattern's lowest `count` bits.
+spec fn run_length(pattern: Int, count: Int, bit: Int) -> Int {
+  decreases count
+  claim 0 <= result <= max(count, 0)
+
+  if count <= 0 or bit_at(pattern, count - 1) != bit { return 0 }
+  1 + run_length(pattern, count - 1, bit)
+}
+
+spec fn bit_at(n: Int, at: Int) -> Int {
+  require at >= 0
+
+  (n >> at) & 1
+}
+
+spec fn low_bits(n: Int, count: Int) -> Int {
+  require count >= 0
+
+  n & ((1 << count) - 1)
+}
+
+// The example in README.md.
+pub proof fn example_is_ten(x: Number) {
+  require x.format == Format { width: 8, exponent_bits: 1 }, x.bits() == 0b0_110_1_010
+  claim x.value() == 10 * two_to(0)
+
+  unfold x.value()
+  prove run_length(0b0_110_1_010, 7, 1) == 2
+}

@@ -1,0 +1,85 @@
+// The proof that `decode` reads the layout in meaning.stet.
+
+part of tapered
+
+spec fn Magnitude.value(self) -> Int {
+  claim result > 0
+
+  @significand * two_to(@scale - point)
+}
+
+proof fn value_is_decoded(x: Number) {
+  require not x.is_error()
+  claim x.value()
+    == if x.word == 0 {
+      0
+    } else if x.word < 0 {
+      -x.magnitude().value()
+    } else {
+      x.magnitude().value()
+    }
+
+  unfold x.value()
+  bits_are_in_word(x.format, x.word)
+  if x.word != 0 {
+    decoding_reads_fields(x.format, x.word.abs(), x.bits().abs())
+  }
+}
+
+proof fn bits_are_in_word(format: Format, word: i32) {
+  require format.holds(word)
+
+  spec bits = Int(word) >> format.unused_bits()
+  claim Int(word) == bits << format.unused_bits() by bits
+  claim Int(word.abs()) == bits.abs() << format.unused_bits() by bits
+  claim bits.sign() == Int(word).sign() by bits
+  claim (bits == -(1 << (format.width - 1))) == (word == i32.min_value()) by bits
+}
+
+proof fn decoding_reads_fields(format: Format, word: u32, pattern: Int) {
+  require 0 < word < 1 << 31, 0 < pattern < 1 << 31, word == pattern << format.unused_bits()
+  claim decode(word, format.exponent_bits).value() == format.fields(pattern).value(format)
+
+  fields = format.fields(pattern)
+  decoded = decode(word, format.exponent_bits)
+  run_is_measured(format, word, pattern, Int(format.width) - 1)
+  fields_match(format, word, pattern)
+  two_to_shifts(decoded.scale - point, point - fields.fraction_bits)
+}
+
+spec fn run_of_word(word: u32) -> Int {
+  require 0 < word < 1 << 31
+
+  body = i32.wrap(word << 1)
+  (body ^ (body >> 31)).leading_zeros()
+}
+
+proof fn run_is_measured(format: Format, word: u32, pattern: Int, count: Int) {
+  require 0 < word < 1 << 31, 0 < pattern < 1 << 31, word == pattern << format.unused_bits()
+
+  spec end = Int(format.width) - 1 - run_of_word(word)
+  spec first = bit_at(pattern, Int(format.width) - 2)
+
+  require end <= count < format.width
+
+  claim run_length(pattern, count, first) == count - end
+
+  decreases count + 64
+
+  prove end >= 0 by bits
+  prove if count > 0 { (bit_at(pattern, count - 1) == first) == (count > end) } by bits
+  if count > end { run_is_measured(format, word, pattern, count - 1) }
+}
+
+proof fn fields_match(format: Format, word: u32, pattern: Int) {
+  require 0 < word < 1 << 31, 0 < pattern < 1 << 31, word == pattern << format.unused_bits()
+  require run_length(pattern, Int(format.width) - 1, bit_at(pattern, Int(format.width) - 2))
+    == run_of_word(word)
+
+  spec fields = format.fields(pattern)
+  spec decoded = decode(word, format.exponent_bits)
+  claim fields.fraction_bits <= point
+  claim decoded.scale == fields.run * (1 << Int(format.exponent_bits)) + fields.exponent by bits
+  claim decoded.significand
+    == ((1 << fields.fraction_bits) + fields.fraction) << (point - fields.fraction_bits) by bits
+}
