@@ -5,11 +5,21 @@ part of tapered
 
 pub fn Number.neg(self) -> Number {
   claim result.format == @format and result.bits() == if @is_error() { @bits() } else { -@bits() }
+  claim result.is_error() == @is_error() and result.value() == -@value()
 
-  if @is_error() { self } else { Number { format: @format, word: -@word } }
+  proof value_is_decoded(self)
+  if @is_error() { return self }
+
+  negated = Number { format: @format, word: -@word }
+  proof value_is_decoded(negated)
+  negated
 }
 
 pub fn Number.abs(self) -> Number {
+  claim result.format == @format and result.is_error() == @is_error()
+  claim result.value() == @value().abs()
+
+  proof value_is_decoded(self)
   if @word < 0 { @neg() } else { self }
 }
 

@@ -50,8 +50,14 @@ inline fn level(word: u32) -> Int {
 }
 
 inline fn Magnitude.to_float(self) -> F64 {
+  proved require @scale.abs() < float_bias
+  claim result.is_finite() and result > 0.0 and float_value(result) == @value()
+
   fraction = (@significand - (1 << point)) << (float_point - point)
-  F64.from_bits(u64(((@scale + float_bias) << float_point) + fraction))
+  bits = u64(((@scale + float_bias) << float_point) + fraction)
+  proof float_has_fields(bits, @scale + float_bias, fraction)
+  proof two_to_shifts(@scale - float_point, float_point - point)
+  F64.from_bits(bits)
 }
 
 // A magnitude that hasn't been rounded, which is (1 + fraction / 2^wide_point) * 2^scale. One that

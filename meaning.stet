@@ -85,3 +85,26 @@ pub proof fn example_is_ten(x: Number) {
   unfold x.value()
   prove run_length(0b0_110_1_010, 7, 1) == 2
 }
+
+// The exact value of a finite float, as IEEE 754 lays it out.
+pub spec fn float_value(x: F64) -> Int {
+  opaque
+
+  biased_scale = low_bits(Int(x.bits() >> 52), 11)
+  fraction = Int(x.bits() % (1 << 52))
+  size = if biased_scale == 0 {
+    fraction * two_to(-1074)
+  } else {
+    ((1 << 52) + fraction) * two_to(biased_scale - 1075)
+  }
+
+  if x < 0.0 { -size } else { size }
+}
+
+pub proof fn float_example() {
+  claim float_value(-10.0) == -10 * two_to(0)
+
+  unfold float_value(-10.0)
+  prove (-10.0).bits() == 0xc024_0000_0000_0000
+  two_to_shifts(-49, 49)
+}

@@ -23,6 +23,31 @@ pub proof fn error_sorts_first(x: Number) {
   claim x.format.error().bits() < x.bits() and x.format.error() < x
 }
 
+// The tests on a number agree with its pattern and its value.
+pub proof fn tests_follow_values(x: Number) {
+  claim x.is_error() == (x.bits() == -(1 << (x.format.width - 1)))
+  claim x.is_zero() == (not x.is_error() and x.value() == 0)
+  claim x.is_negative() == (not x.is_error() and x.value() < 0)
+  claim x.is_error() or x.sign() == x.value().sign()
+
+  bits_are_in_word(x.format, x.word)
+  value_is_decoded(x)
+}
+
+pub proof fn special_numbers(format: Format) {
+  spec max_scale = (format.width - 2) * (1 << Int(format.exponent_bits))
+  claim format.error().is_error() and format.zero().is_zero()
+  claim format.one().value() == two_to(0)
+  claim format.smallest().bits() == 1 and format.smallest().value() == two_to(-max_scale)
+  claim format.largest().bits() == (1 << (format.width - 1)) - 1
+    and format.largest().value() == two_to(max_scale)
+
+  extremes_decode(format)
+  power_has_value(format.one(), 0)
+  power_has_value(format.smallest(), -max_scale)
+  power_has_value(format.largest(), max_scale)
+}
+
 proof fn larger_word_is_larger(low: u32, high: u32, exponent_bits: ExponentBits) {
   require 0 < low < high < 1 << 31
   claim decode(low, exponent_bits).value() < decode(high, exponent_bits).value()

@@ -88,6 +88,7 @@ simd fn Format.worst_error(self, sample: [F64]) -> (RelativeError, Size) {
 
     original = float_magnitude(x)
     ratio = Ratio { rounded: decode(u32(@encode(original)), @exponent_bits), original }
+    proof decoded_scale_fits(self, u32(@encode(original)))
     estimate = ratio.rounded.to_float() / x.abs()
     if low_estimate < estimate < high_estimate { continue }
 

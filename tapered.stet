@@ -14,7 +14,7 @@ pub module
 import big { Nat }
 
 part accumulator, arithmetic, encoding, meaning, order, recommendation
-part proofs/decoding, proofs/powers
+part proofs/decoding, proofs/floats, proofs/powers
 
 pub const max_exponent_bits = 5
 
@@ -73,6 +73,9 @@ pub fn Format.largest(self) -> Number { Number { format: self, word: @word_of(@l
 
 // Takes a pattern as a signed integer, and returns none if it doesn't fit in the format's width.
 pub fn Format.from_bits(self, bits: Int) -> Number? {
+  claim (result is not none) == (-(1 << (@width - 1)) <= bits < 1 << (@width - 1))
+  claim if result is some(x) { x.format == self and x.bits() == bits }
+
   if bits < -@largest_bits() - 1 or bits > @largest_bits() { return none }
 
   Number { format: self, word: @word_of(bits) }
@@ -92,10 +95,21 @@ pub spec fn Number.sign(self) -> Int { Int(@word).sign() }
 
 // Returns the exact value, or NaN for the error value.
 pub fn Number.to_float(self) -> F64 {
+  claim if @is_error() {
+    result.is_nan()
+  } else {
+    result.is_finite() and float_value(result) == @value()
+  }
+
+  proof value_is_decoded(self)
+  proof unfold float_value(0.0)
   if @is_zero() { return 0.0 }
   if @is_error() { return F64.nan() }
 
-  @magnitude().to_float().copysign(F64(@word))
+  proof decoded_scale_fits(@format, @word.abs())
+  size = @magnitude().to_float()
+  proof sign_is_copied(size, @word)
+  size.copysign(F64(@word))
 }
 
 // Returns the nearest number, or the error value for a NaN or an infinity.

@@ -9,9 +9,8 @@ spec fn Magnitude.value(self) -> Int {
 }
 
 proof fn value_is_decoded(x: Number) {
-  require not x.is_error()
   claim x.value()
-    == if x.word == 0 {
+    == if x.is_zero() or x.is_error() {
       0
     } else if x.word < 0 {
       -x.magnitude().value()
@@ -21,7 +20,7 @@ proof fn value_is_decoded(x: Number) {
 
   unfold x.value()
   bits_are_in_word(x.format, x.word)
-  if x.word != 0 {
+  if not x.is_zero() and not x.is_error() {
     decoding_reads_fields(x.format, x.word.abs(), x.bits().abs())
   }
 }
@@ -82,4 +81,35 @@ proof fn fields_match(format: Format, word: u32, pattern: Int) {
   claim decoded.scale == fields.run * (1 << Int(format.exponent_bits)) + fields.exponent by bits
   claim decoded.significand
     == ((1 << fields.fraction_bits) + fields.fraction) << (point - fields.fraction_bits) by bits
+}
+
+proof fn decoded_scale_fits(format: Format, word: u32) {
+  require 0 < word < 1 << 31, format.holds(i32(word))
+
+  spec decoded = decode(word, format.exponent_bits)
+  claim decoded.scale.abs() <= format.max_scale() <= 960 by bits
+}
+
+proof fn extremes_decode(format: Format) {
+  spec low = format.smallest()
+  spec high = format.largest()
+  claim low.word > 0 and high.word > 0
+  claim format.one().magnitude() == Magnitude { scale: 0, significand: 1 << point }
+  claim low.magnitude().scale == -format.max_scale()
+      and low.magnitude().significand == 1 << point by {
+    cases format.width
+  }
+
+  claim high.magnitude().scale == format.max_scale()
+      and high.magnitude().significand == 1 << point by {
+    cases format.width
+  }
+}
+
+proof fn power_has_value(x: Number, scale: Int) {
+  require x.word > 0, x.magnitude().scale == scale, x.magnitude().significand == 1 << point
+  claim x.value() == two_to(scale)
+
+  value_is_decoded(x)
+  two_to_shifts(scale - point, point)
 }
