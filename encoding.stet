@@ -78,13 +78,21 @@ inline fn Unrounded.of(units: Int, exponent: Int) -> Unrounded {
 
 inline fn Unrounded.significand(self) -> Int { (1 << wide_point) + @fraction }
 
-// Takes a finite float that isn't zero.
 inline fn float_magnitude(x: F64) -> Unrounded {
+  proved require x.is_finite(), x != 0.0
+  claim result.value() == float_value(x).abs()
+
+  proof float_has_sign(x)
+  proof unfold float_value(x)
   biased_scale = Int((x.bits() >> float_point) & 0x7ff)
   fraction = Int(x.bits() & ((1 << float_point) - 1))
   is_subnormal = biased_scale == 0
-  if is_subnormal { return Unrounded.of(fraction, 1 - float_bias - float_point) }
+  if is_subnormal {
+    proof units_keep_their_value(fraction, 1 - float_bias - float_point)
+    return Unrounded.of(fraction, 1 - float_bias - float_point)
+  }
 
+  proof two_to_shifts(biased_scale - float_bias - wide_point, wide_point - float_point)
   Unrounded { scale: biased_scale - float_bias, fraction: fraction << (wide_point - float_point) }
 }
 
@@ -95,6 +103,7 @@ inline fn Format.max_scale(self) -> Int { (Int(@width) - 2) << Int(@exponent_bit
 inline fn Format.round(self, is_negative: Bool, exact: Unrounded) -> Number {
   claim result.format == self and not result.is_error()
   claim result.sign() == if is_negative { -1 } else { 1 }
+  claim @is_between_midpoints(Int(result.word).abs(), exact.place())
 
   word = @encode(exact)
   Number { format: self, word: if is_negative { -word } else { word } }
@@ -103,28 +112,49 @@ inline fn Format.round(self, is_negative: Bool, exact: Unrounded) -> Number {
 // Returns the word of the nearest positive number, or of the even pattern if two are as near.
 inline fn Format.encode(self, exact: Unrounded) -> i32 {
   claim result > 0 and @holds(result)
+  claim @is_between_midpoints(result, exact.place())
 
   exponent_bits = Int(@exponent_bits)
   run = exact.scale >> exponent_bits
   extra_run = max(run, -run - 1)      // The length of the run, less 1
   room = Int(@width) - 3 - extra_run  // The bits that are left after the run and its closing bit
   if room < 0 {
+    proof ends_are_nearest(self, exact)
     return if run < 0 { @smallest().word } else { @largest().word }
   }
 
-  // The tail is the exponent and then the fraction.
-  tail =
-    u64.wrap((exact.scale <<% wide_point) | exact.fraction) <<% (max_exponent_bits - exponent_bits)
+  tail = exact.tail(exponent_bits)
+  below = @truncate(run, extra_run, tail)
+  lost = tail <<% room
+  midpoint = midpoints[max(exponent_bits - room, 0)]
+  goes_up = lost > midpoint - u64(below & 1)
+  proof rounding_up_is_right(self, exact, below, goes_up)
+  @word_of(below + Int(goes_up))
+}
+
+// Returns what follows the run, which is the exponent and then the fraction, at the top of a u64.
+inline fn Unrounded.tail(self, exponent_bits: Int) -> u64 {
+  require 0 <= exponent_bits <= max_exponent_bits
+
+  u64.wrap((@scale <<% wide_point) | @fraction) <<% (max_exponent_bits - exponent_bits)
+}
+
+// Returns the pattern that has this run, and as much of the tail as fits.
+inline fn Format.truncate(self, run: Int, extra_run: Int, tail: u64) -> Int {
+  proved require extra_run == max(run, -run - 1), extra_run <= Int(@width) - 3
+  claim @has_next(result * @step())
+  claim level(u32(result * @step())) == kept_level(run, tail, @room(run))
 
   // The body starts with 10 or 01, and a signed shift repeats its first bit to make the run.
   start = Int.min_value() ^ ((run >> 63) & (3 <<% 62))
   body = (start | Int(tail >> 2)) >> extra_run
-  below = Int(u64.wrap(body) >> (65 - Int(@width)))
-  prove below > 0 by { cases @width }
+  prove Int(u64.wrap(body) >> 33) == first_word(run) + (Int(tail >> 35) >> extra_run) by {
+    cases run
+  }
 
-  lost = tail <<% room
-  midpoint = midpoints[max(exponent_bits - room, 0)]
-  @word_of(below + Int(lost > midpoint - u64(below & 1)))
+  pattern = Int(u64.wrap(body) >> (65 - Int(@width)))
+  proof truncating_keeps_level(self, run, tail, body, pattern)
+  pattern
 }
 
 // What the lost bits of a tail are when its value is halfway between two numbers, for each count of

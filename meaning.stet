@@ -29,6 +29,30 @@ pub spec fn Number.value(self) -> Int {
   }
 }
 
+// Whether a number is the right rounding of the exact answer numerator / denominator. It has the
+// answer's sign, so it's only zero if the answer is. No other nonzero number is nearer, and if one
+// is as near, this one has the even pattern.
+pub spec fn Number.is_rounding_of(self, numerator: Int, denominator: Int) -> Bool {
+  opaque
+
+  denominator > 0
+    and not @is_error()
+    and @value().sign() == numerator.sign()
+    and every other: Number {
+      if other.format == @format and other != self and other.value() != 0 {
+        @beats(
+          (@value() * denominator - numerator).abs(),
+          (other.value() * denominator - numerator).abs(),
+        )
+      }
+    }
+}
+
+// Whether a number wins with the first distance, against another that has the second.
+spec fn Number.beats(self, own: Int, other: Int) -> Bool {
+  own < other or (own == other and @bits() % 2 == 0)
+}
+
 // What a positive pattern has after its sign.
 spec data Fields { run: Int, exponent: Int, fraction: Int, fraction_bits: Int }
   where fraction_bits >= 0

@@ -79,6 +79,8 @@ fn find_smallest(errors: [RelativeError]) -> Size {
 // The worst error belongs to the highest or the lowest ratio of a rounded value to the original.
 // Ratios are cheap to compare, so only those two need big numbers.
 simd fn Format.worst_error(self, sample: [F64]) -> (RelativeError, Size) {
+  proved require every x in sample { x.is_finite() }
+
   var highest = no_change, highest_at = 0, lowest = no_change, lowest_at = 0
 
   // An estimate is a ratio that's been rounded once, so if two differ, they're in the right order.

@@ -14,7 +14,7 @@ pub module
 import big { Nat }
 
 part accumulator, arithmetic, encoding, meaning, order, recommendation
-part proofs/decoding, proofs/floats, proofs/powers
+part proofs/decoding, proofs/floats, proofs/midpoints, proofs/powers, proofs/rounding
 
 pub const max_exponent_bits = 5
 
@@ -117,9 +117,14 @@ pub fn Format.from_float(self, x: F64) -> Number {
   claim result.format == self
   claim result.is_error() == not x.is_finite()
   claim result.is_error() or result.sign() == if x < 0.0 { -1 } else if x > 0.0 { 1 } else { 0 }
+  claim result.is_error() or result.is_rounding_of(float_value(x), 1)
 
   if not x.is_finite() { return @error() }
+
+  proof float_has_sign(x)
+  proof zero_is_exact(self, 1)
   if x == 0.0 { return @zero() }
 
+  proof exact_magnitude_is_rounded(self, x < 0.0, float_magnitude(x))
   @round(x < 0.0, float_magnitude(x))
 }

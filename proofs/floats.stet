@@ -31,3 +31,12 @@ proof fn equal_floats_have_same_bits(x: F64, y: F64) {
   require x == y, y != 0.0
   claim x.bits() == y.bits()
 }
+
+proof fn float_has_sign(x: F64) {
+  require x.is_finite()
+  claim float_value(x).sign() == if x < 0.0 { -1 } else if x > 0.0 { 1 } else { 0 }
+
+  prove (x == 0.0) == ((x.bits() & 0x7fff_ffff_ffff_ffff) == 0)
+
+  unfold float_value(x)
+}
