@@ -28,10 +28,22 @@ pub fn Number.add(self, other: Number) -> Number {
   claim result.format == @format
   claim result.is_error() == (@is_error() or other.is_error())
   claim result.is_error() or result.sign() == (@bits() + other.bits()).sign()
+  claim result.is_error() or result.is_rounding_of(@value() + other.value(), 1)
 
   if @is_error() or other.is_error() { return @format.error() }
+
+  proof {
+    tests_follow_values(self)
+    tests_follow_values(other)
+    number_rounds_to_itself(self, 1)
+    number_rounds_to_itself(other, 1)
+    zero_is_exact(@format, 1)
+  }
+
   if @is_zero() { return other }
   if other.is_zero() { return self }
+
+  proof operands_compare(self, other)
   if @word == -other.word { return @format.zero() }
 
   // Patterns sort as their values do, so they show which operand is larger, and the sum's sign.
@@ -44,6 +56,15 @@ pub fn Number.add(self, other: Number) -> Number {
   aligned = shift_sticky(small.significand << guard_bits, min(large.scale - small.scale, 62))
   units = (large.significand << guard_bits)
     + if (@word ^ other.word) < 0 { -aligned } else { aligned }
+  proof sum_stands(large, small, (@word ^ other.word) < 0, units)
+  proof units_are_rounded(
+    @format,
+    is_negative,
+    units,
+    large.scale - point - guard_bits,
+    @value() + other.value(),
+    1,
+  )
   @format.round(is_negative, Unrounded.of(units, large.scale - point - guard_bits))
 }
 
@@ -59,6 +80,7 @@ pub fn Number.sub(self, other: Number) -> Number {
   claim result.format == @format
   claim result.is_error() == (@is_error() or other.is_error())
   claim result.is_error() or result.sign() == (@bits() - other.bits()).sign()
+  claim result.is_error() or result.is_rounding_of(@value() - other.value(), 1)
 
   @add(other.neg())
 }
@@ -68,14 +90,33 @@ pub fn Number.mul(self, other: Number) -> Number {
   claim result.format == @format
   claim result.is_error() == (@is_error() or other.is_error())
   claim result.is_error() or result.sign() == @sign() * other.sign()
+  claim result.is_error() or result.is_rounding_of(@value() * other.value(), two_to(0))
 
   if @is_error() or other.is_error() { return @format.error() }
+
+  proof {
+    tests_follow_values(self)
+    tests_follow_values(other)
+    zero_is_exact(@format, two_to(0))
+  }
+
   if @is_zero() or other.is_zero() { return @format.zero() }
 
   a = @magnitude()
   b = other.magnitude()
-  product = Unrounded.of(a.significand * b.significand, a.scale + b.scale - 2 * point)
-  @format.round((@word ^ other.word) < 0, product)
+  is_negative = (@word ^ other.word) < 0
+  units = a.significand * b.significand
+  exponent = a.scale + b.scale - 2 * point
+  proof magnitudes_multiply(self, other)
+  proof units_are_rounded(
+    @format,
+    is_negative,
+    units,
+    exponent,
+    @value() * other.value(),
+    two_to(0),
+  )
+  @format.round(is_negative, Unrounded.of(units, exponent))
 }
 
 // Dividing by zero gives the error value.
@@ -85,7 +126,18 @@ pub fn Number.div(self, divisor: Number) -> Number {
   claim result.is_error() == (@is_error() or divisor.is_error() or divisor.is_zero())
   claim result.is_error() or result.sign() == @sign() * divisor.sign()
 
+  // The divisor's sign moves to the numerator, since a denominator has to be positive.
+  spec numerator = @value() * two_to(0) * divisor.sign()
+  claim result.is_error() or result.is_rounding_of(numerator, divisor.value().abs())
+
   if @is_error() or divisor.is_error() or divisor.is_zero() { return @format.error() }
+
+  proof {
+    tests_follow_values(self)
+    tests_follow_values(divisor)
+    number_rounds_to_itself(self, divisor.value().abs())
+  }
+
   if @is_zero() { return self }
 
   // The quotient has at least 32 fraction bits, and then a sticky bit.
@@ -93,7 +145,15 @@ pub fn Number.div(self, divisor: Number) -> Number {
   b = divisor.magnitude()
   dividend = a.significand << 33
   units = 2 * (dividend / b.significand) + Int(dividend % b.significand != 0)
-  @format.round((@word ^ divisor.word) < 0, Unrounded.of(units, a.scale - b.scale - 34))
+  is_negative = (@word ^ divisor.word) < 0
+  exponent = a.scale - b.scale - 34
+  proof {
+    quotient_has_sign(self, divisor)
+    quotient_stands(a, b, units)
+    units_are_rounded(@format, is_negative, units, exponent, numerator, b.value())
+  }
+
+  @format.round(is_negative, Unrounded.of(units, exponent))
 }
 
 // The root of a negative number is the error value.

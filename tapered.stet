@@ -14,7 +14,8 @@ pub module
 import big { Nat }
 
 part accumulator, arithmetic, encoding, meaning, order, recommendation
-part proofs/decoding, proofs/floats, proofs/midpoints, proofs/powers, proofs/rounding
+part proofs/arithmetic, proofs/decoding, proofs/floats, proofs/midpoints, proofs/powers
+part proofs/rounding, proofs/sticky
 
 pub const max_exponent_bits = 5
 

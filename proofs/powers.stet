@@ -11,3 +11,20 @@ proof fn two_to_shifts(exponent: Int, count: Int) {
   power_of_sum(2, exponent - lowest_exponent, count)
   shift_is_power(count)
 }
+
+proof fn two_to_multiplies(a: Int, b: Int) {
+  require a >= lowest_exponent, b >= lowest_exponent, a + b >= lowest_exponent
+  claim two_to(a) * two_to(b) == two_to(a + b) * two_to(0)
+
+  unfold two_to(a)
+  unfold two_to(b)
+  unfold two_to(a + b)
+  unfold two_to(0)
+  power_of_sum(2, a - lowest_exponent, b - lowest_exponent)
+  power_of_sum(2, a + b - lowest_exponent, -lowest_exponent)
+}
+
+proof fn scaling_keeps_order(a: Int, b: Int, factor: Int) {
+  require factor > 0
+  claim (a < b) == (a * factor < b * factor) and (a == b) == (a * factor == b * factor)
+}

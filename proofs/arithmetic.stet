@@ -1,0 +1,148 @@
+// The proof that each operation hands its exact answer to the rounding.
+
+part of tapered
+
+proof fn operand_is_decoded(x: Number) {
+  require not x.is_zero(), not x.is_error()
+  claim x.value() == if x.word < 0 { -x.magnitude().value() } else { x.magnitude().value() }
+  claim x.magnitude().scale.abs() <= x.format.max_scale() <= 960
+
+  value_is_decoded(x)
+  decoded_scale_fits(x.format, x.word.abs())
+}
+
+proof fn magnitudes_multiply(x: Number, y: Number) {
+  require not x.is_zero(), not x.is_error(), not y.is_zero(), not y.is_error()
+
+  spec a = x.magnitude()
+  spec b = y.magnitude()
+  spec size = a.significand * b.significand * (two_to(a.scale + b.scale - 2 * point) * two_to(0))
+  claim size > 0 and x.value() * y.value() == if (x.word ^ y.word) < 0 { -size } else { size }
+  claim a.scale.abs() <= x.format.max_scale() <= 960
+    and b.scale.abs() <= y.format.max_scale() <= 960
+
+  operand_is_decoded(x)
+  operand_is_decoded(y)
+  two_to_multiplies(a.scale - point, b.scale - point)
+  prove a.value() * b.value() == size
+  prove ((x.word ^ y.word) < 0) == ((x.word < 0) != (y.word < 0))
+  cases x.word < 0, y.word < 0
+}
+
+proof fn quotient_has_sign(x: Number, y: Number) {
+  require not x.is_zero(), not x.is_error(), not y.is_zero(), not y.is_error()
+
+  spec size = x.magnitude().value() * two_to(0)
+  claim size > 0 and y.value().abs() == y.magnitude().value()
+  claim x.value() * two_to(0) * y.sign() == if (x.word ^ y.word) < 0 { -size } else { size }
+  claim x.magnitude().scale.abs() <= 960 and y.magnitude().scale.abs() <= 960
+
+  operand_is_decoded(x)
+  operand_is_decoded(y)
+  prove ((x.word ^ y.word) < 0) == ((x.word < 0) != (y.word < 0))
+  cases x.word < 0, y.word < 0
+}
+
+proof fn quotient_stands(a: Magnitude, b: Magnitude, units: Int) {
+  require a.scale.abs() <= 960, b.scale.abs() <= 960
+
+  spec dividend = a.significand << 33
+
+  require units == 2 * (dividend / b.significand) + Int(dividend % b.significand != 0)
+
+  claim 1 << 33 <= units < 1 << 36
+  claim stands_for(units, a.scale - b.scale - 34, a.value() * two_to(0), b.value())
+
+  exponent = a.scale - b.scale - 34
+  unit = two_to(exponent) * two_to(b.scale - point)
+  two_to_multiplies(exponent, b.scale - point)
+  two_to_shifts(a.scale - point - 34, 34)
+  prove a.value() * two_to(0) == 2 * dividend * unit
+  prove two_to(exponent) * b.value() == b.significand * unit
+  prove unit > 0
+  prove 1 << 32 <= dividend / b.significand < 1 << 34
+  if dividend % b.significand == 0 {
+    prove units * b.significand == 2 * dividend
+    prove units * (b.significand * unit) == 2 * dividend * unit
+  } else {
+    prove (units - 1) * b.significand < 2 * dividend < (units + 1) * b.significand
+    scaling_keeps_order((units - 1) * b.significand, 2 * dividend, unit)
+    scaling_keeps_order(2 * dividend, (units + 1) * b.significand, unit)
+  }
+}
+
+proof fn sum_stands(large: Magnitude, small: Magnitude, is_difference: Bool, units: Int) {
+  require small == large or small.precedes(large), not is_difference or small != large
+
+  spec gap = large.scale - small.scale
+  spec aligned = shift_sticky(small.significand << 29, min(gap, 62))
+
+  require units == (large.significand << 29) + if is_difference { -aligned } else { aligned }
+
+  spec total = large.value() + if is_difference { -small.value() } else { small.value() }
+  claim 0 < units < 2 << wide_point and total > 0
+  claim stands_for(units, large.scale - 58, total, 1)
+
+  unit = two_to(large.scale - 58)
+  fine = two_to(small.scale - 58)
+  shifted = small.significand << 29
+  two_to_shifts(large.scale - 58, 29)
+  two_to_shifts(small.scale - 58, 29)
+  two_to_shifts(small.scale - 58, gap)
+  aligning_sticks(small.significand, gap)
+  prove large.value() == (large.significand << 29) * unit and small.value() == shifted * fine
+  if small != large { scale_outweighs_significand(small, large) }
+  if aligned * (1 << gap) == shifted {
+    prove aligned * unit == small.value()
+  } else {
+    scaling_keeps_order((aligned - 1) * (1 << gap), shifted, fine)
+    scaling_keeps_order(shifted, (aligned + 1) * (1 << gap), fine)
+    prove (aligned - 1) * unit < small.value() < (aligned + 1) * unit
+  }
+
+  cases is_difference
+}
+
+proof fn aligning_sticks(significand: Significand, gap: Int) {
+  require 0 <= gap <= 8192
+
+  spec shifted = significand << 29
+  spec aligned = shift_sticky(shifted, min(gap, 62))
+  claim 0 < aligned <= shifted and (gap == 0 or aligned < 1 << 58)
+  claim aligned * (1 << gap) == shifted
+    or (aligned % 2 == 1
+      and aligned < 1 << 30
+      and (aligned - 1) * (1 << gap) < shifted < (aligned + 1) * (1 << gap))
+
+  if gap > 62 {
+    shift_of_sum(62, gap - 62)
+    prove aligned == 1
+  } else {
+    cases gap
+  }
+}
+
+// Patterns that cancel have values that do, and otherwise the larger one decides the sign.
+proof fn operands_compare(x: Number, y: Number) {
+  require x.format == y.format, not x.is_zero(), not x.is_error(), not y.is_zero(), not y.is_error()
+
+  spec large = decode(max(x.word.abs(), y.word.abs()), x.format.exponent_bits)
+  spec small = decode(min(x.word.abs(), y.word.abs()), x.format.exponent_bits)
+  spec total = large.value() + if (x.word ^ y.word) < 0 { -small.value() } else { small.value() }
+  claim x.value() + y.value() == if Int(x.word) + Int(y.word) < 0 { -total } else { total }
+  claim if x.word.abs() == y.word.abs() { small == large } else { small.precedes(large) }
+  claim large.scale.abs() <= 960
+
+  operand_is_decoded(x)
+  operand_is_decoded(y)
+  if x.word.abs() != y.word.abs() {
+    decoding_keeps_order(
+      min(x.word.abs(), y.word.abs()),
+      max(x.word.abs(), y.word.abs()),
+      x.format.exponent_bits,
+    )
+  }
+
+  prove ((x.word ^ y.word) < 0) == ((x.word < 0) != (y.word < 0))
+  cases x.word.abs() < y.word.abs(), x.word < 0, y.word < 0
+}
