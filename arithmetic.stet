@@ -161,8 +161,11 @@ pub fn Number.sqrt(self) -> Number {
   claim result.format == @format
   claim result.is_error() == (@is_error() or @is_negative())
   claim result.is_error() or result.sign() == @sign()
+  claim result.is_error() or result.is_root_of(@value())
 
   if @word < 0 { return @format.error() }
+
+  proof if @is_zero() { zero_is_its_root(self) }
   if @is_zero() { return self }
 
   // The root has 30 fraction bits, and then a sticky bit. Only the midpoints in a format's longest
@@ -171,5 +174,6 @@ pub fn Number.sqrt(self) -> Number {
   radicand = square.significand << (31 + (square.scale & 1))
   root = radicand.isqrt()
   units = 2 * root + Int(root * root != radicand)
+  proof root_is_rounded(self, root, units)
   @format.round(false, Unrounded.of(units, (square.scale >> 1) - 31))
 }

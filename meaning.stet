@@ -48,7 +48,25 @@ pub spec fn Number.is_rounding_of(self, numerator: Int, denominator: Int) -> Boo
     }
 }
 
-// Whether a number wins with the first distance, against another that has the second.
+// The same for the square root of a value that isn't negative. A root may not be a fraction, so
+// this compares squares: the root is on this number's side of the midpoint to any other.
+pub spec fn Number.is_root_of(self, square: Int) -> Bool {
+  opaque
+
+  twice_root_squared = 4 * square * two_to(0)
+  not @is_error() and @value().sign() == square.sign() and every other: Number {
+    if other.format == @format and other != self and other.value() > 0 {
+      twice_midpoint = @value() + other.value()
+      if @value() < other.value() {
+        @beats(twice_root_squared, twice_midpoint * twice_midpoint)
+      } else {
+        @beats(twice_midpoint * twice_midpoint, twice_root_squared)
+      }
+    }
+  }
+}
+
+// Whether a number's amount is less than another's, or as much with an even pattern.
 spec fn Number.beats(self, own: Int, other: Int) -> Bool {
   own < other or (own == other and @bits() % 2 == 0)
 }
