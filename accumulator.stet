@@ -9,8 +9,9 @@ const digit_bits = 1 << digit_shift
 const digits_per_slot = 4
 const digit_mask: i128 = (1 << digit_bits) - 1
 
-// A term adds less than 2^91 to a slot, so this many can't overflow one.
+// A term adds no more than `max_term` to a slot, so this many can't overflow one.
 const terms_between_carries = 1 << 32
+const max_term: i128 = 1 << 91
 
 // With these above the largest product's slot, the top digit has room for more than 2^100 terms.
 const spare_slots = 5
@@ -23,31 +24,60 @@ pub type Accumulator {
   terms_since_carry: Size = 0,
   has_error: Bool = false,
 }
+  claim @slots.size == @format.slot_count() and @terms_since_carry < terms_between_carries
+  claim every at, slot in @slots {
+    terms = if at < @slots.size - spare_slots { @terms_since_carry } else { 0 }
+    max(slot, -slot) <= (1 << digit_bits) + terms * max_term
+  }
+
+// What the register holds. It's in the units of a product of two values, so 1 is two_to(0) squared.
+pub spec fn Accumulator.sum(self) -> Int {
+  total(@slots, @slots.size, @format.register_exponent()) * two_to(0)
+}
+
+pub spec fn Accumulator.is_error(self) -> Bool { @has_error }
+
+fn Format.slot_count(self) -> Size { 4 * @max_scale() / digit_bits + 1 + spare_slots }
+
+// Bit 0 of the register is the last bit of the smallest product's significand.
+inline fn Format.register_exponent(self) -> Int { -2 * (@max_scale() + point) }
 
 // Starts at zero.
 pub fn Accumulator.new(format: Format) -> Accumulator {
-  Accumulator {
-    format,
-    slots: List.filled(4 * format.max_scale() / digit_bits + 1 + spare_slots, 0),
-  }
+  claim result.format == format and result.sum() == 0 and not result.is_error()
+
+  slots = List.filled(format.slot_count(), i128(0))
+  proof zeros_add_nothing(slots, 0, slots.size, format.register_exponent())
+  Accumulator { format, slots }
 }
 
 // Goes back to zero, and forgets any error.
 pub fn Accumulator.clear(edit self) {
+  claim @format == old @format and @sum() == 0 and not @is_error()
+
   @slots.fill(0)
+  proof zeros_add_nothing(@slots, 0, @slots.size, @format.register_exponent())
   @terms_since_carry = 0
   @has_error = false
 }
 
 pub fn Accumulator.add(edit self, x: Number) {
   require x.format == @format
+  claim @format == old @format and @is_error() == ((old self).is_error() or x.is_error())
+  claim @is_error() or @sum() == (old self).sum() + x.value() * two_to(0)
 
+  proof special_numbers(@format)
   @add_product(x, @format.one())
 }
 
 pub inline fn Accumulator.add_product(edit self, x: Number, y: Number) {
   require x.format == @format, y.format == @format
+  claim @format == old @format
+  claim @is_error() == ((old self).is_error() or x.is_error() or y.is_error())
+  claim @is_error() or @sum() == (old self).sum() + x.value() * y.value()
 
+  proof tests_follow_values(x)
+  proof tests_follow_values(y)
   if x.is_error() or y.is_error() {
     @has_error = true
     return
@@ -60,63 +90,177 @@ pub inline fn Accumulator.add_product(edit self, x: Number, y: Number) {
   product = a.significand * b.significand
   signed = if (x.word ^ y.word) < 0 { -product } else { product }
   position = a.scale + b.scale + 2 * @format.max_scale()
-  @slots[position >> digit_shift] += i128(signed) * (1 << (position & (digit_bits - 1)))
+  term = i128(signed) * (1 << (position & (digit_bits - 1)))
+  proof product_goes_in_slot(x, y, term)
+  @slots[position >> digit_shift] += term
+  proof one_slot_changes(
+    old @slots,
+    @slots,
+    position >> digit_shift,
+    @slots.size,
+    @format.register_exponent(),
+  )
 
   @terms_since_carry += 1
   if @terms_since_carry == terms_between_carries {
-    carry(edit @slots)
+    carry(edit @slots, proof_only(@format.register_exponent()))
+    if @slots[@slots.size - 1].abs() > 1 << digit_bits { register_is_full() }
     @terms_since_carry = 0
   }
 }
 
+fn register_is_full() -> never { panic("the sum is too large for the accumulator") }
+
 // Returns the number nearest to the sum so far. The sum stays exact, and can be added to again.
 pub fn Accumulator.round(self) -> Number {
-  claim result.format == @format and result.is_error() == @has_error
+  claim result.format == @format and result.is_error() == @is_error()
+  claim result.is_error() or result.is_rounding_of(@sum(), two_to(0))
 
   if @has_error { return @format.error() }
 
   // A short sum only touches a few of a wide register's slots.
-  first = @slots.find_where(slot => slot != 0) else return @format.zero()
-  last = @slots.find_last_where(slot => slot != 0) else never
-  var digits = copy @slots[first..min(last + digits_per_slot, @slots.size)]
-  carry(edit digits)
-  is_negative = digits[digits.size - 1] < 0
-  if is_negative {
-    for edit digit in digits { digit = -digit }
-    carry(edit digits)
+  proof zero_is_exact(@format, two_to(0))
+  first = @slots.find_where(slot => slot != 0) else {
+    proof zeros_add_nothing(@slots, 0, @slots.size, @format.register_exponent())
+    return @format.zero()
   }
 
-  top = digits.find_last_where(digit => digit != 0) else return @format.zero()
+  last = @slots.find_last_where(slot => slot != 0) else never
+  end = min(last + digits_per_slot, @slots.size)
+  var digits = copy @slots[first..end]
+  exponent = @format.register_exponent() + first * digit_bits
+  proof span_has_total(@slots, first, end, @format.register_exponent())
+  is_negative = take_sign(edit digits, proof_only(exponent))
 
-  // The top three digits have at least 65 bits, of which the first 60 are kept.
+  top = digits.find_last_where(digit => digit != 0) else {
+    proof zeros_add_nothing(digits, 0, digits.size, exponent)
+    return @format.zero()
+  }
+
+  proof zeros_add_nothing(digits, top + 1, digits.size, exponent)
+  (units, units_exponent) = leading_bits(digits, top, exponent)
+  proof total_is_rounded(
+    @format,
+    is_negative,
+    units,
+    units_exponent,
+    total(digits, top + 1, exponent),
+    @sum(),
+  )
+  @format.round(is_negative, Unrounded.of(units, units_exponent))
+}
+
+// Turns slots into the digits of their total's magnitude, and returns whether it was negative.
+inline fn take_sign(edit digits: [i128], exponent: ProofOnly<Int>) -> Bool {
+  proved require digits.size > 0, exponent >= lowest_exponent
+  proved require every at, slot in digits {
+    max(slot, -slot) <= if at < digits.size - 3 { 1 << 124 } else { 1 << 32 }
+  }
+
+  spec sum = total(old digits, old digits.size, exponent)
+  claim digits.size == old digits.size and result == (sum < 0)
+  claim total(digits, digits.size, exponent) == sum.abs()
+  claim every at in 0..digits.size - 1 { 0 <= digits[at] <= digit_mask }
+  claim 0 <= digits[digits.size - 1] < 1 << 34
+
+  carry(edit digits, exponent)
+  proof last_digit_has_sign(digits, exponent)
+  is_negative = digits[digits.size - 1] < 0
+  if is_negative {
+    spec before = digits
+    for edit digit in digits { digit = -digit }
+    proof negating_slots(before, digits, digits.size, exponent)
+    carry(edit digits, exponent)
+    proof last_digit_has_sign(digits, exponent)
+  }
+
+  is_negative
+}
+
+// Returns the first 60 bits of the digits up to `top`, with a sticky bit, and their exponent.
+inline fn leading_bits(digits: [i128], top: Size, exponent: Int) -> (Int, Int) {
+  proved require top < digits.size, 0 < digits[top] < 1 << 34
+  proved require every at in 0..top { 0 <= digits[at] <= digit_mask }
+  proved require -3000 <= exponent, exponent + top * digit_bits <= 3000
+  claim 0 < result.0 < 2 << wide_point and result.1.abs() <= 4000
+  claim total(digits, top + 1, exponent) > 0
+  claim stands_for(result.0, result.1, total(digits, top + 1, exponent), 1)
+
+  // The top three digits have at least 65 bits.
   var window: i128 = 0
   for at in reverse top - 2..=top {
     window = (window << digit_bits) | if at >= 0 { digits[at] } else { 0 }
   }
 
+  prove window == window_at(digits, top)
   extra_bits = Int(digits[top]).bit_width() + 2 * digit_bits - (wide_point + 1)
+  proof window_has_60_bits(window, Int(digits[top]), extra_bits)
   units = Int(window >> extra_bits)
   is_inexact =
     i128(units) << extra_bits != window or digits[..max(top - 2, 0)].any(digit => digit != 0)
 
-  // Bit 0 of the register is the last bit of the smallest product's significand.
-  exponent = (first + top - 2) * digit_bits + extra_bits - 2 * (@format.max_scale() + point)
-  @format.round(is_negative, Unrounded.of(units | Int(is_inexact), exponent))
+  window_exponent = exponent + (top - 2) * digit_bits
+  proof {
+    window_splits_total(digits, top, exponent)
+    digits_are_bounded(digits, max(top - 2, 0), exponent)
+    window_stands(
+      window,
+      total(digits, max(top - 2, 0), exponent),
+      window_exponent,
+      extra_bits,
+      units,
+      is_inexact,
+    )
+  }
+
+  (units | Int(is_inexact), window_exponent + extra_bits)
 }
 
 // Leaves one digit in each slot but the last, which gets the sign, without changing the total.
-fn carry(edit slots: [i128]) {
+fn carry(edit slots: [i128], exponent: ProofOnly<Int>) {
+  proved require slots.size > 0, exponent >= lowest_exponent
+  proved require every at, slot in slots {
+    max(slot, -slot) <= if at < slots.size - 3 { 1 << 124 } else { 1 << 34 }
+  }
+
+  claim slots.size == old slots.size
+  claim total(slots, slots.size, exponent) == total(old slots, slots.size, exponent)
+  claim every at in 0..slots.size - 1 { 0 <= slots[at] <= digit_mask }
+  claim -(1 << digit_bits) <= slots[slots.size - 1] - (old slots)[slots.size - 1] <= 1 << digit_bits
+
   for at in 1..slots.size {
+    spec carried = slots[at - 1] - (old slots)[at - 1]
+
+    invariant slots.size == old slots.size
+    invariant total(slots, slots.size, exponent) == total(old slots, slots.size, exponent)
+    invariant every i in 0..at - 1 { 0 <= slots[i] <= digit_mask }
+    invariant every i in at..slots.size { slots[i] == (old slots)[i] }
+    invariant max(carried, -carried)
+      <= if at == slots.size { 1 << 32 } else if at == slots.size - 1 { 1 << 62 } else { 1 << 93 }
+
+    spec before = slots
     slots[at] += slots[at - 1] >> digit_bits
+    spec between = slots
     slots[at - 1] &= digit_mask
+    proof carrying_keeps_total(before, between, slots, at, exponent)
   }
 }
 
 // Returns the sum of the products of two lists' numbers, rounded once.
 pub simd fn Format.dot(self, xs: [Number], ys: [Number]) -> Number {
   require xs.size == ys.size
+  claim result.format == self
+  claim result.is_error() == any i in 0..xs.size { xs[i].is_error() or ys[i].is_error() }
+  claim result.is_error() or result.is_rounding_of(exact_dot(xs, ys, xs.size), two_to(0))
 
   var sum = Accumulator.new(self)
-  for i, x in xs { sum.add_product(x, ys[i]) }
+  for i, x in xs {
+    invariant sum.format == self
+    invariant sum.is_error() == any k in 0..i { xs[k].is_error() or ys[k].is_error() }
+    invariant sum.is_error() or sum.sum() == exact_dot(xs, ys, i)
+
+    sum.add_product(x, ys[i])
+  }
+
   sum.round()
 }

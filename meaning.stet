@@ -71,6 +71,15 @@ spec fn Number.beats(self, own: Int, other: Int) -> Bool {
   own < other or (own == other and @bits() % 2 == 0)
 }
 
+// The sum of the first `count` products.
+pub spec fn exact_dot(xs: [Number], ys: [Number], count: Int) -> Int {
+  require count <= xs.size, count <= ys.size
+  decreases count
+
+  if count <= 0 { return 0 }
+  exact_dot(xs, ys, count - 1) + xs[count - 1].value() * ys[count - 1].value()
+}
+
 // What a positive pattern has after its sign.
 spec data Fields { run: Int, exponent: Int, fraction: Int, fraction_bits: Int }
   where fraction_bits >= 0

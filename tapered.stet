@@ -15,7 +15,7 @@ import big { Nat }
 
 part accumulator, arithmetic, encoding, meaning, order, recommendation
 part proofs/arithmetic, proofs/decoding, proofs/floats, proofs/midpoints, proofs/powers
-part proofs/roots, proofs/rounding, proofs/sticky
+part proofs/register, proofs/roots, proofs/rounding, proofs/sticky
 
 pub const max_exponent_bits = 5
 

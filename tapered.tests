@@ -1,4 +1,6 @@
 // These tests set up states that would take billions of calls to reach. The rest are in tests/.
+import sim
+import tasks
 
 test "carrying partway through a long sum doesn't change it" {
   format = Format { width: 32, exponent_bits: each(0, 5) }
@@ -21,7 +23,7 @@ test "2^100 of the largest product fit" {
     sum.add_product(huge, format.largest())
     for _ in 0..100 {
       for edit slot in sum.slots { slot *= 2 }
-      carry(edit sum.slots)
+      carry(edit sum.slots, proof_only(0))
     }
 
     expect sum.round() == huge
@@ -40,4 +42,19 @@ test "a slot that's as full as it can get rounds correctly" {
     total = x.to_float() * y.to_float() * F64(terms_between_carries - 1)
     expect sum.round() == format.from_float(total)
   }
+}
+
+test "a sum that outgrows the top digit panics at the next carry" {
+  sim.allow_panics(1)
+  format = Format { width: 16, exponent_bits: 1 }
+  sign: i128 = each(1, -1)
+  expect tasks.isolated(() => {
+    var sum = Accumulator {
+      ..Accumulator.new(format),
+      terms_since_carry: terms_between_carries - 1,
+    }
+
+    sum.slots[sum.slots.size - 1] = sign * (2 << digit_bits)
+    sum.add(format.one())
+  }) fails tasks.StopReport { .. }
 }

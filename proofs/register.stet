@@ -1,0 +1,245 @@
+// The proof that the accumulator's slots hold its exact sum.
+
+part of tapered
+
+// The value of the first `count` slots, if slot 0 counts in units of 2^exponent.
+spec fn total(slots: [i128], count: Int, exponent: Int) -> Int {
+  opaque
+
+  decreases count
+
+  if count <= 0 { return 0 }
+  total(slots, count - 1, exponent)
+    + slot_at(slots, count - 1) * two_to(exponent + digit_bits * (count - 1))
+}
+
+spec fn slot_at(slots: [i128], at: Int) -> Int {
+  if 0 <= at < slots.size { slots[at] } else { 0 }
+}
+
+proof fn same_slots_have_same_total(a: [i128], b: [i128], count: Int, exponent: Int) {
+  require count <= a.size, count <= b.size, every i in 0..count { a[i] == b[i] }
+  claim total(a, count, exponent) == total(b, count, exponent)
+  decreases count
+
+  unfold total(a, count, exponent)
+  unfold total(b, count, exponent)
+  if count > 0 { same_slots_have_same_total(a, b, count - 1, exponent) }
+}
+
+proof fn one_slot_changes(before: [i128], after: [i128], at: Int, count: Int, exponent: Int) {
+  require 0 <= at < count <= before.size, after.size == before.size
+  require every i in 0..before.size { i == at or after[i] == before[i] }
+  claim total(after, count, exponent)
+    == total(before, count, exponent)
+      + (after[at] - before[at]) * two_to(exponent + digit_bits * at)
+  decreases count
+
+  unfold total(before, count, exponent)
+  unfold total(after, count, exponent)
+  if at < count - 1 {
+    one_slot_changes(before, after, at, count - 1, exponent)
+  } else {
+    same_slots_have_same_total(before, after, at, exponent)
+  }
+}
+
+proof fn zeros_add_nothing(slots: [i128], from: Int, to: Int, exponent: Int) {
+  require 0 <= from <= to <= slots.size, every i in from..to { slots[i] == 0 }
+  claim total(slots, to, exponent) == total(slots, from, exponent)
+  claim total(slots, 0, exponent) == 0
+  decreases to
+
+  unfold total(slots, 0, exponent)
+  unfold total(slots, to, exponent)
+  if from < to { zeros_add_nothing(slots, from, to - 1, exponent) }
+}
+
+proof fn product_goes_in_slot(x: Number, y: Number, term: Int) {
+  require x.format == y.format, not x.is_zero(), not x.is_error(), not y.is_zero(), not y.is_error()
+
+  spec product = x.magnitude().significand * y.magnitude().significand
+  spec position = x.magnitude().scale + y.magnitude().scale + 2 * x.format.max_scale()
+
+  require term
+    == (if (x.word ^ y.word) < 0 { -product } else { product })
+      * (1 << (position & (digit_bits - 1)))
+
+  spec unit = two_to(x.format.register_exponent() + digit_bits * (position >> digit_shift))
+  claim 0 <= position <= 4 * x.format.max_scale() and term.abs() <= max_term
+  claim term * unit * two_to(0) == x.value() * y.value()
+
+  magnitudes_multiply(x, y)
+  prove 0 < product <= 1 << 60 and 0 < 1 << (position & (digit_bits - 1)) <= 1 << 31
+  two_to_shifts(
+    x.format.register_exponent() + digit_bits * (position >> digit_shift),
+    position & (digit_bits - 1),
+  )
+  prove two_to(x.magnitude().scale + y.magnitude().scale - 2 * point)
+    == (1 << (position & (digit_bits - 1))) * unit
+  cases (x.word ^ y.word) < 0
+}
+
+proof fn carrying_keeps_total(
+  before: [i128],
+  between: [i128],
+  after: [i128],
+  at: Int,
+  exponent: Int,
+) {
+  require 0 < at < before.size,
+    between.size == before.size,
+    after.size == before.size,
+    exponent >= lowest_exponent
+  require between == before.with_item_at(at, between[at]),
+    after == between.with_item_at(at - 1, after[at - 1])
+  require before[at - 1] - after[at - 1] == (between[at] - before[at]) * (1 << digit_bits)
+  claim total(after, after.size, exponent) == total(before, before.size, exponent)
+
+  one_slot_changes(before, between, at, before.size, exponent)
+  one_slot_changes(between, after, at - 1, before.size, exponent)
+  two_to_shifts(exponent + digit_bits * (at - 1), digit_bits)
+}
+
+proof fn span_has_total(slots: [i128], first: Int, end: Int, exponent: Int) {
+  require 0 <= first <= end <= slots.size
+  require every i in 0..first { slots[i] == 0 }, every i in end..slots.size { slots[i] == 0 }
+  claim total(slots, slots.size, exponent)
+    == total(slots[first..end], end - first, exponent + first * digit_bits)
+
+  zeros_add_nothing(slots, 0, first, exponent)
+  zeros_add_nothing(slots, end, slots.size, exponent)
+  total_splits(slots, slots[first..end], first, end - first, exponent)
+}
+
+proof fn total_splits(slots: [i128], span: [i128], first: Int, count: Int, exponent: Int) {
+  require 0 <= first, 0 <= count <= span.size, first + span.size <= slots.size
+  require span == slots[first..first + span.size]
+  claim total(slots, first + count, exponent)
+    == total(slots, first, exponent) + total(span, count, exponent + first * digit_bits)
+  decreases count
+
+  unfold total(slots, first + count, exponent)
+  unfold total(span, count, exponent + first * digit_bits)
+  if count > 0 { total_splits(slots, span, first, count - 1, exponent) }
+}
+
+proof fn negating_slots(before: [i128], after: [i128], count: Int, exponent: Int) {
+  require count <= before.size, count <= after.size, every i in 0..count { after[i] == -before[i] }
+  claim total(after, count, exponent) == -total(before, count, exponent)
+  decreases count
+
+  unfold total(before, count, exponent)
+  unfold total(after, count, exponent)
+  if count > 0 { negating_slots(before, after, count - 1, exponent) }
+}
+
+// Digits are worth less than one of the next, and are only worth nothing if they're all zeros.
+proof fn digits_are_bounded(digits: [i128], count: Int, exponent: Int) {
+  require 0 <= count <= digits.size, exponent >= lowest_exponent
+  require every i in 0..count { 0 <= digits[i] <= digit_mask }
+  claim 0 <= total(digits, count, exponent) < two_to(exponent + digit_bits * count)
+  claim (total(digits, count, exponent) == 0) == every i in 0..count { digits[i] == 0 }
+  claim count > 0 or total(digits, count, exponent) == 0
+  decreases count
+
+  unfold total(digits, count, exponent)
+  if count > 0 {
+    digits_are_bounded(digits, count - 1, exponent)
+    two_to_shifts(exponent + digit_bits * (count - 1), digit_bits)
+    unit = two_to(exponent + digit_bits * (count - 1))
+    scaling_keeps_order(0, digits[count - 1], unit)
+    scaling_keeps_order(digits[count - 1], digit_mask, unit)
+  }
+}
+
+proof fn last_digit_has_sign(digits: [i128], exponent: Int) {
+  require digits.size > 0, exponent >= lowest_exponent
+  require every i in 0..digits.size - 1 { 0 <= digits[i] <= digit_mask }
+  claim (total(digits, digits.size, exponent) < 0) == (digits[digits.size - 1] < 0)
+
+  unfold total(digits, digits.size, exponent)
+  digits_are_bounded(digits, digits.size - 1, exponent)
+}
+
+// Three digits, as one number.
+spec fn window_at(digits: [i128], top: Int) -> Int {
+  slot_at(digits, top) * (1 << 64) + slot_at(digits, top - 1) * (1 << 32) + slot_at(digits, top - 2)
+}
+
+proof fn window_splits_total(digits: [i128], top: Int, exponent: Int) {
+  require 0 <= top < digits.size, exponent >= -3000
+  claim total(digits, top + 1, exponent)
+    == window_at(digits, top) * two_to(exponent + (top - 2) * digit_bits)
+      + total(digits, max(top - 2, 0), exponent)
+
+  unfold total(digits, top + 1, exponent)
+  unfold total(digits, top, exponent)
+  unfold total(digits, top - 1, exponent)
+  unfold total(digits, 0, exponent)
+  two_to_shifts(exponent + (top - 2) * digit_bits, 32)
+  two_to_shifts(exponent + (top - 2) * digit_bits, 64)
+  cases top == 0, top == 1
+}
+
+proof fn window_has_60_bits(window: i128, top_digit: Int, extra_bits: Int) {
+  require 0 < top_digit < 1 << 34,
+    window >> 64 == top_digit,
+    extra_bits == top_digit.bit_width() + 4
+  claim 5 <= extra_bits <= 38 and 1 << wide_point <= window >> extra_bits < 2 << wide_point
+
+  prove 5 <= extra_bits <= 38
+
+  cases extra_bits
+}
+
+proof fn window_stands(
+  window: i128,
+  rest: Int,
+  exponent: Int,
+  extra_bits: Int,
+  units: Int,
+  is_inexact: Bool,
+) {
+  require exponent >= lowest_exponent, 0 <= rest < two_to(exponent), 5 <= extra_bits <= 38
+  require units == window >> extra_bits, 1 << wide_point <= units < 2 << wide_point
+  require is_inexact == (units * (1 << extra_bits) != window or rest != 0)
+
+  spec sum = window * two_to(exponent) + rest
+  claim sum > 0 and 0 < units | Int(is_inexact) < 2 << wide_point
+  claim stands_for(units | Int(is_inexact), exponent + extra_bits, sum, 1)
+
+  unit = two_to(exponent + extra_bits)
+  two_to_shifts(exponent, extra_bits)
+  prove units * (1 << extra_bits) <= window < (units + 1) * (1 << extra_bits) by {
+    cases extra_bits
+  }
+
+  scaling_keeps_order(units * (1 << extra_bits), window, two_to(exponent))
+  scaling_keeps_order(window + 1, (units + 1) * (1 << extra_bits), two_to(exponent))
+  prove units * unit <= sum < (units + 1) * unit and is_inexact == (units * unit != sum)
+  prove units | Int(is_inexact) == if is_inexact and units % 2 == 0 { units + 1 } else { units }
+  cases is_inexact, units % 2 == 0
+}
+
+proof fn total_is_rounded(
+  format: Format,
+  is_negative: Bool,
+  units: Int,
+  exponent: Int,
+  size: Int,
+  sum: Int,
+) {
+  require 0 < units < 2 << wide_point,
+    exponent.abs() <= 4000,
+    size > 0,
+    stands_for(units, exponent, size, 1)
+  require sum == (if is_negative { -size } else { size }) * two_to(0)
+  claim format.round(is_negative, Unrounded.of(units, exponent)).is_rounding_of(sum, two_to(0))
+
+  prove sum.abs() == size * two_to(0) and is_negative == (sum < 0)
+
+  scaling_keeps_order((units - 1) * two_to(exponent), size, two_to(0))
+  scaling_keeps_order(size, (units + 1) * two_to(exponent), two_to(0))
+  units_are_rounded(format, is_negative, units, exponent, sum, two_to(0))
+}
