@@ -31,11 +31,20 @@ pub type Accumulator {
   }
 
 // What the register holds. It's in the units of a product of two values, so 1 is two_to(0) squared.
-pub spec fn Accumulator.sum(self) -> Int {
-  total(@slots, @slots.size, @format.register_exponent()) * two_to(0)
+pub spec fn Accumulator.sum(self) -> Int { @format.sum_of(@slots) }
+
+spec fn Format.sum_of(self, slots: [i128]) -> Int {
+  total(slots, slots.size, @register_exponent()) * two_to(0)
 }
 
 pub spec fn Accumulator.is_error(self) -> Bool { @has_error }
+
+// The size of sum that always fits, which is 2^100 of the largest product.
+pub spec fn Format.capacity(self) -> Int {
+  opaque
+
+  (1 << 100) * (@largest().value() * @largest().value())
+}
 
 fn Format.slot_count(self) -> Size { 4 * @max_scale() / digit_bits + 1 + spare_slots }
 
@@ -44,6 +53,7 @@ inline fn Format.register_exponent(self) -> Int { -2 * (@max_scale() + point) }
 
 // Starts at zero.
 pub fn Accumulator.new(format: Format) -> Accumulator {
+  claim never panics
   claim result.format == format and result.sum() == 0 and not result.is_error()
 
   slots = List.filled(format.slot_count(), i128(0))
@@ -53,6 +63,7 @@ pub fn Accumulator.new(format: Format) -> Accumulator {
 
 // Goes back to zero, and forgets any error.
 pub fn Accumulator.clear(edit self) {
+  claim never panics
   claim @format == old @format and @sum() == 0 and not @is_error()
 
   @slots.fill(0)
@@ -63,8 +74,13 @@ pub fn Accumulator.clear(edit self) {
 
 pub fn Accumulator.add(edit self, x: Number) {
   require x.format == @format
+  claim never panics except [register_is_full]
+  claim before register_is_full() {
+    ((old self).sum() + x.value() * two_to(0)).abs() > x.format.capacity()
+  }
+
   claim @format == old @format and @is_error() == ((old self).is_error() or x.is_error())
-  claim @is_error() or @sum() == (old self).sum() + x.value() * two_to(0)
+  claim @sum() == (old self).sum() + x.value() * two_to(0)
 
   proof special_numbers(@format)
   @add_product(x, @format.one())
@@ -72,9 +88,14 @@ pub fn Accumulator.add(edit self, x: Number) {
 
 pub inline fn Accumulator.add_product(edit self, x: Number, y: Number) {
   require x.format == @format, y.format == @format
+  claim never panics except [register_is_full]
+  claim before register_is_full() {
+    ((old self).sum() + x.value() * y.value()).abs() > x.format.capacity()
+  }
+
   claim @format == old @format
   claim @is_error() == ((old self).is_error() or x.is_error() or y.is_error())
-  claim @is_error() or @sum() == (old self).sum() + x.value() * y.value()
+  claim @sum() == (old self).sum() + x.value() * y.value()
 
   proof tests_follow_values(x)
   proof tests_follow_values(y)
@@ -85,34 +106,61 @@ pub inline fn Accumulator.add_product(edit self, x: Number, y: Number) {
 
   if x.is_zero() or y.is_zero() { return }
 
+  deposit(edit @slots, @format, x, y)
+  @terms_since_carry += 1
+  if @terms_since_carry == terms_between_carries {
+    carry(edit @slots, proof_only(@format.register_exponent()))
+    if @format.overflows(@slots) { register_is_full() }
+    @terms_since_carry = 0
+  }
+}
+
+// Adds a nonzero product to the one slot that it belongs in.
+inline fn deposit(edit slots: [i128], format: Format, x: Number, y: Number) {
+  proved require x.format == format, y.format == format, not x.is_error(), not y.is_error()
+  proved require not x.is_zero(), not y.is_zero(), slots.size == format.slot_count()
+  proved require every slot in slots { max(slot, -slot) <= 1 << 124 }
+  claim slots.size == old slots.size
+  claim format.sum_of(slots) == format.sum_of(old slots) + x.value() * y.value()
+  claim every at, slot in slots {
+    change = slot - (old slots)[at]
+    max(change, -change) <= if at < slots.size - spare_slots { max_term } else { 0 }
+  }
+
   a = x.magnitude()
   b = y.magnitude()
   product = a.significand * b.significand
   signed = if (x.word ^ y.word) < 0 { -product } else { product }
-  position = a.scale + b.scale + 2 * @format.max_scale()
+  position = a.scale + b.scale + 2 * format.max_scale()
   term = i128(signed) * (1 << (position & (digit_bits - 1)))
   proof product_goes_in_slot(x, y, term)
-  @slots[position >> digit_shift] += term
+  slots[position >> digit_shift] += term
   proof one_slot_changes(
-    old @slots,
-    @slots,
+    old slots,
+    slots,
     position >> digit_shift,
-    @slots.size,
-    @format.register_exponent(),
+    slots.size,
+    format.register_exponent(),
   )
+}
 
-  @terms_since_carry += 1
-  if @terms_since_carry == terms_between_carries {
-    carry(edit @slots, proof_only(@format.register_exponent()))
-    if @slots[@slots.size - 1].abs() > 1 << digit_bits { register_is_full() }
-    @terms_since_carry = 0
-  }
+// Whether a carry has left more than a digit in the top slot.
+fn Format.overflows(self, slots: [i128]) -> Bool {
+  proved require slots.size == @slot_count()
+  proved require every at in 0..slots.size - 1 { 0 <= slots[at] <= digit_mask }
+  claim never panics
+  claim if result { @sum_of(slots).abs() > @capacity() }
+
+  is_full = not (-(1 << digit_bits) <= slots[slots.size - 1] <= 1 << digit_bits)
+  proof if is_full { full_is_over_capacity(self, slots) }
+  is_full
 }
 
 fn register_is_full() -> never { panic("the sum is too large for the accumulator") }
 
 // Returns the number nearest to the sum so far. The sum stays exact, and can be added to again.
 pub fn Accumulator.round(self) -> Number {
+  claim never panics
   claim result.format == @format and result.is_error() == @is_error()
   claim result.is_error() or result.is_rounding_of(@sum(), two_to(0))
 
@@ -249,6 +297,11 @@ fn carry(edit slots: [i128], exponent: ProofOnly<Int>) {
 // Returns the sum of the products of two lists' numbers, rounded once.
 pub simd fn Format.dot(self, xs: [Number], ys: [Number]) -> Number {
   require xs.size == ys.size
+  claim never panics except [formats_differ]
+  claim before formats_differ() {
+    any i in 0..xs.size { xs[i].format != self or ys[i].format != self }
+  }
+
   claim result.format == self
   claim result.is_error() == any i in 0..xs.size { xs[i].is_error() or ys[i].is_error() }
   claim result.is_error() or result.is_rounding_of(exact_dot(xs, ys, xs.size), two_to(0))
@@ -257,10 +310,18 @@ pub simd fn Format.dot(self, xs: [Number], ys: [Number]) -> Number {
   for i, x in xs {
     invariant sum.format == self
     invariant sum.is_error() == any k in 0..i { xs[k].is_error() or ys[k].is_error() }
-    invariant sum.is_error() or sum.sum() == exact_dot(xs, ys, i)
+    invariant sum.sum() == exact_dot(xs, ys, i)
+    invariant sum.sum().abs() <= i * (@largest().value() * @largest().value())
 
+    if x.format != self or ys[i].format != self { formats_differ() }
+    proof product_is_bounded(x, ys[i])
+    proof scaling_keeps_order(i + 1, 1 << 100, @largest().value() * @largest().value())
+    proof unfold @capacity()
+    prove (sum.sum() + x.value() * ys[i].value()).abs() <= @capacity()
     sum.add_product(x, ys[i])
   }
 
   sum.round()
 }
+
+fn formats_differ() -> never { panic("a number in the dot product has another format") }

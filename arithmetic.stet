@@ -4,6 +4,7 @@
 part of tapered
 
 pub fn Number.neg(self) -> Number {
+  claim never panics
   claim result.format == @format and result.bits() == if @is_error() { @bits() } else { -@bits() }
   claim result.is_error() == @is_error() and result.value() == -@value()
 
@@ -16,6 +17,7 @@ pub fn Number.neg(self) -> Number {
 }
 
 pub fn Number.abs(self) -> Number {
+  claim never panics
   claim result.format == @format and result.is_error() == @is_error()
   claim result.value() == @value().abs()
 
@@ -25,6 +27,7 @@ pub fn Number.abs(self) -> Number {
 
 pub fn Number.add(self, other: Number) -> Number {
   require @format == other.format
+  claim never panics
   claim result.format == @format
   claim result.is_error() == (@is_error() or other.is_error())
   claim result.is_error() or result.sign() == (@bits() + other.bits()).sign()
@@ -77,6 +80,7 @@ inline fn shift_sticky(n: Int, count: Int) -> Int {
 
 pub fn Number.sub(self, other: Number) -> Number {
   require @format == other.format
+  claim never panics
   claim result.format == @format
   claim result.is_error() == (@is_error() or other.is_error())
   claim result.is_error() or result.sign() == (@bits() - other.bits()).sign()
@@ -87,6 +91,7 @@ pub fn Number.sub(self, other: Number) -> Number {
 
 pub fn Number.mul(self, other: Number) -> Number {
   require @format == other.format
+  claim never panics
   claim result.format == @format
   claim result.is_error() == (@is_error() or other.is_error())
   claim result.is_error() or result.sign() == @sign() * other.sign()
@@ -122,6 +127,7 @@ pub fn Number.mul(self, other: Number) -> Number {
 // Dividing by zero gives the error value.
 pub fn Number.div(self, divisor: Number) -> Number {
   require @format == divisor.format
+  claim never panics
   claim result.format == @format
   claim result.is_error() == (@is_error() or divisor.is_error() or divisor.is_zero())
   claim result.is_error() or result.sign() == @sign() * divisor.sign()
@@ -158,6 +164,7 @@ pub fn Number.div(self, divisor: Number) -> Number {
 
 // The root of a negative number is the error value.
 pub fn Number.sqrt(self) -> Number {
+  claim never panics
   claim result.format == @format
   claim result.is_error() == (@is_error() or @is_negative())
   claim result.is_error() or result.sign() == @sign()

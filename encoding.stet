@@ -142,7 +142,7 @@ inline fn Unrounded.tail(self, exponent_bits: Int) -> u64 {
 // Returns the pattern that has this run, and as much of the tail as fits.
 inline fn Format.truncate(self, run: Int, extra_run: Int, tail: u64) -> Int {
   proved require extra_run == max(run, -run - 1), extra_run <= Int(@width) - 3
-  claim @has_next(result * @step())
+  claim 0 < result < @largest_bits() and @has_next(result * @step())
   claim level(u32(result * @step())) == kept_level(run, tail, @room(run))
 
   // The body starts with 10 or 01, and a signed shift repeats its first bit to make the run.

@@ -16,7 +16,7 @@ pub spec fn two_to(exponent: Int) -> Int {
   Int(2).power(exponent - lowest_exponent)
 }
 
-// The exact value of any number but the error value.
+// The exact value of a number. The error value has none, and counts as 0.
 pub spec fn Number.value(self) -> Int {
   opaque
 

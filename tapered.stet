@@ -11,6 +11,8 @@
 
 pub module
 
+must only panic explicitly
+
 import big { Nat }
 
 part accumulator, arithmetic, encoding, meaning, order, recommendation
@@ -55,6 +57,8 @@ spec fn Format.holds(self, word: i32) -> Bool { (Int(word) & ((1 << @unused_bits
 fn Format.largest_bits(self) -> Int { Int(i32.max_value()) >> @unused_bits() }
 
 inline fn Format.word_of(self, bits: Int) -> i32 {
+  require -@largest_bits() - 1 <= bits <= @largest_bits()
+  claim never panics
   claim @holds(result) and Int(result) >> @unused_bits() == bits
 
   i32(bits << @unused_bits())
@@ -74,6 +78,7 @@ pub fn Format.largest(self) -> Number { Number { format: self, word: @word_of(@l
 
 // Takes a pattern as a signed integer, and returns none if it doesn't fit in the format's width.
 pub fn Format.from_bits(self, bits: Int) -> Number? {
+  claim never panics
   claim (result is not none) == (-(1 << (@width - 1)) <= bits < 1 << (@width - 1))
   claim if result is some(x) { x.format == self and x.bits() == bits }
 
@@ -96,6 +101,7 @@ pub spec fn Number.sign(self) -> Int { Int(@word).sign() }
 
 // Returns the exact value, or NaN for the error value.
 pub fn Number.to_float(self) -> F64 {
+  claim never panics
   claim if @is_error() {
     result.is_nan()
   } else {
@@ -115,6 +121,7 @@ pub fn Number.to_float(self) -> F64 {
 
 // Returns the nearest number, or the error value for a NaN or an infinity.
 pub fn Format.from_float(self, x: F64) -> Number {
+  claim never panics
   claim result.format == self
   claim result.is_error() == not x.is_finite()
   claim result.is_error() or result.sign() == if x < 0.0 { -1 } else if x > 0.0 { 1 } else { 0 }

@@ -243,3 +243,56 @@ proof fn total_is_rounded(
   scaling_keeps_order(size, (units + 1) * two_to(exponent), two_to(0))
   units_are_rounded(format, is_negative, units, exponent, sum, two_to(0))
 }
+
+proof fn full_is_over_capacity(format: Format, slots: [i128]) {
+  require slots.size == format.slot_count()
+  require every i in 0..slots.size - 1 { 0 <= slots[i] <= digit_mask }
+  require max(slots[slots.size - 1], -slots[slots.size - 1]) > 1 << digit_bits
+
+  spec exponent = format.register_exponent()
+  claim (total(slots, slots.size, exponent) * two_to(0)).abs() > format.capacity()
+
+  top_exponent = exponent + digit_bits * (slots.size - 1)
+  product_exponent = 2 * format.max_scale()
+  size = total(slots, slots.size, exponent).abs()
+  unfold total(slots, slots.size, exponent)
+  digits_are_bounded(slots, slots.size - 1, exponent)
+  prove size >= (1 << digit_bits) * two_to(top_exponent) by { cases slots[slots.size - 1] > 0 }
+
+  prove 0 <= format.max_scale() <= 960 and top_exponent >= product_exponent + 69
+  two_to_shifts(product_exponent, 69)
+  two_to_shifts(product_exponent + 69, top_exponent - product_exponent - 69)
+  prove size > (1 << 100) * two_to(product_exponent)
+
+  special_numbers(format)
+  unfold format.capacity()
+  two_to_multiplies(format.max_scale(), format.max_scale())
+  scaling_keeps_order((1 << 100) * two_to(product_exponent), size, two_to(0))
+  cases total(slots, slots.size, exponent) > 0
+}
+
+proof fn product_is_bounded(x: Number, y: Number) {
+  require x.format == y.format
+
+  spec largest = x.format.largest().value()
+  claim largest > 0 and (x.value() * y.value()).abs() <= largest * largest
+
+  value_is_bounded(x)
+  value_is_bounded(y)
+  cases x.value() < 0, y.value() < 0
+}
+
+proof fn value_is_bounded(x: Number) {
+  claim 0 < x.format.largest().value() and x.value().abs() <= x.format.largest().value()
+
+  largest = x.format.largest()
+  value_is_decoded(x)
+  value_is_decoded(largest)
+  prove largest.word > 0 and (x.is_error() or x.word.abs() <= largest.word) by {
+    cases x.format.width
+  }
+
+  if not x.is_zero() and not x.is_error() {
+    words_sort_as_values(x.format, x.word.abs(), largest.word)
+  }
+}
