@@ -1,5 +1,6 @@
 // What the claims mean by a value. It follows README.md, and uses none of the code that it judges,
-// apart from `Number.bits`. None of this is compiled.
+// apart from `Number.bits`, and `from_float` to say what a sample's values round to. None of this
+// is compiled.
 
 part of tapered
 
@@ -158,4 +159,44 @@ pub proof fn float_example() {
   unfold float_value(-10.0)
   prove (-10.0).bits() == 0xc024_0000_0000_0000
   two_to_shifts(-49, 49)
+}
+
+pub spec data Fraction { numerator: Int, denominator: Int } where numerator >= 0 and denominator > 0
+
+pub spec fn Fraction.is_at_most(self, other: Fraction) -> Bool {
+  opaque
+
+  @numerator * other.denominator <= other.numerator * @denominator
+}
+
+pub spec fn Fraction.equals(self, other: Fraction) -> Bool {
+  @is_at_most(other) and other.is_at_most(self)
+}
+
+// Whether a float is what `divide_to_float` makes of this fraction, or infinity if that overflows.
+pub spec fn Fraction.is_reported_as(self, reported: F64) -> Bool {
+  opaque
+
+  any top: Integer {
+    any bottom: Integer {
+      top.value() >= 0
+        and bottom.value() > 0
+        and @equals(Fraction { numerator: top.value(), denominator: bottom.value() })
+        and identical(reported, top.divide_to_float(bottom) else F64.infinity())
+    }
+  }
+}
+
+// The relative error |rounded - value| / |value|. A zero has none.
+pub spec fn Format.error_on(self, x: F64) -> Fraction {
+  opaque
+
+  value = float_value(x)
+  if value == 0 { return Fraction { numerator: 0, denominator: 1 } }
+  Fraction { numerator: (@from_float(x).value() - value).abs(), denominator: value.abs() }
+}
+
+// Whether no value in a sample has a larger error than the one at this position.
+pub spec fn Format.is_worst_at(self, sample: [F64], at: Int) -> Bool {
+  0 <= at < sample.size and every x in sample { @error_on(x).is_at_most(@error_on(sample[at])) }
 }

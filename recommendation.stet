@@ -9,6 +9,19 @@ part of tapered
 // `worst_at` is the position of a value that has it. A zero has no error.
 pub data Measurement { format: Format, worst_error: F64, worst_at: Size }
 
+// Whether this is a true measurement of one setting on a sample.
+pub spec fn Measurement.is_of(self, width: Int, exponent_bits: Int, sample: [F64]) -> Bool {
+  @format.width == width
+    and @format.exponent_bits == exponent_bits
+    and @format.is_worst_at(sample, @worst_at)
+    and @error(sample).is_reported_as(@worst_error)
+}
+
+// The exact error of the value that it names.
+pub spec fn Measurement.error(self, sample: [F64]) -> Fraction {
+  @format.error_on(sample.get(@worst_at) else 0.0)
+}
+
 // There's a measurement for each setting, in order from 0 exponent bits.
 pub data Recommendation { format: Format, measurements: List<Measurement> }
 
@@ -26,11 +39,33 @@ SampleError is Shown {
 // Recommends the format of this width that has the smallest worst relative error on the sample. Of
 // several that tie, it's the one with the fewest exponent bits.
 pub fn recommend(width: Width, sample: [F64]) -> Recommendation fails SampleError {
+  claim never panics except ["deep recursion"]
   claim fails == (sample.is_empty() or sample.any(x => not x.is_finite()))
+
+  // Each setting's measurement has a value that it rounds worst, and reports that value's error.
   claim if succeeds {
-    result.format.width == width and every other: Format {
+    result.measurements.size == max_exponent_bits + 1
+      and every bits, measured in result.measurements { measured.is_of(width, bits, sample) }
+  }
+
+  // No setting's worst error is smaller, and with fewer exponent bits it's larger.
+  claim if succeeds {
+    chosen = Int(result.format.exponent_bits)
+    result.format.width == width and every bits, measured in result.measurements {
+      best = result.measurements[chosen].error(sample)
+      best.is_at_most(measured.error(sample))
+        and (bits >= chosen or not measured.error(sample).is_at_most(best))
+    }
+  }
+
+  // Whatever was measured, any format of this width rounds some value at least as badly as the
+  // recommended one rounds any.
+  claim if succeeds {
+    every other: Format {
       if other.width == width {
-        result.format.worst_error(sample).0.is_at_most(other.worst_error(sample).0)
+        any bad in sample {
+          every x in sample { result.format.error_on(x).is_at_most(other.error_on(bad)) }
+        }
       }
     }
   }
@@ -43,32 +78,46 @@ pub fn recommend(width: Width, sample: [F64]) -> Recommendation fails SampleErro
     // Each setting so far has its measurement and its exact error, at its own position.
     invariant measurements.size == exponent_bits and errors.size == exponent_bits
     invariant every bits in 0..exponent_bits {
-      measurements[bits].format == Format { width, exponent_bits: u8(bits) }
-        and errors[bits] == measurements[bits].format.worst_error(sample).0
+      measurements[bits].is_of(width, bits, sample)
+        and errors[bits].value().equals(measurements[bits].error(sample))
     }
 
     format = Format { width, exponent_bits: u8(exponent_bits) }
     (error, worst_at) = format.worst_error(sample)
-    measurements.push(Measurement { format, worst_error: error.to_float(), worst_at })
+    worst_error = error.to_float()
+    proof equal_errors_report_alike(error.value(), format.error_on(sample[worst_at]), worst_error)
+    measurements.push(Measurement { format, worst_error, worst_at })
     errors.push(error)
   }
 
-  // So every format of this width has been measured.
+  best = find_smallest(errors)
   prove every other: Format {
-    if other.width == width { errors[other.exponent_bits] == other.worst_error(sample).0 }
+    if other.width == width {
+      any bad in sample {
+        every x in sample {
+          measurements[best].format.error_on(x).is_at_most(other.error_on(bad))
+        }
+      }
+    }
+  } by {
+    least_worst_is_best(measurements[best], measurements[other.exponent_bits], sample)
   }
 
-  Recommendation { format: measurements[find_smallest(errors)].format, measurements }
+  Recommendation { format: measurements[best].format, measurements }
 }
 
 fn find_smallest(errors: [RelativeError]) -> Size {
   require not errors.is_empty()
-  claim result < errors.size and every error in errors { errors[result].is_at_most(error) }
+  claim result < errors.size
+  claim every error in errors { errors[result].value().is_at_most(error.value()) }
+  claim every i in 0..result { not errors[i].value().is_at_most(errors[result].value()) }
 
   var best = 0
   for at, error in errors {
-    // No error so far is below the best one.
-    invariant every i in 0..at { errors[best].is_at_most(errors[i]) }
+    // No error so far is below the best one, and each one before it is above it.
+    invariant 0 <= best <= at and best < errors.size
+    invariant every i in 0..at { errors[best].value().is_at_most(errors[i].value()) }
+    invariant every i in 0..best { not errors[i].value().is_at_most(errors[best].value()) }
 
     if error.is_below(errors[best]) { best = at }
   }
@@ -76,31 +125,71 @@ fn find_smallest(errors: [RelativeError]) -> Size {
   best
 }
 
-// The worst error belongs to the highest or the lowest ratio of a rounded value to the original.
-// Ratios are cheap to compare, so only those two need big numbers.
+// Returns the largest error in the sample, and the position of a value that has it.
+//
+// That belongs to the highest or the lowest ratio of a rounded value to the original. Ratios are
+// cheap to compare, so only those two need big numbers.
 simd fn Format.worst_error(self, sample: [F64]) -> (RelativeError, Size) {
-  proved require every x in sample { x.is_finite() }
+  proved require not sample.is_empty(), every x in sample { x.is_finite() }
+  claim @is_worst_at(sample, result.1)
+  claim result.0.value().equals(@error_on(sample[result.1]))
 
   var highest = no_change, highest_at = 0, lowest = no_change, lowest_at = 0
 
-  // An estimate is a ratio that's been rounded once, so if two differ, they're in the right order.
-  var high_estimate = 1.0, low_estimate = 1.0
+  // This is the worst of the ratios that are near 1.
+  var worst_near = no_change
+  proof no_change_is_least(@error_on(sample[0]))
   for at, x in sample {
-    if x == 0.0 { continue }
+    invariant 0 <= highest_at < sample.size and 0 <= lowest_at < sample.size
+    invariant highest.is_at_least(no_change) and no_change.is_at_least(lowest)
+    invariant highest.exact_error().is_at_most(@error_on(sample[highest_at]))
+    invariant lowest.exact_error().is_at_most(@error_on(sample[lowest_at]))
+    invariant worst_near.is_near() and is_covered(worst_near.exact_error(), lowest, highest)
+    invariant every i in 0..at { is_covered(@error_on(sample[i]), lowest, highest) }
+
+    if x == 0.0 {
+      proof zero_has_no_error(self, x, highest.exact_error())
+      continue
+    }
 
     original = float_magnitude(x)
     ratio = Ratio { rounded: decode(u32(@encode(original)), @exponent_bits), original }
-    proof decoded_scale_fits(self, u32(@encode(original)))
-    estimate = ratio.rounded.to_float() / x.abs()
-    if low_estimate < estimate < high_estimate { continue }
+    proof ratio_has_error(self, x, ratio)
 
-    if ratio.is_above(highest) { (highest, highest_at, high_estimate) = (ratio, at, estimate) }
-    if lowest.is_above(ratio) { (lowest, lowest_at, low_estimate) = (ratio, at, estimate) }
+    // Two cheap tests rule out nearly every value.
+    if lowest.gap() + 1 < ratio.gap() < highest.gap() - 1 {
+      proof gaps_decide(lowest, ratio, highest)
+      continue
+    }
+
+    if ratio.is_near() {
+      if ratio.is_closer(worst_near) {
+        proof less_is_covered(ratio.exact_error(), worst_near.exact_error(), lowest, highest)
+        continue
+      }
+    }
+
+    spec (old_lowest, old_highest) = (lowest, highest)
+    if ratio.is_above(highest) { (highest, highest_at) = (ratio, at) }
+    if lowest.is_above(ratio) { (lowest, lowest_at) = (ratio, at) }
+    proof widening_covers(old_lowest, old_highest, ratio, lowest, highest)
+    prove every i in 0..at { is_covered(@error_on(sample[i]), lowest, highest) } by {
+      cover_widens(@error_on(sample[i]), old_lowest, old_highest, lowest, highest)
+    }
+
+    proof cover_widens(worst_near.exact_error(), old_lowest, old_highest, lowest, highest)
+    if ratio.is_near() { worst_near = ratio }
   }
 
   over = highest.error()
   under = lowest.error()
-  if over.is_below(under) { (under, lowest_at) } else { (over, highest_at) }
+  if over.is_below(under) {
+    proof cover_is_worst(self, sample, lowest, highest, under.value(), over.value(), lowest_at)
+    (under, lowest_at)
+  } else {
+    proof cover_is_worst(self, sample, highest, lowest, over.value(), under.value(), highest_at)
+    (over, highest_at)
+  }
 }
 
 // The exact quotient rounded / original.
@@ -111,38 +200,67 @@ const no_change = Ratio {
   original: Unrounded { scale: 0, fraction: 0 },
 }
 
+// A ratio is within a factor of 2 of 2^gap.
+inline fn Ratio.gap(self) -> Int { @rounded.scale - @original.scale }
+
 inline fn Ratio.is_above(self, other: Ratio) -> Bool {
-  left = i128(@rounded.significand) * other.original.significand()
-  right = i128(other.rounded.significand) * @original.significand()
+  claim result == not other.is_at_least(self)
 
   // Neither product can be four times the other, so a larger gap decides as a gap of 2 does.
-  gap = (@rounded.scale - @original.scale) - (other.rounded.scale - other.original.scale)
-  left << (2 + gap.clamp(-2, 2)) > right << 2
+  shift = 2 + (@gap() - other.gap()).clamp(-2, 2)
+  left = i128(@rounded.significand) * other.original.significand()
+  right = i128(other.rounded.significand) * @original.significand()
+  proof cross_products_compare(self, other, shift)
+  prove left == cross(self, other) and right == cross(other, self)
+  left << shift > right << 2
+}
+
+// Whether rounding stayed in the original's scale, or went up to the next.
+inline fn Ratio.is_near(self) -> Bool { 0 <= @gap() <= 1 }
+
+// How far a near ratio's rounded value is from the original, in the original's last bit.
+inline fn Ratio.miss(self) -> Int {
+  require @is_near()
+
+  ((@rounded.significand << (wide_point - point + @gap())) - @original.significand()).abs()
+}
+
+// Whether one near ratio has a smaller error than another.
+inline fn Ratio.is_closer(self, other: Ratio) -> Bool {
+  require @is_near(), other.is_near()
+  claim if result { @exact_error().is_at_most(other.exact_error()) }
+
+  proof misses_compare(self, other)
+  i128(@miss()) * other.original.significand() < i128(other.miss()) * @original.significand()
 }
 
 fn Ratio.error(self) -> RelativeError {
-  gap = (@rounded.scale - point) - (@original.scale - wide_point)
+  claim result.value().equals(@exact_error())
+
+  gap = @gap() + wide_point - point
   rounded = Nat.from_u64(u64(@rounded.significand)).shl(max(gap, 0))
   original = Nat.from_u64(u64(@original.significand())).shl(max(-gap, 0))
+  proof aligning_keeps_error(self, rounded.value(), original.value())
   RelativeError { difference: rounded.to_integer().sub(original.to_integer()).magnitude, original }
 }
 
 // The exact quotient difference / original.
 type RelativeError { difference: Nat, original: Nat } where not original.is_zero()
 
-spec fn RelativeError.is_at_most(self, other: RelativeError) -> Bool {
-  opaque
-
-  @difference.value() * other.original.value() <= other.difference.value() * @original.value()
+spec fn RelativeError.value(self) -> Fraction {
+  Fraction { numerator: @difference.value(), denominator: @original.value() }
 }
 
 fn RelativeError.is_below(self, other: RelativeError) -> Bool {
-  claim result == not other.is_at_most(self)
+  claim result == not other.value().is_at_most(@value())
 
+  proof unfold other.value().is_at_most(@value())
   @difference.mul(other.original).compare(other.difference.mul(@original)) < 0
 }
 
 // The error of a value that's far below the smallest number can be too large for an F64.
 fn RelativeError.to_float(self) -> F64 {
+  claim @value().is_reported_as(result)
+
   @difference.to_integer().divide_to_float(@original.to_integer()) else F64.infinity()
 }

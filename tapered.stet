@@ -13,10 +13,15 @@ pub module
 
 must only panic explicitly
 
-import big { Nat }
+import big { Integer, Nat }
 
 part accumulator, arithmetic, encoding, meaning, order, recommendation
-part proofs/arithmetic, proofs/decoding, proofs/floats, proofs/midpoints, proofs/powers
+part proofs/arithmetic
+part proofs/decoding
+part proofs/errors
+part proofs/floats
+part proofs/midpoints
+part proofs/powers
 part proofs/register, proofs/roots, proofs/rounding, proofs/sticky
 
 pub const max_exponent_bits = 5
@@ -57,7 +62,7 @@ spec fn Format.holds(self, word: i32) -> Bool { (Int(word) & ((1 << @unused_bits
 fn Format.largest_bits(self) -> Int { Int(i32.max_value()) >> @unused_bits() }
 
 inline fn Format.word_of(self, bits: Int) -> i32 {
-  require -@largest_bits() - 1 <= bits <= @largest_bits()
+  proved require -@largest_bits() - 1 <= bits <= @largest_bits()
   claim never panics
   claim @holds(result) and Int(result) >> @unused_bits() == bits
 

@@ -28,3 +28,14 @@ proof fn scaling_keeps_order(a: Int, b: Int, factor: Int) {
   require factor > 0
   claim (a < b) == (a * factor < b * factor) and (a == b) == (a * factor == b * factor)
 }
+
+proof fn big_power_is_shift(count: Int) {
+  require count >= 0
+  claim big.power(2, count) == 1 << count
+  decreases count
+
+  if count > 0 {
+    big_power_is_shift(count - 1)
+    shift_of_sum(count - 1, 1)
+  }
+}

@@ -60,6 +60,25 @@ fn error_of(format: Format, x: F64) -> Error {
   }
 }
 
+// Whether no other float is nearer to an error. Infinity stands where 2^1024 would be.
+fn Error.is_nearest(self, reported: F64) -> Bool {
+  for step in [-1, 1] {
+    neighbor = reported.nextafter(F64(step) * F64.infinity())
+    if neighbor == reported { continue }
+
+    ends = [reported, neighbor].map(x => if x.is_finite() {
+      Exact.of_float(x)
+    } else {
+      Exact.of(1, 1024)
+    })
+
+    midpoint = Error { difference: ends[0].add(ends[1]), original: Exact.of(2) }
+    if @compare(midpoint) == step { return false }
+  }
+
+  true
+}
+
 fn check_recommendation(width: Width, sample: [F64]) {
   recommendation = recommend(width, sample)
   expect recommendation.measurements.size == 6
@@ -71,6 +90,7 @@ fn check_recommendation(width: Width, sample: [F64]) {
     error = error_of(format, x)
     expect measured.format == format
     expect sample.all(other => error_of(format, other).compare(error) <= 0)
+    expect error.is_nearest(measured.worst_error)
     worst.push(error)
 
     // Working it out in floats rounds twice.
@@ -112,4 +132,12 @@ test "no setting beats the recommended one when errors tie or nearly do" (width:
     x / 2.0,
   ])
   check_recommendation(width, [random_number(format_of(width, rng.below(6)), edit rng).to_float()])
+}
+
+// Most of a long sample is ruled out by the cheap tests, which a short one seldom reaches.
+test "no setting beats the recommended one on a long sample" (width: Width, seed: Int) {
+  var rng = random.new(seed)
+  for (low, high) in [(0, 0), (-40, 0), (0, 40), (-300, 300)] {
+    check_recommendation(width, List.filled_by(60, _ => rng.normal().ldexp(rng.between(low, high))))
+  }
 }
