@@ -163,6 +163,7 @@ pub fn Accumulator.round(self) -> Number {
   claim never panics
   claim result.format == @format and result.is_error() == @is_error()
   claim result.is_error() or result.is_rounding_of(@sum(), two_to(0))
+  claim result.is_error() or result.sign() == @sum().sign()
 
   if @has_error { return @format.error() }
 
@@ -305,6 +306,7 @@ pub simd fn Format.dot(self, xs: [Number], ys: [Number]) -> Number {
   claim result.format == self
   claim result.is_error() == any i in 0..xs.size { xs[i].is_error() or ys[i].is_error() }
   claim result.is_error() or result.is_rounding_of(exact_dot(xs, ys, xs.size), two_to(0))
+  claim result.is_error() or result.sign() == exact_dot(xs, ys, xs.size).sign()
 
   var sum = Accumulator.new(self)
   for i, x in xs {

@@ -41,6 +41,8 @@ SampleError is Shown {
 pub fn recommend(width: Width, sample: [F64]) -> Recommendation fails SampleError {
   claim never panics except ["deep recursion"]
   claim fails == (sample.is_empty() or sample.any(x => not x.is_finite()))
+  claim if fails :empty { sample.is_empty() }
+  claim if fails :not_finite(at) { at < sample.size and not sample[at].is_finite() }
 
   // Each setting's measurement has a value that it rounds worst, and reports that value's error.
   claim if succeeds {

@@ -51,6 +51,11 @@ Number is Shown {
 
 // Returns none unless the width is from 6 to 32 and there are from 0 to 5 exponent bits.
 pub fn Format.of(width: Int, exponent_bits: Int) -> Format? {
+  claim (result is not none) == (6 <= width <= 32 and 0 <= exponent_bits <= 5)
+  claim if result is some(format) {
+    format.width == width and format.exponent_bits == exponent_bits
+  }
+
   Format { width: try Width.of(width), exponent_bits: try ExponentBits.of(exponent_bits) }
 }
 
