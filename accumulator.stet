@@ -56,9 +56,7 @@ pub fn Accumulator.new(format: Format) -> Accumulator {
   claim never panics
   claim result.format == format and result.sum() == 0 and not result.is_error()
 
-  slots = List.filled(format.slot_count(), i128(0))
-  proof zeros_add_nothing(slots, 0, slots.size, format.register_exponent())
-  Accumulator { format, slots }
+  Accumulator { format, slots: List.filled(format.slot_count(), 0) }
 }
 
 // Goes back to zero, and forgets any error.
@@ -67,7 +65,6 @@ pub fn Accumulator.clear(edit self) {
   claim @format == old @format and @sum() == 0 and not @is_error()
 
   @slots.fill(0)
-  proof zeros_add_nothing(@slots, 0, @slots.size, @format.register_exponent())
   @terms_since_carry = 0
   @has_error = false
 }
@@ -98,7 +95,6 @@ pub inline fn Accumulator.add_product(edit self, x: Number, y: Number) {
   claim @sum() == (old self).sum() + x.value() * y.value()
 
   proof tests_follow_values(x)
-  proof tests_follow_values(y)
   if x.is_error() or y.is_error() {
     @has_error = true
     return
@@ -243,7 +239,6 @@ inline fn leading_bits(digits: [i128], top: Size, exponent: Int) -> (Int, Int) {
 
   prove window == window_at(digits, top)
   extra_bits = Int(digits[top]).bit_width() + 2 * digit_bits - (wide_point + 1)
-  proof window_has_60_bits(window, Int(digits[top]), extra_bits)
   units = Int(window >> extra_bits)
   is_inexact =
     i128(units) << extra_bits != window or digits[..max(top - 2, 0)].any(digit => digit != 0)
@@ -266,6 +261,7 @@ inline fn leading_bits(digits: [i128], top: Size, exponent: Int) -> (Int, Int) {
 }
 
 // Leaves one digit in each slot but the last, which gets the sign, without changing the total.
+// `exponent` only tells the proof what slot 0 is worth.
 fn carry(edit slots: [i128], exponent: ProofOnly<Int>) {
   proved require slots.size > 0, exponent >= lowest_exponent
   proved require every at, slot in slots {
@@ -280,10 +276,12 @@ fn carry(edit slots: [i128], exponent: ProofOnly<Int>) {
   for at in 1..slots.size {
     spec carried = slots[at - 1] - (old slots)[at - 1]
 
-    invariant slots.size == old slots.size
+    // The total never changes, and the slots that have been passed are digits.
     invariant total(slots, slots.size, exponent) == total(old slots, slots.size, exponent)
-    invariant every i in 0..at - 1 { 0 <= slots[i] <= digit_mask }
+      and every i in 0..at - 1 { 0 <= slots[i] <= digit_mask }
     invariant every i in at..slots.size { slots[i] == (old slots)[i] }
+
+    // The last three slots start small, so each passes on 32 bits less than it got.
     invariant max(carried, -carried)
       <= if at == slots.size { 1 << 32 } else if at == slots.size - 1 { 1 << 62 } else { 1 << 93 }
 
@@ -310,16 +308,15 @@ pub simd fn Format.dot(self, xs: [Number], ys: [Number]) -> Number {
 
   var sum = Accumulator.new(self)
   for i, x in xs {
-    invariant sum.format == self
     invariant sum.is_error() == any k in 0..i { xs[k].is_error() or ys[k].is_error() }
     invariant sum.sum() == exact_dot(xs, ys, i)
+
+    // No list is long enough to fill the register.
     invariant sum.sum().abs() <= i * (@largest().value() * @largest().value())
 
     if x.format != self or ys[i].format != self { formats_differ() }
     proof product_is_bounded(x, ys[i])
     proof scaling_keeps_order(i + 1, 1 << 100, @largest().value() * @largest().value())
-    proof unfold @capacity()
-    prove (sum.sum() + x.value() * ys[i].value()).abs() <= @capacity()
     sum.add_product(x, ys[i])
   }
 

@@ -8,12 +8,7 @@ pub fn Number.neg(self) -> Number {
   claim result.format == @format and result.bits() == if @is_error() { @bits() } else { -@bits() }
   claim result.is_error() == @is_error() and result.value() == -@value()
 
-  proof value_is_decoded(self)
-  if @is_error() { return self }
-
-  negated = Number { format: @format, word: -@word }
-  proof value_is_decoded(negated)
-  negated
+  if @is_error() { self } else { Number { format: @format, word: -@word } }
 }
 
 pub fn Number.abs(self) -> Number {
@@ -21,7 +16,6 @@ pub fn Number.abs(self) -> Number {
   claim result.format == @format and result.is_error() == @is_error()
   claim result.value() == @value().abs()
 
-  proof value_is_decoded(self)
   if @word < 0 { @neg() } else { self }
 }
 
@@ -40,7 +34,6 @@ pub fn Number.add(self, other: Number) -> Number {
     tests_follow_values(other)
     number_rounds_to_itself(self, 1)
     number_rounds_to_itself(other, 1)
-    zero_is_exact(@format, 1)
   }
 
   if @is_zero() { return other }
@@ -99,12 +92,7 @@ pub fn Number.mul(self, other: Number) -> Number {
 
   if @is_error() or other.is_error() { return @format.error() }
 
-  proof {
-    tests_follow_values(self)
-    tests_follow_values(other)
-    zero_is_exact(@format, two_to(0))
-  }
-
+  proof tests_follow_values(self)
   if @is_zero() or other.is_zero() { return @format.zero() }
 
   a = @magnitude()
@@ -141,7 +129,6 @@ pub fn Number.div(self, divisor: Number) -> Number {
   proof {
     tests_follow_values(self)
     tests_follow_values(divisor)
-    number_rounds_to_itself(self, divisor.value().abs())
   }
 
   if @is_zero() { return self }
@@ -171,8 +158,6 @@ pub fn Number.sqrt(self) -> Number {
   claim result.is_error() or result.is_root_of(@value())
 
   if @word < 0 { return @format.error() }
-
-  proof if @is_zero() { zero_is_its_root(self) }
   if @is_zero() { return self }
 
   // The root has 30 fraction bits, and then a sticky bit. Only the midpoints in a format's longest

@@ -83,7 +83,6 @@ inline fn float_magnitude(x: F64) -> Unrounded {
   claim result.value() == float_value(x).abs()
 
   proof float_has_sign(x)
-  proof unfold float_value(x)
   biased_scale = Int((x.bits() >> float_point) & 0x7ff)
   fraction = Int(x.bits() & ((1 << float_point) - 1))
   is_subnormal = biased_scale == 0
@@ -148,9 +147,7 @@ inline fn Format.truncate(self, run: Int, extra_run: Int, tail: u64) -> Int {
   // The body starts with 10 or 01, and a signed shift repeats its first bit to make the run.
   start = Int.min_value() ^ ((run >> 63) & (3 <<% 62))
   body = (start | Int(tail >> 2)) >> extra_run
-  prove Int(u64.wrap(body) >> 33) == first_word(run) + (Int(tail >> 35) >> extra_run) by {
-    cases run
-  }
+  prove Int(u64.wrap(body) >> 33) == first_word(run) + (Int(tail >> 35) >> extra_run)
 
   pattern = Int(u64.wrap(body) >> (65 - Int(@width)))
   proof truncating_keeps_level(self, run, tail, body, pattern)

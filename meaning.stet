@@ -133,9 +133,6 @@ spec fn low_bits(n: Int, count: Int) -> Int {
 pub proof fn example_is_ten(x: Number) {
   require x.format == Format { width: 8, exponent_bits: 1 }, x.bits() == 0b0_110_1_010
   claim x.value() == 10 * two_to(0)
-
-  unfold x.value()
-  prove run_length(0b0_110_1_010, 7, 1) == 2
 }
 
 // The exact value of a finite float, as IEEE 754 lays it out.
@@ -153,14 +150,14 @@ pub spec fn float_value(x: F64) -> Int {
   if x < 0.0 { -size } else { size }
 }
 
+// A check on that definition.
 pub proof fn float_example() {
   claim float_value(-10.0) == -10 * two_to(0)
 
-  unfold float_value(-10.0)
-  prove (-10.0).bits() == 0xc024_0000_0000_0000
   two_to_shifts(-49, 49)
 }
 
+// An exact relative error.
 pub spec data Fraction { numerator: Int, denominator: Int } where numerator >= 0 and denominator > 0
 
 pub spec fn Fraction.is_at_most(self, other: Fraction) -> Bool {

@@ -1,4 +1,5 @@
-// The proof that patterns sort as their values do. None of this is compiled.
+// The proof that patterns sort as their values do, and of what the special numbers are. None of
+// this is compiled.
 
 part of tapered
 
@@ -29,9 +30,6 @@ pub proof fn tests_follow_values(x: Number) {
   claim x.is_zero() == (not x.is_error() and x.value() == 0)
   claim x.is_negative() == (not x.is_error() and x.value() < 0)
   claim x.is_error() or x.sign() == x.value().sign()
-
-  bits_are_in_word(x.format, x.word)
-  value_is_decoded(x)
 }
 
 pub proof fn special_numbers(format: Format) {

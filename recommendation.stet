@@ -87,7 +87,6 @@ pub fn recommend(width: Width, sample: [F64]) -> Recommendation fails SampleErro
     format = Format { width, exponent_bits: u8(exponent_bits) }
     (error, worst_at) = format.worst_error(sample)
     worst_error = error.to_float()
-    proof equal_errors_report_alike(error.value(), format.error_on(sample[worst_at]), worst_error)
     measurements.push(Measurement { format, worst_error, worst_at })
     errors.push(error)
   }
@@ -117,9 +116,9 @@ fn find_smallest(errors: [RelativeError]) -> Size {
   var best = 0
   for at, error in errors {
     // No error so far is below the best one, and each one before it is above it.
-    invariant 0 <= best <= at and best < errors.size
     invariant every i in 0..at { errors[best].value().is_at_most(errors[i].value()) }
-    invariant every i in 0..best { not errors[i].value().is_at_most(errors[best].value()) }
+      and every i in 0..best { not errors[i].value().is_at_most(errors[best].value()) }
+    invariant 0 <= best <= at and best < errors.size
 
     if error.is_below(errors[best]) { best = at }
   }
@@ -142,11 +141,12 @@ simd fn Format.worst_error(self, sample: [F64]) -> (RelativeError, Size) {
   var worst_near = no_change
   proof no_change_is_least(@error_on(sample[0]))
   for at, x in sample {
-    invariant 0 <= highest_at < sample.size and 0 <= lowest_at < sample.size
     invariant highest.is_at_least(no_change) and no_change.is_at_least(lowest)
     invariant highest.exact_error().is_at_most(@error_on(sample[highest_at]))
     invariant lowest.exact_error().is_at_most(@error_on(sample[lowest_at]))
     invariant worst_near.is_near() and is_covered(worst_near.exact_error(), lowest, highest)
+
+    // No value so far has more error than both of the two ratios.
     invariant every i in 0..at { is_covered(@error_on(sample[i]), lowest, highest) }
 
     if x == 0.0 {
@@ -175,10 +175,6 @@ simd fn Format.worst_error(self, sample: [F64]) -> (RelativeError, Size) {
     if ratio.is_above(highest) { (highest, highest_at) = (ratio, at) }
     if lowest.is_above(ratio) { (lowest, lowest_at) = (ratio, at) }
     proof widening_covers(old_lowest, old_highest, ratio, lowest, highest)
-    prove every i in 0..at { is_covered(@error_on(sample[i]), lowest, highest) } by {
-      cover_widens(@error_on(sample[i]), old_lowest, old_highest, lowest, highest)
-    }
-
     proof cover_widens(worst_near.exact_error(), old_lowest, old_highest, lowest, highest)
     if ratio.is_near() { worst_near = ratio }
   }
@@ -213,7 +209,6 @@ inline fn Ratio.is_above(self, other: Ratio) -> Bool {
   left = i128(@rounded.significand) * other.original.significand()
   right = i128(other.rounded.significand) * @original.significand()
   proof cross_products_compare(self, other, shift)
-  prove left == cross(self, other) and right == cross(other, self)
   left << shift > right << 2
 }
 
@@ -256,7 +251,6 @@ spec fn RelativeError.value(self) -> Fraction {
 fn RelativeError.is_below(self, other: RelativeError) -> Bool {
   claim result == not other.value().is_at_most(@value())
 
-  proof unfold other.value().is_at_most(@value())
   @difference.mul(other.original).compare(other.difference.mul(@original)) < 0
 }
 

@@ -16,13 +16,8 @@ must only panic explicitly
 import big { Integer, Nat }
 
 part accumulator, arithmetic, encoding, meaning, order, recommendation
-part proofs/arithmetic
-part proofs/decoding
-part proofs/errors
-part proofs/floats
-part proofs/midpoints
-part proofs/powers
-part proofs/register, proofs/roots, proofs/rounding, proofs/sticky
+part proofs/arithmetic, proofs/decoding, proofs/errors, proofs/floats, proofs/midpoints
+part proofs/powers, proofs/register, proofs/roots, proofs/rounding, proofs/sticky
 
 pub const max_exponent_bits = 5
 
@@ -119,7 +114,6 @@ pub fn Number.to_float(self) -> F64 {
   }
 
   proof value_is_decoded(self)
-  proof unfold float_value(0.0)
   if @is_zero() { return 0.0 }
   if @is_error() { return F64.nan() }
 
@@ -138,9 +132,6 @@ pub fn Format.from_float(self, x: F64) -> Number {
   claim result.is_error() or result.is_rounding_of(float_value(x), 1)
 
   if not x.is_finite() { return @error() }
-
-  proof float_has_sign(x)
-  proof zero_is_exact(self, 1)
   if x == 0.0 { return @zero() }
 
   proof exact_magnitude_is_rounded(self, x < 0.0, float_magnitude(x))

@@ -24,9 +24,7 @@ proof fn magnitudes_multiply(x: Number, y: Number) {
   operand_is_decoded(x)
   operand_is_decoded(y)
   two_to_multiplies(a.scale - point, b.scale - point)
-  prove a.value() * b.value() == size
   prove ((x.word ^ y.word) < 0) == ((x.word < 0) != (y.word < 0))
-  cases x.word < 0, y.word < 0
 }
 
 proof fn quotient_has_sign(x: Number, y: Number) {
@@ -40,7 +38,6 @@ proof fn quotient_has_sign(x: Number, y: Number) {
   operand_is_decoded(x)
   operand_is_decoded(y)
   prove ((x.word ^ y.word) < 0) == ((x.word < 0) != (y.word < 0))
-  cases x.word < 0, y.word < 0
 }
 
 proof fn quotient_stands(a: Magnitude, b: Magnitude, units: Int) {
@@ -58,16 +55,8 @@ proof fn quotient_stands(a: Magnitude, b: Magnitude, units: Int) {
   two_to_multiplies(exponent, b.scale - point)
   two_to_shifts(a.scale - point - 34, 34)
   prove a.value() * two_to(0) == 2 * dividend * unit
-  prove two_to(exponent) * b.value() == b.significand * unit
-  prove unit > 0
-  prove 1 << 32 <= dividend / b.significand < 1 << 34
-  if dividend % b.significand == 0 {
-    prove units * b.significand == 2 * dividend
-    prove units * (b.significand * unit) == 2 * dividend * unit
-  } else {
-    prove (units - 1) * b.significand < 2 * dividend < (units + 1) * b.significand
+  if dividend % b.significand != 0 {
     scaling_keeps_order((units - 1) * b.significand, 2 * dividend, unit)
-    scaling_keeps_order(2 * dividend, (units + 1) * b.significand, unit)
   }
 }
 
@@ -83,24 +72,16 @@ proof fn sum_stands(large: Magnitude, small: Magnitude, is_difference: Bool, uni
   claim 0 < units < 2 << wide_point and total > 0
   claim stands_for(units, large.scale - 58, total, 1)
 
-  unit = two_to(large.scale - 58)
   fine = two_to(small.scale - 58)
   shifted = small.significand << 29
   two_to_shifts(large.scale - 58, 29)
   two_to_shifts(small.scale - 58, 29)
   two_to_shifts(small.scale - 58, gap)
   aligning_sticks(small.significand, gap)
-  prove large.value() == (large.significand << 29) * unit and small.value() == shifted * fine
-  if small != large { scale_outweighs_significand(small, large) }
-  if aligned * (1 << gap) == shifted {
-    prove aligned * unit == small.value()
-  } else {
+  if aligned * (1 << gap) != shifted {
     scaling_keeps_order((aligned - 1) * (1 << gap), shifted, fine)
     scaling_keeps_order(shifted, (aligned + 1) * (1 << gap), fine)
-    prove (aligned - 1) * unit < small.value() < (aligned + 1) * unit
   }
-
-  cases is_difference
 }
 
 proof fn aligning_sticks(significand: Significand, gap: Int) {
@@ -114,12 +95,7 @@ proof fn aligning_sticks(significand: Significand, gap: Int) {
       and aligned < 1 << 30
       and (aligned - 1) * (1 << gap) < shifted < (aligned + 1) * (1 << gap))
 
-  if gap > 62 {
-    shift_of_sum(62, gap - 62)
-    prove aligned == 1
-  } else {
-    cases gap
-  }
+  if gap > 62 { prove aligned == 1 }
 }
 
 // Patterns that cancel have values that do, and otherwise the larger one decides the sign.
@@ -144,5 +120,4 @@ proof fn operands_compare(x: Number, y: Number) {
   }
 
   prove ((x.word ^ y.word) < 0) == ((x.word < 0) != (y.word < 0))
-  cases x.word.abs() < y.word.abs(), x.word < 0, y.word < 0
 }

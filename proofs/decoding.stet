@@ -18,7 +18,6 @@ proof fn value_is_decoded(x: Number) {
       x.magnitude().value()
     }
 
-  unfold x.value()
   bits_are_in_word(x.format, x.word)
   if not x.is_zero() and not x.is_error() {
     decoding_reads_fields(x.format, x.word.abs(), x.bits().abs())

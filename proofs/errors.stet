@@ -5,30 +5,11 @@ part of tapered
 proof fn fractions_are_ordered(a: Fraction, b: Fraction) {
   about a.is_at_most(b)
   claim a.is_at_most(b) or b.is_at_most(a)
-
-  unfold a.is_at_most(b)
-  unfold b.is_at_most(a)
 }
 
 proof fn order_is_transitive(a: Fraction, b: Fraction, c: Fraction) {
   about a.is_at_most(b), b.is_at_most(c)
   claim if a.is_at_most(b) and b.is_at_most(c) { a.is_at_most(c) }
-
-  unfold a.is_at_most(b)
-  unfold b.is_at_most(c)
-  unfold a.is_at_most(c)
-  cross_order_is_transitive(
-    a.numerator, a.denominator, b.numerator, b.denominator, c.numerator, c.denominator,
-  )
-}
-
-proof fn cross_order_is_transitive(a: Int, p: Int, b: Int, q: Int, c: Int, r: Int) {
-  require p > 0, q > 0, r > 0
-  claim if a * q <= b * p and b * r <= c * q { a * r <= c * p }
-
-  scaling_keeps_order(b * p, a * q, r)
-  scaling_keeps_order(c * q, b * r, p)
-  scaling_keeps_order(c * p, a * r, q)
 }
 
 spec fn Ratio.exact_error(self) -> Fraction {
@@ -61,18 +42,11 @@ proof fn no_change_is_least(error: Fraction) {
   claim no_change.exact_error().is_at_most(error) and no_change.is_at_least(no_change)
 
   no_change_is_one()
-  unfold no_change.exact_error()
-  unfold no_change.exact_error().is_at_most(error)
-  unfold no_change.is_at_least(no_change)
 }
 
 proof fn zero_has_no_error(format: Format, x: F64, error: Fraction) {
   require x == 0.0
   claim format.error_on(x).is_at_most(error)
-
-  float_has_sign(x)
-  unfold format.error_on(x)
-  unfold format.error_on(x).is_at_most(error)
 }
 
 proof fn ratio_has_error(format: Format, x: F64, ratio: Ratio) {
@@ -81,14 +55,12 @@ proof fn ratio_has_error(format: Format, x: F64, ratio: Ratio) {
   claim format.error_on(x) == ratio.exact_error()
 
   rounded = format.from_float(x)
-  float_has_sign(x)
-  prove rounded == format.round(x < 0.0, ratio.original)
   prove rounded.word.abs() == format.encode(ratio.original) and (rounded.word < 0) == (x < 0.0)
   value_is_decoded(rounded)
-  unfold format.error_on(x)
-  unfold ratio.exact_error()
 }
 
+// One side of a comparison of two ratios, without its scale. The lemmas below only apply if it's
+// opaque.
 spec fn cross(a: Ratio, b: Ratio) -> Int {
   opaque
 
@@ -105,18 +77,12 @@ proof fn cross_products_compare(a: Ratio, b: Ratio, shift: Int) {
   right = cross(b, a)
   rounded_base = min(a.rounded.scale, b.rounded.scale)
   original_base = min(a.original.scale, b.original.scale)
-  unit = two_to(rounded_base - point) * two_to(original_base - wide_point)
   up = (a.rounded.scale - rounded_base) + (b.original.scale - original_base)
   down = (b.rounded.scale - rounded_base) + (a.original.scale - original_base)
   powers_compare(up, down, shift)
-  prove is_clamped(1 << shift, 1 << up, 1 << down)
-  prove 0 < left and left < 4 * right and right < 4 * left
   wide_gap_decides(left, right, 1 << up, 1 << down, 1 << shift)
-  prove (left * (1 << shift) > 4 * right) == (left * (1 << up) > right * (1 << down))
   cross_product(a, b, rounded_base, original_base, up)
   cross_product(b, a, rounded_base, original_base, down)
-  scaling_keeps_order(right * (1 << down), left * (1 << up), unit)
-  unfold b.is_at_least(a)
 }
 
 proof fn cross_product(a: Ratio, b: Ratio, rounded_base: Int, original_base: Int, shift: Int) {
@@ -129,7 +95,6 @@ proof fn cross_product(a: Ratio, b: Ratio, rounded_base: Int, original_base: Int
   spec unit = two_to(rounded_base - point) * two_to(original_base - wide_point)
   claim unit > 0 and a.rounded.value() * b.original.value() == cross(a, b) * (1 << shift) * unit
 
-  unfold cross(a, b)
   two_to_shifts(rounded_base - point, rounded_shift)
   two_to_shifts(original_base - wide_point, original_shift)
   shift_of_sum(rounded_shift, original_shift)
@@ -145,21 +110,12 @@ proof fn powers_compare(up: Int, down: Int, shift: Int) {
   claim is_clamped(1 << shift, 1 << up, 1 << down)
 
   shift_of_sum(min(up, down), (up - down).abs())
-  if (up - down).abs() >= 2 { shift_of_sum(2, (up - down).abs() - 2) }
-  cases shift
 }
 
 proof fn wide_gap_decides(left: Int, right: Int, up: Int, down: Int, factor: Int) {
   require up > 0, down > 0, is_clamped(factor, up, down)
   claim if 0 < left and left < 4 * right and right < 4 * left {
     (left * factor > 4 * right) == (left * up > right * down)
-  }
-
-  scaling_keeps_order(4 * right, left * factor, down)
-  if left > 0 and right > 0 {
-    scaling_keeps_order(up, 4 * down, left)
-    scaling_keeps_order(down, 4 * up, right)
-    scaling_keeps_order(left, 4 * right, up)
   }
 }
 
@@ -173,8 +129,6 @@ proof fn between_is_covered(lowest: Ratio, ratio: Ratio, highest: Ratio) {
   } else {
     further_is_worse(ratio, lowest)
   }
-
-  ratios_are_ordered(ratio, no_change, ratio)
 }
 
 proof fn further_is_worse(near: Ratio, far: Ratio) {
@@ -184,13 +138,6 @@ proof fn further_is_worse(near: Ratio, far: Ratio) {
   }
 
   no_change_is_one()
-  unfold near.is_at_least(no_change)
-  unfold no_change.is_at_least(near)
-  unfold far.is_at_least(near)
-  unfold near.is_at_least(far)
-  unfold near.exact_error()
-  unfold far.exact_error()
-  unfold near.exact_error().is_at_most(far.exact_error())
   scaling_keeps_order(near.rounded.value(), near.original.value(), no_change.rounded.value())
   further_misses_more(
     near.rounded.value(),
@@ -205,26 +152,6 @@ proof fn further_misses_more(a: Int, p: Int, b: Int, q: Int) {
   claim if (a >= p and b * p >= a * q) or (a <= p and b * p <= a * q) {
     max(a - p, p - a) * q <= max(b - q, q - b) * p
   }
-
-  cases a >= p, b >= q
-}
-
-proof fn ratios_are_ordered(a: Ratio, b: Ratio, c: Ratio) {
-  claim a.is_at_least(b) or b.is_at_least(a)
-  claim if a.is_at_least(b) and b.is_at_least(c) { a.is_at_least(c) }
-
-  unfold a.is_at_least(b)
-  unfold b.is_at_least(a)
-  unfold b.is_at_least(c)
-  unfold a.is_at_least(c)
-  cross_order_is_transitive(
-    c.rounded.value(),
-    c.original.value(),
-    b.rounded.value(),
-    b.original.value(),
-    a.rounded.value(),
-    a.original.value(),
-  )
 }
 
 proof fn gaps_decide(lowest: Ratio, ratio: Ratio, highest: Ratio) {
@@ -232,7 +159,7 @@ proof fn gaps_decide(lowest: Ratio, ratio: Ratio, highest: Ratio) {
   claim is_covered(ratio.exact_error(), lowest, highest)
 
   wider_gap_is_higher(ratio, lowest)
-  wider_gap_is_higher(highest, ratio)
+  wider_gap_is_higher(highest, ratio)  // So the ratio is between the two.
   between_is_covered(lowest, ratio, highest)
 }
 
@@ -258,10 +185,6 @@ proof fn widening_covers(
   claim old_lowest.exact_error().is_at_most(lowest.exact_error())
   claim is_covered(ratio.exact_error(), lowest, highest)
 
-  ratios_are_ordered(ratio, ratio, ratio)
-  ratios_are_ordered(ratio, old_highest, no_change)
-  ratios_are_ordered(no_change, old_lowest, ratio)
-  ratios_are_ordered(old_lowest, ratio, ratio)
   further_is_worse(old_highest, highest)
   further_is_worse(old_lowest, lowest)
   between_is_covered(lowest, ratio, highest)
@@ -299,9 +222,6 @@ proof fn cover_is_worst(
   require worse_error.equals(worse.exact_error()), better_error.equals(better.exact_error())
   require better_error.is_at_most(worse_error)
   claim format.is_worst_at(sample, at) and worse_error.equals(format.error_on(sample[at]))
-
-  prove better.exact_error().is_at_most(worse.exact_error())
-  prove every i in 0..sample.size { format.error_on(sample[i]).is_at_most(worse.exact_error()) }
 }
 
 // A ratio has the same error in any unit.
@@ -317,12 +237,6 @@ proof fn error_in_units(ratio: Ratio, rounded: Int, original: Int, unit: Int) {
   }
 
   claim error.equals(ratio.exact_error())
-
-  unfold ratio.exact_error()
-  scaling_keeps_order(rounded, original, unit)
-  prove ratio.exact_error().numerator == error.numerator * unit by { cases rounded < original }
-  unfold error.is_at_most(ratio.exact_error())
-  unfold ratio.exact_error().is_at_most(error)
 }
 
 proof fn aligning_keeps_error(ratio: Ratio, rounded: Int, original: Int) {
@@ -339,7 +253,6 @@ proof fn aligning_keeps_error(ratio: Ratio, rounded: Int, original: Int) {
 
   base = min(ratio.rounded.scale - point, ratio.original.scale - wide_point)
   big_power_is_shift(max(gap, 0))
-  big_power_is_shift(max(-gap, 0))
   two_to_shifts(base, max(gap, 0))
   two_to_shifts(base, max(-gap, 0))
   error_in_units(ratio, rounded, original, two_to(base))
@@ -357,12 +270,6 @@ proof fn miss_is_error(ratio: Ratio) {
 
   shift = wide_point - point + ratio.gap()
   two_to_shifts(ratio.original.scale - wide_point, shift)
-  error_in_units(
-    ratio,
-    ratio.rounded.significand * (1 << shift),
-    ratio.original.significand(),
-    two_to(ratio.original.scale - wide_point),
-  )
 }
 
 proof fn misses_compare(a: Ratio, b: Ratio) {
@@ -376,14 +283,6 @@ proof fn misses_compare(a: Ratio, b: Ratio) {
   unfold a.near_error().is_at_most(b.near_error())
 }
 
-proof fn equal_errors_report_alike(a: Fraction, b: Fraction, reported: F64) {
-  require a.equals(b), a.is_reported_as(reported)
-  claim b.is_reported_as(reported)
-
-  unfold a.is_reported_as(reported)
-  unfold b.is_reported_as(reported)
-}
-
 proof fn least_worst_is_best(best: Measurement, other: Measurement, sample: [F64]) {
   require best.format.is_worst_at(sample, best.worst_at), other.worst_at < sample.size
   require best.error(sample).is_at_most(other.error(sample))
@@ -391,9 +290,5 @@ proof fn least_worst_is_best(best: Measurement, other: Measurement, sample: [F64
     every x in sample {
       best.format.error_on(x).is_at_most(other.format.error_on(bad))
     }
-  }
-
-  prove every x in sample {
-    best.format.error_on(x).is_at_most(other.format.error_on(sample[other.worst_at]))
   }
 }

@@ -125,21 +125,14 @@ proof fn truncating_keeps_level(format: Format, run: Int, tail: u64, body: Int, 
 
   unused = format.unused_bits()
   offset = ((Int(tail >> 35) >> extra_run) >> unused) << unused
-  prove pattern * format.step() == (Int(u64.wrap(body) >> 33) >> unused) << unused by {
-    cases unused
-  }
 
   prove 0 <= offset and offset + format.step() <= 1 << (point - extra_run) by bits
   prove ((first_word(run) + (Int(tail >> 35) >> extra_run)) >> unused) << unused
-      == first_word(run) + offset by {
-    cases unused, run
-  }
+    == first_word(run) + offset
 
-  prove (run << point) + (offset << extra_run) == kept_level(run, tail, format.room(run)) by {
-    cases unused, extra_run
-  }
+  prove (run << point) + (offset << extra_run) == kept_level(run, tail, format.room(run))
 
-  prove format.has_next(first_word(run) + offset) by { cases unused, run }
+  prove format.has_next(first_word(run) + offset)
   level_in_run(run, offset, u32(pattern * format.step()))
 }
 
@@ -176,21 +169,17 @@ proof fn ends_are_nearest(format: Format, exact: Unrounded) {
 
   low = Int(format.smallest().word)
   high = Int(format.largest().word)
-  prove low == format.step() and high == (1 << 31) - format.step() by { cases format.width }
-  prove format.has_next(low) and format.has_next(high - format.step()) by { cases format.width }
-  prove level(u32(low)) == (2 - Int(format.width)) << point by { cases format.width }
+  prove low == format.step() and high == (1 << 31) - format.step()
+  prove format.has_next(low) and format.has_next(high - format.step())
+  prove level(u32(low)) == (2 - Int(format.width)) << point
   prove level(u32(high)) == (Int(format.width) - 2) << point by { cases format.width }
   prove if run < 0 {
     exact.place() < format.place(low)
   } else {
     exact.place() >= format.place(high)
-  } by {
-    cases format.exponent_bits
   }
 
   next_place(format, high - format.step())
-  unfold format.is_between_midpoints(low, exact.place())
-  unfold format.is_between_midpoints(high, exact.place())
 }
 
 // What a tail loses is how far its place is above that of the bits that it keeps.
@@ -206,9 +195,8 @@ proof fn tail_is_split(exact: Unrounded, exponent_bits: Int, room: Int, tail: u6
   claim tail <<% room == (exact.place() - kept) * (1 << (64 - gap_bits))
 
   rest = exact.place() - run * (1 << (wide_point + exponent_bits))
-  prove tail == rest * (1 << (max_exponent_bits - exponent_bits)) by { cases exponent_bits }
+  prove tail == rest * (1 << (max_exponent_bits - exponent_bits))
   tail_loses_low_bits(tail, room)
-  cases exponent_bits, room
 }
 
 proof fn tail_loses_low_bits(tail: u64, room: Int) {
@@ -216,8 +204,6 @@ proof fn tail_loses_low_bits(tail: u64, room: Int) {
 
   spec kept = (Int(tail >> (64 - point)) >> (point - room)) << (point - room)
   claim tail <<% room == (tail - kept * (1 << (64 - point))) * (1 << room)
-
-  cases room
 }
 
 // The level that has just the first `room` bits of a tail.
@@ -231,8 +217,6 @@ proof fn midpoint_is_in_table(gap_bits: Int, offset: Int, lost: u64, is_odd: Boo
   require 30 <= gap_bits <= 64, lost == offset * (1 << (64 - gap_bits))
   claim (lost > midpoints[max(gap_bits - wide_point, 0)] - u64(Int(is_odd)))
     == (offset > midpoint_offset(gap_bits) - Int(is_odd))
-
-  cases gap_bits
 }
 
 // A place goes to the word at or below it, or to the next one if it's past their midpoint.
@@ -251,8 +235,7 @@ proof fn nearer_neighbor(format: Format, below: Int, place: Int, word: Int) {
 
   next_place(format, below)
   if format.has_next(below - format.step()) { next_place(format, below - format.step()) }
-  prove format.is_even(below + format.step()) != format.is_even(below) by { cases format.width }
-  unfold format.is_between_midpoints(word, place)
+  prove format.is_even(below + format.step()) != format.is_even(below)
 }
 
 proof fn rounding_up_is_right(format: Format, exact: Unrounded, below: Int, goes_up: Bool) {
@@ -268,8 +251,7 @@ proof fn rounding_up_is_right(format: Format, exact: Unrounded, below: Int, goes
   claim format.is_between_midpoints((below + Int(goes_up)) * format.step(), exact.place())
 
   word = below * format.step()
-  prove kept_level(run, tail, room) >> point == run by { cases room }
-  prove format.is_even(word) == ((below & 1) == 0) by { cases format.width }
+  prove format.is_even(word) == ((below & 1) == 0)
   tail_is_split(exact, exponent_bits, room, tail)
   midpoint_is_in_table(
     format.gap_bits(word),

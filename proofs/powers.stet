@@ -5,21 +5,12 @@ part of tapered
 proof fn two_to_shifts(exponent: Int, count: Int) {
   require exponent >= lowest_exponent, count >= 0
   claim two_to(exponent + count) == (1 << count) * two_to(exponent)
-
-  unfold two_to(exponent + count)
-  unfold two_to(exponent)
-  power_of_sum(2, exponent - lowest_exponent, count)
-  shift_is_power(count)
 }
 
 proof fn two_to_multiplies(a: Int, b: Int) {
   require a >= lowest_exponent, b >= lowest_exponent, a + b >= lowest_exponent
   claim two_to(a) * two_to(b) == two_to(a + b) * two_to(0)
 
-  unfold two_to(a)
-  unfold two_to(b)
-  unfold two_to(a + b)
-  unfold two_to(0)
   power_of_sum(2, a - lowest_exponent, b - lowest_exponent)
   power_of_sum(2, a + b - lowest_exponent, -lowest_exponent)
 }
@@ -34,8 +25,5 @@ proof fn big_power_is_shift(count: Int) {
   claim big.power(2, count) == 1 << count
   decreases count
 
-  if count > 0 {
-    big_power_is_shift(count - 1)
-    shift_of_sum(count - 1, 1)
-  }
+  if count > 0 { big_power_is_shift(count - 1) }
 }

@@ -17,16 +17,6 @@ spec fn slot_at(slots: [i128], at: Int) -> Int {
   if 0 <= at < slots.size { slots[at] } else { 0 }
 }
 
-proof fn same_slots_have_same_total(a: [i128], b: [i128], count: Int, exponent: Int) {
-  require count <= a.size, count <= b.size, every i in 0..count { a[i] == b[i] }
-  claim total(a, count, exponent) == total(b, count, exponent)
-  decreases count
-
-  unfold total(a, count, exponent)
-  unfold total(b, count, exponent)
-  if count > 0 { same_slots_have_same_total(a, b, count - 1, exponent) }
-}
-
 proof fn one_slot_changes(before: [i128], after: [i128], at: Int, count: Int, exponent: Int) {
   require 0 <= at < count <= before.size, after.size == before.size
   require every i in 0..before.size { i == at or after[i] == before[i] }
@@ -35,13 +25,7 @@ proof fn one_slot_changes(before: [i128], after: [i128], at: Int, count: Int, ex
       + (after[at] - before[at]) * two_to(exponent + digit_bits * at)
   decreases count
 
-  unfold total(before, count, exponent)
-  unfold total(after, count, exponent)
-  if at < count - 1 {
-    one_slot_changes(before, after, at, count - 1, exponent)
-  } else {
-    same_slots_have_same_total(before, after, at, exponent)
-  }
+  if at < count - 1 { one_slot_changes(before, after, at, count - 1, exponent) }
 }
 
 proof fn zeros_add_nothing(slots: [i128], from: Int, to: Int, exponent: Int) {
@@ -50,8 +34,6 @@ proof fn zeros_add_nothing(slots: [i128], from: Int, to: Int, exponent: Int) {
   claim total(slots, 0, exponent) == 0
   decreases to
 
-  unfold total(slots, 0, exponent)
-  unfold total(slots, to, exponent)
   if from < to { zeros_add_nothing(slots, from, to - 1, exponent) }
 }
 
@@ -70,14 +52,12 @@ proof fn product_goes_in_slot(x: Number, y: Number, term: Int) {
   claim term * unit * two_to(0) == x.value() * y.value()
 
   magnitudes_multiply(x, y)
-  prove 0 < product <= 1 << 60 and 0 < 1 << (position & (digit_bits - 1)) <= 1 << 31
   two_to_shifts(
     x.format.register_exponent() + digit_bits * (position >> digit_shift),
     position & (digit_bits - 1),
   )
   prove two_to(x.magnitude().scale + y.magnitude().scale - 2 * point)
     == (1 << (position & (digit_bits - 1))) * unit
-  cases (x.word ^ y.word) < 0
 }
 
 proof fn carrying_keeps_total(
@@ -106,22 +86,6 @@ proof fn span_has_total(slots: [i128], first: Int, end: Int, exponent: Int) {
   require every i in 0..first { slots[i] == 0 }, every i in end..slots.size { slots[i] == 0 }
   claim total(slots, slots.size, exponent)
     == total(slots[first..end], end - first, exponent + first * digit_bits)
-
-  zeros_add_nothing(slots, 0, first, exponent)
-  zeros_add_nothing(slots, end, slots.size, exponent)
-  total_splits(slots, slots[first..end], first, end - first, exponent)
-}
-
-proof fn total_splits(slots: [i128], span: [i128], first: Int, count: Int, exponent: Int) {
-  require 0 <= first, 0 <= count <= span.size, first + span.size <= slots.size
-  require span == slots[first..first + span.size]
-  claim total(slots, first + count, exponent)
-    == total(slots, first, exponent) + total(span, count, exponent + first * digit_bits)
-  decreases count
-
-  unfold total(slots, first + count, exponent)
-  unfold total(span, count, exponent + first * digit_bits)
-  if count > 0 { total_splits(slots, span, first, count - 1, exponent) }
 }
 
 proof fn negating_slots(before: [i128], after: [i128], count: Int, exponent: Int) {
@@ -129,8 +93,6 @@ proof fn negating_slots(before: [i128], after: [i128], count: Int, exponent: Int
   claim total(after, count, exponent) == -total(before, count, exponent)
   decreases count
 
-  unfold total(before, count, exponent)
-  unfold total(after, count, exponent)
   if count > 0 { negating_slots(before, after, count - 1, exponent) }
 }
 
@@ -158,7 +120,6 @@ proof fn last_digit_has_sign(digits: [i128], exponent: Int) {
   require every i in 0..digits.size - 1 { 0 <= digits[i] <= digit_mask }
   claim (total(digits, digits.size, exponent) < 0) == (digits[digits.size - 1] < 0)
 
-  unfold total(digits, digits.size, exponent)
   digits_are_bounded(digits, digits.size - 1, exponent)
 }
 
@@ -182,17 +143,6 @@ proof fn window_splits_total(digits: [i128], top: Int, exponent: Int) {
   cases top == 0, top == 1
 }
 
-proof fn window_has_60_bits(window: i128, top_digit: Int, extra_bits: Int) {
-  require 0 < top_digit < 1 << 34,
-    window >> 64 == top_digit,
-    extra_bits == top_digit.bit_width() + 4
-  claim 5 <= extra_bits <= 38 and 1 << wide_point <= window >> extra_bits < 2 << wide_point
-
-  prove 5 <= extra_bits <= 38
-
-  cases extra_bits
-}
-
 proof fn window_stands(
   window: i128,
   rest: Int,
@@ -209,17 +159,10 @@ proof fn window_stands(
   claim sum > 0 and 0 < units | Int(is_inexact) < 2 << wide_point
   claim stands_for(units | Int(is_inexact), exponent + extra_bits, sum, 1)
 
-  unit = two_to(exponent + extra_bits)
   two_to_shifts(exponent, extra_bits)
-  prove units * (1 << extra_bits) <= window < (units + 1) * (1 << extra_bits) by {
-    cases extra_bits
-  }
+  prove units * (1 << extra_bits) <= window < (units + 1) * (1 << extra_bits)
 
-  scaling_keeps_order(units * (1 << extra_bits), window, two_to(exponent))
-  scaling_keeps_order(window + 1, (units + 1) * (1 << extra_bits), two_to(exponent))
-  prove units * unit <= sum < (units + 1) * unit and is_inexact == (units * unit != sum)
   prove units | Int(is_inexact) == if is_inexact and units % 2 == 0 { units + 1 } else { units }
-  cases is_inexact, units % 2 == 0
 }
 
 proof fn total_is_rounded(
@@ -237,10 +180,6 @@ proof fn total_is_rounded(
   require sum == (if is_negative { -size } else { size }) * two_to(0)
   claim format.round(is_negative, Unrounded.of(units, exponent)).is_rounding_of(sum, two_to(0))
 
-  prove sum.abs() == size * two_to(0) and is_negative == (sum < 0)
-
-  scaling_keeps_order((units - 1) * two_to(exponent), size, two_to(0))
-  scaling_keeps_order(size, (units + 1) * two_to(exponent), two_to(0))
   units_are_rounded(format, is_negative, units, exponent, sum, two_to(0))
 }
 
@@ -255,20 +194,16 @@ proof fn full_is_over_capacity(format: Format, slots: [i128]) {
   top_exponent = exponent + digit_bits * (slots.size - 1)
   product_exponent = 2 * format.max_scale()
   size = total(slots, slots.size, exponent).abs()
-  unfold total(slots, slots.size, exponent)
   digits_are_bounded(slots, slots.size - 1, exponent)
-  prove size >= (1 << digit_bits) * two_to(top_exponent) by { cases slots[slots.size - 1] > 0 }
+  prove size >= (1 << digit_bits) * two_to(top_exponent)
 
-  prove 0 <= format.max_scale() <= 960 and top_exponent >= product_exponent + 69
   two_to_shifts(product_exponent, 69)
   two_to_shifts(product_exponent + 69, top_exponent - product_exponent - 69)
   prove size > (1 << 100) * two_to(product_exponent)
 
   special_numbers(format)
-  unfold format.capacity()
   two_to_multiplies(format.max_scale(), format.max_scale())
   scaling_keeps_order((1 << 100) * two_to(product_exponent), size, two_to(0))
-  cases total(slots, slots.size, exponent) > 0
 }
 
 proof fn product_is_bounded(x: Number, y: Number) {
@@ -278,8 +213,6 @@ proof fn product_is_bounded(x: Number, y: Number) {
   claim largest > 0 and (x.value() * y.value()).abs() <= largest * largest
 
   value_is_bounded(x)
-  value_is_bounded(y)
-  cases x.value() < 0, y.value() < 0
 }
 
 proof fn value_is_bounded(x: Number) {
@@ -288,9 +221,7 @@ proof fn value_is_bounded(x: Number) {
   largest = x.format.largest()
   value_is_decoded(x)
   value_is_decoded(largest)
-  prove largest.word > 0 and (x.is_error() or x.word.abs() <= largest.word) by {
-    cases x.format.width
-  }
+  prove largest.word > 0 and (x.is_error() or x.word.abs() <= largest.word)
 
   if not x.is_zero() and not x.is_error() {
     words_sort_as_values(x.format, x.word.abs(), largest.word)

@@ -20,12 +20,9 @@ proof fn root_is_rounded(x: Number, root: Int, units: Int) {
   low = units - Int(is_inexact)
   high = units + Int(is_inexact)
   operand_is_decoded(x)
-  prove 1 << 60 <= radicand < 1 << 62
-  prove 1 << 30 <= root < 1 << 31
   root_has_room(x.format, square.scale, units)
   units_are_taken(x.format, false, units, exponent, is_inexact)
   radicand_is_square(square)
-  prove is_within(low * low, 4 * radicand, high * high)
   squares_scale(low, 4 * radicand, high, unit)
   taken_root_is_rounded(
     x.format.round(false, Unrounded.of(units, exponent)),
@@ -41,9 +38,6 @@ proof fn root_has_room(format: Format, scale: Scale, units: Int) {
 
   spec exact = Unrounded.of(units, (scale >> 1) - 31)
   claim format.room(exact.scale >> Int(format.exponent_bits)) > 0
-
-  prove exact.scale == scale >> 1
-  cases format.exponent_bits
 }
 
 proof fn radicand_is_square(square: Magnitude) {
@@ -57,7 +51,6 @@ proof fn radicand_is_square(square: Magnitude) {
   two_to_multiplies(exponent, exponent)
   two_to_shifts(2 * exponent, 33 + (square.scale & 1))
   prove square.scale - point == 2 * exponent + 33 + (square.scale & 1)
-  cases (square.scale & 1) == 0
 }
 
 proof fn squares_scale(low: Int, square: Int, high: Int, unit: Int) {
@@ -67,9 +60,6 @@ proof fn squares_scale(low: Int, square: Int, high: Int, unit: Int) {
     square * (unit * unit),
     (high * unit) * (high * unit),
   )
-
-  scaling_keeps_order(low * low, square, unit * unit)
-  scaling_keeps_order(square, high * high, unit * unit)
 }
 
 proof fn taken_root_is_rounded(x: Number, low: Int, high: Int, square: Int) {
@@ -77,7 +67,6 @@ proof fn taken_root_is_rounded(x: Number, low: Int, high: Int, square: Int) {
   require is_within(low * low, square * two_to(0), high * high)
   claim x.is_root_of(square)
 
-  tests_follow_values(x)
   prove every other: Number {
     if other.format == x.format and other != x and other.value() > 0 {
       sum = x.value() + other.value()
@@ -89,23 +78,12 @@ proof fn taken_root_is_rounded(x: Number, low: Int, high: Int, square: Int) {
     }
   } by {
     beats_every_magnitude(x, other, low, high)
-    squaring_keeps_order(low, high)
     squaring_keeps_order(2 * high, x.value() + other.value())
     squaring_keeps_order(x.value() + other.value(), 2 * low)
   }
-
-  unfold x.is_root_of(square)
 }
 
 proof fn squaring_keeps_order(a: Int, b: Int) {
   require a > 0, b > 0
   claim (a < b) == (a * a < b * b) and (a == b) == (a * a == b * b)
-}
-
-proof fn zero_is_its_root(x: Number) {
-  require x.is_zero()
-  claim x.is_root_of(x.value())
-
-  tests_follow_values(x)
-  unfold x.is_root_of(x.value())
 }

@@ -20,10 +20,6 @@ proof fn value_in_scale(scale: Int, fraction: Int) {
 
   spec place = scale * (1 << wide_point) + fraction
   claim value_at(place) == ((1 << wide_point) + fraction) * two_to(scale - wide_point)
-
-  unfold value_at(place)
-  two_to_shifts(scale - wide_point, 1)
-  cases fraction == 1 << wide_point
 }
 
 proof fn places_sort_as_values(a: Int, b: Int) {
@@ -38,10 +34,8 @@ proof fn higher_place_is_larger(low: Int, high: Int) {
   require -4096 * (1 << wide_point) <= low < high
   claim value_at(low) < value_at(high)
 
-  unfold value_at(low)
   unfold value_at(high)
   two_to_shifts((low >> wide_point) - wide_point, (high >> wide_point) - (low >> wide_point))
-  cases low >> wide_point == high >> wide_point
 }
 
 spec fn Format.word_value(self, word: Int) -> Int {
@@ -56,12 +50,7 @@ proof fn word_is_at_its_place(format: Format, word: Int) {
   claim format.place(word) >= -4096 * (1 << wide_point)
 
   decoded = decode(u32(word), format.exponent_bits)
-  fraction = (decoded.significand - (1 << point)) * (1 << 30)
-  prove format.place(word) == decoded.scale * (1 << wide_point) + fraction by {
-    cases format.exponent_bits
-  }
 
-  value_in_scale(decoded.scale, fraction)
   two_to_shifts(decoded.scale - wide_point, 30)
 }
 
@@ -92,8 +81,6 @@ proof fn halfway_in_scale(place: Int, gap_bits: Int) {
   fraction = place - scale * (1 << wide_point)
   half = midpoint_offset(gap_bits)
   prove 1 << gap_bits == 2 * half and fraction + 2 * half <= 1 << wide_point by { cases gap_bits }
-  value_in_scale(scale, fraction)
-  value_in_scale(scale, fraction + half)
   value_in_scale(scale, fraction + 2 * half)
 }
 
@@ -106,13 +93,10 @@ proof fn halfway_across_scales(place: Int, gap_bits: Int) {
 
   scale = place >> wide_point
   scales = 1 << (gap_bits - wide_point)
-  prove place == scale * (1 << wide_point) by { cases gap_bits }
+  prove place == scale * (1 << wide_point)
   value_in_scale(scale, 0)
-  value_in_scale(scale + scales - 1, 1 << (wide_point - scales))
-  value_in_scale(scale + scales, 0)
   two_to_shifts(scale - wide_point, scales - 1)
   two_to_shifts(scale - wide_point, scales)
-  cases gap_bits
 }
 
 // Whether all that's strictly between two values rounds to this number's magnitude. If they're the
@@ -151,7 +135,6 @@ proof fn rounding_takes(x: Number, exact: Unrounded, slack: Int) {
   format = x.format
   word = Int(x.word).abs()
   below = word - format.step()
-  unfold format.is_between_midpoints(word, exact.place())
   unfold format.is_clear(exact.place(), slack)
   value_in_scale(exact.scale, exact.fraction - slack)
   value_in_scale(exact.scale, exact.fraction + slack)
@@ -159,7 +142,6 @@ proof fn rounding_takes(x: Number, exact: Unrounded, slack: Int) {
   high = value_at(exact.place() + slack)
   places_sort_as_values(exact.place() - slack, exact.place() + slack)
   if format.has_next(word) {
-    prove (format.midpoint(u32(word)) - exact.place()).abs() >= slack
     midpoint_is_halfway(format, word)
     places_sort_as_values(exact.place() + slack, format.midpoint(word))
   }
@@ -170,7 +152,6 @@ proof fn rounding_takes(x: Number, exact: Unrounded, slack: Int) {
     places_sort_as_values(exact.place() - slack, format.midpoint(below))
   }
 
-  unfold x.takes(low, high)
   prove x.takes(low, high)
 }
 
@@ -185,13 +166,11 @@ proof fn beats_every_magnitude(x: Number, other: Number, low: Int, high: Int) {
   claim if rival < own { own + rival - tie < 2 * low }
   claim if other.value() == x.value() { other == x }
 
-  unfold x.takes(low, high)
   format = x.format
   word = Int(x.word).abs()
   other_word = Int(other.word).abs()
   value_is_decoded(x)
   value_is_decoded(other)
-  prove own == format.word_value(word) and rival == format.word_value(other_word)
   parity_is_in_word(x)
   words_are_steps_apart(x, other)
   words_sort_as_values(format, word, other_word)
@@ -205,7 +184,7 @@ proof fn beats_every_magnitude(x: Number, other: Number, low: Int, high: Int) {
 }
 
 proof fn parity_is_in_word(x: Number) {
-  claim x.format.is_even(Int(x.word).abs()) == (x.bits() % 2 == 0) by { cases x.format.width }
+  claim x.format.is_even(Int(x.word).abs()) == (x.bits() % 2 == 0)
 }
 
 proof fn words_are_steps_apart(x: Number, other: Number) {
@@ -220,8 +199,6 @@ proof fn words_are_steps_apart(x: Number, other: Number) {
   spec step = x.format.step()
   claim if other_word > word { other_word >= word + step and x.format.has_next(word) }
   claim if other_word < word { other_word <= word - step and x.format.has_next(word - step) }
-
-  cases x.format.width
 }
 
 proof fn words_sort_as_values(format: Format, a: Int, b: Int) {
@@ -243,9 +220,6 @@ proof fn taken_answer_is_rounded(x: Number, low: Int, high: Int, numerator: Int,
   require is_within(low * denominator, numerator.abs(), high * denominator)
   claim x.is_rounding_of(numerator, denominator)
 
-  prove not x.is_error() and not x.is_zero() by { unfold x.takes(low, high) }
-
-  tests_follow_values(x)
   prove every other: Number {
     if other.format == x.format and other != x and other.value() != 0 {
       x.beats(
@@ -265,8 +239,6 @@ proof fn taken_answer_is_rounded(x: Number, low: Int, high: Int, numerator: Int,
       denominator,
     )
   }
-
-  unfold x.is_rounding_of(numerator, denominator)
 }
 
 proof fn nearer_by_midpoint(
@@ -289,8 +261,6 @@ proof fn nearer_by_midpoint(
   spec miss = (own * denominator - numerator).abs()
   spec rival_miss = (rival * denominator - numerator).abs()
   claim miss < rival_miss or (miss == rival_miss and is_even)
-
-  cases own > 0, rival > 0, rival.abs() > own.abs(), low < high, is_even
 }
 
 proof fn exact_magnitude_is_rounded(format: Format, is_negative: Bool, exact: Unrounded) {
@@ -298,7 +268,6 @@ proof fn exact_magnitude_is_rounded(format: Format, is_negative: Bool, exact: Un
   claim format.round(is_negative, exact).is_rounding_of(answer, 1)
 
   x = format.round(is_negative, exact)
-  unfold format.is_clear(exact.place(), 0)
   rounding_takes(x, exact, 0)
   taken_answer_is_rounded(x, exact.value(), exact.value(), answer, 1)
 }
@@ -313,16 +282,11 @@ proof fn number_rounds_to_itself(x: Number, denominator: Int) {
     tests_follow_values(other)
     patterns_sort_as_values(x, other)
   }
-
-  unfold x.is_rounding_of(x.value() * denominator, denominator)
 }
 
 proof fn zero_is_exact(format: Format, denominator: Int) {
   require denominator > 0
   claim format.zero().is_rounding_of(0, denominator)
-
-  tests_follow_values(format.zero())
-  number_rounds_to_itself(format.zero(), denominator)
 }
 
 proof fn units_keep_their_value(units: Int, exponent: Int) {
@@ -334,6 +298,5 @@ proof fn units_keep_their_value(units: Int, exponent: Int) {
   claim exact.significand() == units * (1 << shift)
   claim exact.value() == units * two_to(exponent)
 
-  prove exact.significand() == units * (1 << shift) by { cases shift }
   two_to_shifts(exponent - shift, shift)
 }

@@ -32,16 +32,10 @@ proof fn units_are_taken(
   shift = exponent - (exact.scale - wide_point)
   units_keep_their_value(units, exponent)
   if is_inexact {
-    prove shift <= 28 and (shift <= 26 or format.room(exact.scale >> Int(format.exponent_bits)) > 0)
     odd_units_are_clear(format, exact, units, shift)
     rounding_takes(x, exact, 1 << shift)
     two_to_shifts(exact.scale - wide_point, shift)
-    prove (exact.significand() - (1 << shift)) * two_to(exact.scale - wide_point)
-      == (units - 1) * two_to(exponent)
-    prove (exact.significand() + (1 << shift)) * two_to(exact.scale - wide_point)
-      == (units + 1) * two_to(exponent)
   } else {
-    unfold format.is_clear(exact.place(), 0)
     rounding_takes(x, exact, 0)
   }
 }
@@ -58,8 +52,6 @@ proof fn odd_units_are_clear(format: Format, exact: Unrounded, units: Int, shift
   } by {
     midpoint_is_missed(format, word, exact, units, shift)
   }
-
-  unfold format.is_clear(exact.place(), 1 << shift)
 }
 
 proof fn midpoint_is_missed(format: Format, word: Int, exact: Unrounded, units: Int, shift: Int) {
@@ -81,7 +73,6 @@ proof fn midpoint_is_short(format: Format, word: Int, scale: Scale) {
     midpoint % (1 << 29) == 0
   }
 
-  next_place(format, word)
   gap_bits = format.gap_bits(word)
   offset = midpoint_offset(gap_bits)
   prove format.place(word) % (1 << 30) == 0 by { cases format.exponent_bits }
@@ -133,6 +124,8 @@ proof fn units_are_rounded(
     taken_answer_is_rounded(x, units * unit, units * unit, numerator, denominator)
   } else {
     units_are_taken(format, is_negative, units, exponent, true)
+
+    // The answer is strictly between the units on either side, and all of those round alike.
     taken_answer_is_rounded(x, (units - 1) * unit, (units + 1) * unit, numerator, denominator)
   }
 }
