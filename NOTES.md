@@ -10,6 +10,7 @@
 3. Every result is the number nearest to the exact answer, as far as rule 2 allows.
 4. A dot product is exact until it's read, and is then rounded once.
 5. The recommended setting has the smallest worst relative error on the sample.
+6. No call panics on operands of one format, in lists of one size, while a sum has room.
 
 ## Other rules
 - A value's relative error is |rounded - value| / |value|, and a zero in a sample has none.
@@ -18,5 +19,6 @@
 - A setting whose range doesn't cover the sample can still be recommended, since a value above the range has an error under 100%.
 - There's one zero, so -0.0 becomes 0.
 - The error value times zero is the error value. An accumulator that's been given it stays in error until it's cleared.
+- An accumulator whose sum passes 2^100 of the largest product may panic.
 - The dot product of two empty lists is zero.
 - A number prints as its F64 does, and the error value as `error`.

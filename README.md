@@ -52,17 +52,21 @@ Arithmetic on numbers of different formats panics, and so does `dot` on lists of
 On one core of a modest server, an operation takes 20 to 30 ns, a term of a long dot product about 15 ns, and `recommend` about 100 ns for each value. bench/main.stet measures these.
 
 ## What's proved
-These hold for every format, and for every call that returns.
-- Patterns sort as signed integers in the same order as the values that the package decodes from them, and no two have the same value. The error value sorts first.
-- A nonzero result of `from_float`, `add`, `sub`, `mul`, `div` or `sqrt` never rounds to zero or to the error value, and has the right sign. They give the error value in just the cases above.
-- The step that rounds every nonzero result, including an accumulator's sum, never gives zero or the error value.
-- No setting's measured worst error is below the recommended setting's, when they're compared as exact fractions. Measuring those errors is only tested.
+These hold for every format and every input.
+- **Values.** Each pattern has the value described above, and `to_float` returns exactly that. `from_bits` accepts just the patterns that fit, and `bits` gives them back. The special numbers, the tests, `neg` and `abs` agree with those values.
+- **Order.** Patterns sort as signed integers in the same order as their values, and no two have the same value. The error value sorts first.
+- **Rounding.** `from_float`, `add`, `sub`, `mul`, `div` and `sqrt` give the nonzero number that's nearest to the exact answer, with its sign, and a tie goes to the even pattern. They give zero only if the answer is zero, and the error value in just the cases above.
+- **Sums.** An accumulator holds the exact sum of what it has been given since it was made or cleared. `round` and `dot` round that sum once, by the same rule. They give the error value only if a term had it, and always then.
+- **Recommending.** Each measurement's `worst_at` is a value with that setting's largest |rounded - value| / |value|, and `worst_error` is what the library call `big.Integer.divide_to_float` makes of that exact fraction. No setting's worst error is below the recommended one's, and a tie goes to the fewest exponent bits. `recommend` fails for just the samples named above.
+- **Panics.** No index, shift or sum in the package can fail. A call only panics if its formats or its lists' sizes differ, or if an accumulator's sum passes 2^100 of the largest product, which `dot` can't reach.
+
+The proofs stop here:
+- They take "value", "nearest" and "error" from meaning.stet, which states this page's rules and IEEE 754's layout of an F64. Read that file to judge them. The lemmas in proofs/ needn't be read.
+- They rely on the claims of Stet's `big` package. They don't cover running out of memory, or of stack in `big`, and they say nothing about time.
 
 ## What's only tested
-The tests compare these with a slow model in exact arithmetic, tests/model.tests.
-- A pattern's value is the one described above, and `to_float` returns it. That's tried on every pattern up to 10 bits, and on random ones in all 162 formats.
-- Every result is the nearest number. That's tried on every pair of operands up to 7 bits, every square root up to 12 bits, and random operands and midpoints in all formats.
-- An accumulator's sum is exact, so it only rounds to zero if it is zero.
-- Each setting's worst error is the true one.
+- `worst_error` is the F64 nearest to the exact error, since `divide_to_float` has no claim.
+- Mixed formats and lists of different sizes do panic. That's checked on every call.
+- How numbers and failures print, and that `<` compares formats before values.
 
-No call is proved not to panic. Indexes and overflow are checked at run time where they aren't proved safe. slow/full_size.stet, which takes over a minute, tries every positive pattern of two 32-bit formats, and a sum of five billion terms.
+The tests also compare values, rounding, sums and recommendations with a slow model in exact arithmetic, tests/model.tests, which shares nothing with the code or with meaning.stet. slow/full_size.stet, which takes over a minute, tries every positive pattern of two 32-bit formats, and a sum of five billion terms.

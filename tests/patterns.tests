@@ -71,3 +71,9 @@ test "patterns of every format have the model's values, and sort as those do" (s
     expect (a < b) == (a.bits() < b.bits())
   }
 }
+
+test "numbers of different formats compare by format, whatever their values" {
+  low = format_of(16, 1)
+  high = each(format_of(16, 2), format_of(17, 0))
+  expect low.largest() < high.error() and low.one() != high.one()
+}
