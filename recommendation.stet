@@ -29,6 +29,8 @@ pub type SampleError = empty | not_finite(Size)
 
 SampleError is Shown {
   fn text(self) -> Text {
+    claim never panics
+
     match self {
       :empty => "the sample is empty"
       :not_finite(at) => "the sample's value at position {at} isn't finite"

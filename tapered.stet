@@ -40,12 +40,15 @@ Number is Ordered
 
 Number is Shown {
   fn text(self) -> Text {
+    claim never panics
+
     if @is_error() { "error" } else { "{@to_float()}" }
   }
 }
 
 // Returns none unless the width is from 6 to 32 and there are from 0 to 5 exponent bits.
 pub fn Format.of(width: Int, exponent_bits: Int) -> Format? {
+  claim never panics
   claim (result is not none) == (6 <= width <= 32 and 0 <= exponent_bits <= 5)
   claim if result is some(format) {
     format.width == width and format.exponent_bits == exponent_bits
@@ -69,17 +72,37 @@ inline fn Format.word_of(self, bits: Int) -> i32 {
   i32(bits << @unused_bits())
 }
 
-pub fn Format.zero(self) -> Number { Number { format: self, word: 0 } }
+pub fn Format.zero(self) -> Number {
+  claim never panics
 
-pub fn Format.one(self) -> Number { Number { format: self, word: 1 << 30 } }
+  Number { format: self, word: 0 }
+}
+
+pub fn Format.one(self) -> Number {
+  claim never panics
+
+  Number { format: self, word: 1 << 30 }
+}
 
 // The result of an operation that has no real answer.
-pub fn Format.error(self) -> Number { Number { format: self, word: i32.min_value() } }
+pub fn Format.error(self) -> Number {
+  claim never panics
+
+  Number { format: self, word: i32.min_value() }
+}
 
 // The smallest positive number, which is the reciprocal of the largest.
-pub fn Format.smallest(self) -> Number { Number { format: self, word: @word_of(1) } }
+pub fn Format.smallest(self) -> Number {
+  claim never panics
 
-pub fn Format.largest(self) -> Number { Number { format: self, word: @word_of(@largest_bits()) } }
+  Number { format: self, word: @word_of(1) }
+}
+
+pub fn Format.largest(self) -> Number {
+  claim never panics
+
+  Number { format: self, word: @word_of(@largest_bits()) }
+}
 
 // Takes a pattern as a signed integer, and returns none if it doesn't fit in the format's width.
 pub fn Format.from_bits(self, bits: Int) -> Number? {
@@ -93,13 +116,29 @@ pub fn Format.from_bits(self, bits: Int) -> Number? {
 }
 
 // Returns the pattern as a signed integer of the format's width.
-pub fn Number.bits(self) -> Int { Int(@word) >> @format.unused_bits() }
+pub fn Number.bits(self) -> Int {
+  claim never panics
 
-pub fn Number.is_zero(self) -> Bool { @word == 0 }
+  Int(@word) >> @format.unused_bits()
+}
 
-pub fn Number.is_error(self) -> Bool { @word == i32.min_value() }
+pub fn Number.is_zero(self) -> Bool {
+  claim never panics
 
-pub fn Number.is_negative(self) -> Bool { @word < 0 and not @is_error() }
+  @word == 0
+}
+
+pub fn Number.is_error(self) -> Bool {
+  claim never panics
+
+  @word == i32.min_value()
+}
+
+pub fn Number.is_negative(self) -> Bool {
+  claim never panics
+
+  @word < 0 and not @is_error()
+}
 
 // It's -1, 0 or 1 for any number but the error value.
 pub spec fn Number.sign(self) -> Int { Int(@word).sign() }
