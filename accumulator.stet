@@ -301,6 +301,8 @@ pub simd fn Format.dot(self, xs: [Number], ys: [Number]) -> Number {
     any i in 0..xs.size { xs[i].format != self or ys[i].format != self }
   }
 
+  // It never gives an answer if a number has another format.
+  claim every i in 0..xs.size { xs[i].format == self and ys[i].format == self }
   claim result.format == self
   claim result.is_error() == any i in 0..xs.size { xs[i].is_error() or ys[i].is_error() }
   claim result.is_error() or result.is_rounding_of(exact_dot(xs, ys, xs.size), two_to(0))
@@ -308,6 +310,7 @@ pub simd fn Format.dot(self, xs: [Number], ys: [Number]) -> Number {
 
   var sum = Accumulator.new(self)
   for i, x in xs {
+    invariant every k in 0..i { xs[k].format == self and ys[k].format == self }
     invariant sum.is_error() == any k in 0..i { xs[k].is_error() or ys[k].is_error() }
     invariant sum.sum() == exact_dot(xs, ys, i)
 

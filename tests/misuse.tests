@@ -33,8 +33,9 @@ test "either operand in another format panics, and gives no answer" {
   sim.allow_panics(1)
   call = each(Call.all)
   stranger = each_stranger()
-  (x, y) = each((usual.one(), stranger), (stranger, usual.one()))
-  expect make_call(call, usual, usual.one(), usual.one()).format == usual
+  native = each(usual.one(), usual.zero(), usual.error())
+  (x, y) = each((native, stranger), (stranger, native))
+  expect make_call(call, usual, native, native).format == usual
   expect tasks.isolated(() => make_call(call, usual, x, y)) fails tasks.StopReport { .. }
 }
 
@@ -43,6 +44,21 @@ test "a sum refuses another format's operands, even if they match each other" {
   call = each(Call.add_product, Call.dot)
   x = each_stranger()
   expect tasks.isolated(() => make_call(call, usual, x, x)) fails tasks.StopReport { .. }
+}
+
+test "a sum that's already in error still refuses another format" {
+  sim.allow_panics(1)
+  stranger = each_stranger()
+  (x, y) = each((usual.one(), stranger), (stranger, usual.one()))
+  is_dot = each(false, true)
+  expect tasks.isolated(() => {
+    if is_dot { return usual.dot([usual.error(), x], [usual.one(), y]) }
+
+    var sum = Accumulator.new(usual)
+    sum.add(usual.error())
+    sum.add_product(x, y)
+    sum.round()
+  }) fails tasks.StopReport { .. }
 }
 
 test "an accumulator refuses a number of another format" {
