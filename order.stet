@@ -8,6 +8,7 @@ pub proof fn patterns_sort_as_values(a: Number, b: Number) {
   claim (a.bits() < b.bits()) == (a.value() < b.value())
   claim (a.bits() == b.bits()) == (a.value() == b.value())
   claim (a < b) == (a.value() < b.value())
+  claim (a == b) == (a.value() == b.value())
 
   prove (a.bits() < b.bits()) == (a.word < b.word) and (a.bits() == b.bits()) == (a.word == b.word)
 
@@ -34,6 +35,8 @@ pub proof fn tests_follow_values(x: Number) {
 
 pub proof fn special_numbers(format: Format) {
   spec max_scale = (format.width - 2) * (1 << Int(format.exponent_bits))
+  spec all = [format.zero(), format.one(), format.smallest(), format.largest(), format.error()]
+  claim every x in all { x.format == format }
   claim format.error().is_error() and format.zero().is_zero()
   claim format.one().value() == two_to(0)
   claim format.smallest().bits() == 1 and format.smallest().value() == two_to(-max_scale)

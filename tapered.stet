@@ -152,6 +152,9 @@ pub fn Number.to_float(self) -> F64 {
     result.is_finite() and float_value(result) == @value()
   }
 
+  // -0.0 has the same value, but dividing by it would give the other infinity.
+  claim if @is_zero() { result.bits() == 0 }
+
   proof value_is_decoded(self)
   if @is_zero() { return 0.0 }
   if @is_error() { return F64.nan() }

@@ -37,7 +37,7 @@ test "the special numbers of every format" {
     max_scale = (Int(format.width) - 2) * 2.pow(format.exponent_bits)
     expect format.largest().to_float() == (1.0).ldexp(max_scale)
     expect format.smallest().to_float() == (1.0).ldexp(-max_scale)
-    expect format.zero().is_zero() and format.zero().to_float() == 0.0
+    expect format.zero().is_zero() and format.zero().to_float().bits() == 0
     expect format.one().to_float() == 1.0
     expect format.error().is_error() and format.error().to_float().is_nan()
     expect not format.error().is_negative() and not format.zero().is_negative()
