@@ -49,6 +49,16 @@ test "a number prints as its value" {
   expect "{number_of(format, -0b0_10_0_1000)} {format.zero()} {format.error()}" == "-1.5 0 error"
 }
 
+test "a printed number reads back as its exact value" (seed: Int) {
+  var rng = random.new(seed)
+  for format in formats_up_to(32) {
+    for number in [format.smallest(), format.largest(), random_number(format, edit rng)] {
+      printed = "{number}".to_float() else panic("{number} doesn't read as a float")
+      expect Exact.of_float(printed).compare(value(number)) == 0
+    }
+  }
+}
+
 test "every narrow pattern has the model's value, and is above the one before it" {
   for format in formats_up_to(10) {
     numbers = real_numbers(format)
