@@ -104,6 +104,15 @@ fn check_recommendation(width: Width, sample: [F64]) {
   expect worst[..chosen].all(error => worst[chosen].compare(error) < 0)
 }
 
+// The smallest number of 6 bits with no exponent is 2^-4, so the error on 2^-1028 is 2^1024 - 1.
+test "an error only shows as infinity once it's too large for a float" {
+  edge = (1.0).ldexp(-1028)
+  above = edge.nextafter(1.0)
+  expect recommend(6, [edge]).measurements[0].worst_error == F64.infinity()
+  expect recommend(6, [above]).measurements[0].worst_error.is_finite()
+  check_recommendation(6, [each(edge, above)])
+}
+
 test "no setting beats the recommended one on any floats" (width: Width, floats: List<F64>) {
   sample = floats.filter(x => x.is_finite())
   if not sample.is_empty() { check_recommendation(width, sample) }
