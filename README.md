@@ -47,16 +47,16 @@ A result is the number nearest to the exact answer, and a tie goes to the even p
 | `Accumulator.new(format)`, `add(x)`, `add_product(x, y)`, `round()`, `clear()` | The same, a term at a time. `round` leaves the sum exact. It has room for 2^100 of the largest product. |
 | `recommend(width, sample)` | Returns the best `format`, and `measurements`, which has each setting's `worst_error` and the position `worst_at` of a value with that error. It fails if the sample is empty or has a value that isn't finite. |
 
-Arithmetic on numbers of different formats panics, and so does `dot` on lists of different sizes. `==` and `<` compare formats before values. To change a number's format, write `other_format.from_float(x.to_float())`, which rounds once.
+Arithmetic on numbers of different formats panics, and so does `dot` on lists of different sizes. A width or an exponent setting that's out of range panics as it's put in a `Format` or passed to `recommend`, so check one that comes from input with `Format.of`. `==` and `<` compare formats before values. To change a number's format, write `other_format.from_float(x.to_float())`, which rounds once.
 
 On one core of a modest server, an operation takes 20 to 30 ns, a term of a long dot product about 15 ns, and `recommend` about 100 ns for each value. bench/main.stet measures these.
 
 ## What's proved
 These hold for every format and every input.
-- **Values.** Each pattern has the value described above, and `to_float` returns exactly that. `from_bits` accepts just the patterns that fit, and `bits` gives them back. The special numbers, the tests, `neg` and `abs` agree with those values.
+- **Values.** Each pattern has the value described above, and `to_float` returns exactly that. `from_bits` accepts just the patterns that fit, and `bits` gives them back. The special numbers, the tests, `neg` and `abs` agree with those values. For `==` and `<`, that's within one format.
 - **Order.** Patterns sort as signed integers in the same order as their values, and no two have the same value. The error value sorts first.
 - **Rounding.** `from_float`, `add`, `sub`, `mul`, `div` and `sqrt` give the nonzero number that's nearest to the exact answer, with its sign, and a tie goes to the even pattern. They give zero only if the answer is zero, and the error value in just the cases above.
-- **Sums.** An accumulator holds the exact sum of what it has been given since it was made or cleared. `round` and `dot` round that sum once, by the same rule. They give the error value only if a term had it, and always then.
+- **Sums.** An accumulator holds the exact sum of what it has been given since it was made or cleared. `round` and `dot` round that sum once, by the same rule. They give the error value only if a term had it, and always then. `dot` gives no answer if any number has another format.
 - **Recommending.** Each measurement's `worst_at` is a value with that setting's largest |rounded - value| / |value|, and `worst_error` is what the library call `big.Integer.divide_to_float` makes of that exact fraction. No setting's worst error is below the recommended one's, and a tie goes to the fewest exponent bits. `recommend` fails for just the samples named above.
 - **Panics.** No index, shift or sum in the package can fail. A call only panics if its formats or its lists' sizes differ, or if an accumulator's sum passes 2^100 of the largest product, which `dot` can't reach.
 
@@ -66,7 +66,7 @@ The proofs stop here:
 
 ## What's only tested
 - `worst_error` is the F64 nearest to the exact error, since `divide_to_float` has no claim.
-- Mixed formats and lists of different sizes do panic. That's checked on every call.
-- How numbers and failures print, and that `<` compares formats before values.
+- Mixed formats do panic in arithmetic and in an accumulator, and so do lists of different sizes in `dot`. That's checked on every call.
+- How numbers and failures print, and that `==` and `<` compare formats before values.
 
 The tests also compare values, rounding, sums and recommendations with a slow model in exact arithmetic, tests/model.tests, which shares nothing with the code or with meaning.stet. slow/full_size.stet, which takes over a minute, tries every positive pattern of two 32-bit formats, and a sum of five billion terms.
