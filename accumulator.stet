@@ -310,7 +310,6 @@ pub simd fn Format.dot(self, xs: [Number], ys: [Number]) -> Number {
 
   var sum = Accumulator.new(self)
   for i, x in xs {
-    invariant every k in 0..i { xs[k].format == self and ys[k].format == self }
     invariant sum.is_error() == any k in 0..i { xs[k].is_error() or ys[k].is_error() }
     invariant sum.sum() == exact_dot(xs, ys, i)
 

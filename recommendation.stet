@@ -120,7 +120,6 @@ fn find_smallest(errors: [RelativeError]) -> Size {
     // No error so far is below the best one, and each one before it is above it.
     invariant every i in 0..at { errors[best].value().is_at_most(errors[i].value()) }
       and every i in 0..best { not errors[i].value().is_at_most(errors[best].value()) }
-    invariant 0 <= best <= at and best < errors.size
 
     if error.is_below(errors[best]) { best = at }
   }

@@ -55,9 +55,6 @@ proof fn quotient_stands(a: Magnitude, b: Magnitude, units: Int) {
   two_to_multiplies(exponent, b.scale - point)
   two_to_shifts(a.scale - point - 34, 34)
   prove a.value() * two_to(0) == 2 * dividend * unit
-  if dividend % b.significand != 0 {
-    scaling_keeps_order((units - 1) * b.significand, 2 * dividend, unit)
-  }
 }
 
 proof fn sum_stands(large: Magnitude, small: Magnitude, is_difference: Bool, units: Int) {

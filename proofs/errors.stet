@@ -280,7 +280,6 @@ proof fn misses_compare(a: Ratio, b: Ratio) {
 
   miss_is_error(a)
   miss_is_error(b)
-  unfold a.near_error().is_at_most(b.near_error())
 }
 
 proof fn least_worst_is_best(best: Measurement, other: Measurement, sample: [F64]) {

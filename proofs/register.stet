@@ -134,6 +134,7 @@ proof fn window_splits_total(digits: [i128], top: Int, exponent: Int) {
     == window_at(digits, top) * two_to(exponent + (top - 2) * digit_bits)
       + total(digits, max(top - 2, 0), exponent)
 
+  // The window is the total's last three terms, or all of them if there are fewer.
   unfold total(digits, top + 1, exponent)
   unfold total(digits, top, exponent)
   unfold total(digits, top - 1, exponent)

@@ -147,7 +147,6 @@ proof fn rounding_takes(x: Number, exact: Unrounded, slack: Int) {
   }
 
   if format.has_next(below) {
-    prove (format.midpoint(u32(below)) - exact.place()).abs() >= slack
     midpoint_is_halfway(format, below)
     places_sort_as_values(exact.place() - slack, format.midpoint(below))
   }
