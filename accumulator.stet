@@ -13,27 +13,37 @@ const digit_mask: i128 = (1 << digit_bits) - 1
 const terms_between_carries = 1 << 32
 const max_term: i128 = 1 << 91
 
-// With these above the largest product's slot, the top digit has room for more than 2^100 terms.
+// With these above the largest term's slot, the top digit has room for more than 2^100 terms.
 const spare_slots = 5
+
+// The scales of the terms that a register takes. A term is a product of two magnitudes, and its
+// scale is the sum of theirs.
+type Span { lowest: TermScale, highest: TermScale } where lowest <= highest
+type TermScale = Int where -2 * max_normal_scale <= it <= 2 * max_normal_scale
+
+// A plain number goes in as its product with this.
+const exact_one = Format { width: 6, exponent_bits: 0 }.one()
 
 // An exact sum of numbers and products of one format. Once it has been given the error value, it
 // rounds to the error value until it's cleared.
 pub type Accumulator {
   pub readonly format: Format,
+  span: Span,
   slots: List<i128>,
   terms_since_carry: Size = 0,
   has_error: Bool = false,
 }
-  claim @slots.size == @format.slot_count() and @terms_since_carry < terms_between_carries
+  claim @span.lowest <= @format.span().lowest and @format.span().highest <= @span.highest
+  claim @slots.size == @span.slot_count() and @terms_since_carry < terms_between_carries
   claim every at, slot in @slots {
     terms = if at < @slots.size - spare_slots { @terms_since_carry } else { 0 }
     max(slot, -slot) <= (1 << digit_bits) + terms * max_term
   }
 
 // What the register holds. It's in the units of a product of two values, so 1 is two_to(0) squared.
-pub spec fn Accumulator.sum(self) -> Int { @format.sum_of(@slots) }
+pub spec fn Accumulator.sum(self) -> Int { @span.sum_of(@slots) }
 
-spec fn Format.sum_of(self, slots: [i128]) -> Int {
+spec fn Span.sum_of(self, slots: [i128]) -> Int {
   total(slots, slots.size, @register_exponent()) * two_to(0)
 }
 
@@ -46,17 +56,33 @@ pub spec fn Format.capacity(self) -> Int {
   (1 << 100) * (@largest().value() * @largest().value())
 }
 
-fn Format.slot_count(self) -> Size { 4 * @max_scale() / digit_bits + 1 + spare_slots }
+fn Format.span(self) -> Span {
+  Span { lowest: -2 * @max_scale(), highest: 2 * @max_scale() }
+}
 
-// Bit 0 of the register is the last bit of the smallest product's significand.
-inline fn Format.register_exponent(self) -> Int { -2 * (@max_scale() + point) }
+// Whether a product has a slot to go in, or doesn't need one.
+spec fn Span.takes(self, x: Number, y: Number) -> Bool {
+  x.is_error()
+    or y.is_error()
+    or x.is_zero()
+    or y.is_zero()
+    or @lowest <= x.magnitude().scale + y.magnitude().scale <= @highest
+}
+
+spec fn Span.capacity(self) -> Int { (1 << 100) * (two_to(@highest) * two_to(0)) }
+
+fn Span.slot_count(self) -> Size { (@highest - @lowest) / digit_bits + 1 + spare_slots }
+
+// Bit 0 of the register is the last bit of the smallest term's significand.
+inline fn Span.register_exponent(self) -> Int { @lowest - 2 * point }
 
 // Starts at zero.
 pub fn Accumulator.new(format: Format) -> Accumulator {
   claim never panics
   claim result.format == format and result.sum() == 0 and not result.is_error()
 
-  Accumulator { format, slots: List.filled(format.slot_count(), 0) }
+  span = format.span()
+  Accumulator { format, span, slots: List.filled(span.slot_count(), 0) }
 }
 
 // Goes back to zero, and forgets any error.
@@ -79,8 +105,7 @@ pub fn Accumulator.add(edit self, x: Number) {
   claim @format == old @format and @is_error() == ((old self).is_error() or x.is_error())
   claim @sum() == (old self).sum() + x.value() * two_to(0)
 
-  proof special_numbers(@format)
-  @add_product(x, @format.one())
+  @add_term(x, exact_one)
 }
 
 pub inline fn Accumulator.add_product(edit self, x: Number, y: Number) {
@@ -94,6 +119,21 @@ pub inline fn Accumulator.add_product(edit self, x: Number, y: Number) {
   claim @is_error() == ((old self).is_error() or x.is_error() or y.is_error())
   claim @sum() == (old self).sum() + x.value() * y.value()
 
+  @add_term(x, y)
+}
+
+// Adds the product of two numbers of any formats.
+inline fn Accumulator.add_term(edit self, x: Number, y: Number) {
+  proved require @span.takes(x, y)
+  claim never panics except [register_is_full]
+  claim before register_is_full() {
+    ((old self).sum() + x.value() * y.value()).abs() > (old @span).capacity()
+  }
+
+  claim @format == old @format and @span == old @span
+  claim @is_error() == ((old self).is_error() or x.is_error() or y.is_error())
+  claim @sum() == (old self).sum() + x.value() * y.value()
+
   proof tests_follow_values(x)
   if x.is_error() or y.is_error() {
     @has_error = true
@@ -102,22 +142,22 @@ pub inline fn Accumulator.add_product(edit self, x: Number, y: Number) {
 
   if x.is_zero() or y.is_zero() { return }
 
-  deposit(edit @slots, @format, x, y)
+  deposit(edit @slots, @span, x, y)
   @terms_since_carry += 1
   if @terms_since_carry == terms_between_carries {
-    carry(edit @slots, proof_only(@format.register_exponent()))
-    if @format.overflows(@slots) { register_is_full() }
+    carry(edit @slots, proof_only(@span.register_exponent()))
+    if @span.overflows(@slots) { register_is_full() }
     @terms_since_carry = 0
   }
 }
 
 // Adds a nonzero product to the one slot that it belongs in.
-inline fn deposit(edit slots: [i128], format: Format, x: Number, y: Number) {
-  proved require x.format == format, y.format == format, not x.is_error(), not y.is_error()
-  proved require not x.is_zero(), not y.is_zero(), slots.size == format.slot_count()
+inline fn deposit(edit slots: [i128], span: Span, x: Number, y: Number) {
+  proved require span.takes(x, y), not x.is_error(), not y.is_error()
+  proved require not x.is_zero(), not y.is_zero(), slots.size == span.slot_count()
   proved require every slot in slots { max(slot, -slot) <= 1 << 124 }
   claim slots.size == old slots.size
-  claim format.sum_of(slots) == format.sum_of(old slots) + x.value() * y.value()
+  claim span.sum_of(slots) == span.sum_of(old slots) + x.value() * y.value()
   claim every at, slot in slots {
     change = slot - (old slots)[at]
     max(change, -change) <= if at < slots.size - spare_slots { max_term } else { 0 }
@@ -127,21 +167,21 @@ inline fn deposit(edit slots: [i128], format: Format, x: Number, y: Number) {
   b = y.magnitude()
   product = a.significand * b.significand
   signed = if (x.word ^ y.word) < 0 { -product } else { product }
-  position = a.scale + b.scale + 2 * format.max_scale()
+  position = a.scale + b.scale - span.lowest
   term = i128(signed) * (1 << (position & (digit_bits - 1)))
-  proof product_goes_in_slot(x, y, term)
+  proof product_goes_in_slot(span, x, y, term)
   slots[position >> digit_shift] += term
   proof one_slot_changes(
     old slots,
     slots,
     position >> digit_shift,
     slots.size,
-    format.register_exponent(),
+    span.register_exponent(),
   )
 }
 
 // Whether a carry has left more than a digit in the top slot.
-fn Format.overflows(self, slots: [i128]) -> Bool {
+fn Span.overflows(self, slots: [i128]) -> Bool {
   proved require slots.size == @slot_count()
   proved require every at in 0..slots.size - 1 { 0 <= slots[at] <= digit_mask }
   claim never panics
@@ -166,15 +206,15 @@ pub fn Accumulator.round(self) -> Number {
   // A short sum only touches a few of a wide register's slots.
   proof zero_is_exact(@format, two_to(0))
   first = @slots.find_where(slot => slot != 0) else {
-    proof zeros_add_nothing(@slots, 0, @slots.size, @format.register_exponent())
+    proof zeros_add_nothing(@slots, 0, @slots.size, @span.register_exponent())
     return @format.zero()
   }
 
   last = @slots.find_last_where(slot => slot != 0) else never
   end = min(last + digits_per_slot, @slots.size)
   var digits = copy @slots[first..end]
-  exponent = @format.register_exponent() + first * digit_bits
-  proof span_has_total(@slots, first, end, @format.register_exponent())
+  exponent = @span.register_exponent() + first * digit_bits
+  proof span_has_total(@slots, first, end, @span.register_exponent())
   is_negative = take_sign(edit digits, proof_only(exponent))
 
   top = digits.find_last_where(digit => digit != 0) else {

@@ -14,6 +14,9 @@ const wide_point = 64 - max_exponent_bits
 const float_point = 52
 const float_bias = 1023
 
+// The smallest normal F64 is 2^-max_normal_scale, and its reciprocal is an F64 too.
+const max_normal_scale = float_bias - 1
+
 // The absolute value of a nonzero number, which is significand * 2^(scale - point).
 type Magnitude { scale: Scale, significand: Significand }
 type Significand = Int where 1 << point <= it < 2 << point

@@ -37,23 +37,23 @@ proof fn zeros_add_nothing(slots: [i128], from: Int, to: Int, exponent: Int) {
   if from < to { zeros_add_nothing(slots, from, to - 1, exponent) }
 }
 
-proof fn product_goes_in_slot(x: Number, y: Number, term: Int) {
-  require x.format == y.format, not x.is_zero(), not x.is_error(), not y.is_zero(), not y.is_error()
+proof fn product_goes_in_slot(span: Span, x: Number, y: Number, term: Int) {
+  require span.takes(x, y), not x.is_zero(), not x.is_error(), not y.is_zero(), not y.is_error()
 
   spec product = x.magnitude().significand * y.magnitude().significand
-  spec position = x.magnitude().scale + y.magnitude().scale + 2 * x.format.max_scale()
+  spec position = x.magnitude().scale + y.magnitude().scale - span.lowest
 
   require term
     == (if (x.word ^ y.word) < 0 { -product } else { product })
       * (1 << (position & (digit_bits - 1)))
 
-  spec unit = two_to(x.format.register_exponent() + digit_bits * (position >> digit_shift))
-  claim 0 <= position <= 4 * x.format.max_scale() and term.abs() <= max_term
+  spec unit = two_to(span.register_exponent() + digit_bits * (position >> digit_shift))
+  claim 0 <= position <= span.highest - span.lowest and term.abs() <= max_term
   claim term * unit * two_to(0) == x.value() * y.value()
 
   magnitudes_multiply(x, y)
   two_to_shifts(
-    x.format.register_exponent() + digit_bits * (position >> digit_shift),
+    span.register_exponent() + digit_bits * (position >> digit_shift),
     position & (digit_bits - 1),
   )
   prove two_to(x.magnitude().scale + y.magnitude().scale - 2 * point)
@@ -184,27 +184,24 @@ proof fn total_is_rounded(
   units_are_rounded(format, is_negative, units, exponent, sum, two_to(0))
 }
 
-proof fn full_is_over_capacity(format: Format, slots: [i128]) {
-  require slots.size == format.slot_count()
+proof fn full_is_over_capacity(span: Span, slots: [i128]) {
+  require slots.size == span.slot_count()
   require every i in 0..slots.size - 1 { 0 <= slots[i] <= digit_mask }
   require max(slots[slots.size - 1], -slots[slots.size - 1]) > 1 << digit_bits
 
-  spec exponent = format.register_exponent()
-  claim (total(slots, slots.size, exponent) * two_to(0)).abs() > format.capacity()
+  spec exponent = span.register_exponent()
+  claim (total(slots, slots.size, exponent) * two_to(0)).abs() > span.capacity()
 
   top_exponent = exponent + digit_bits * (slots.size - 1)
-  product_exponent = 2 * format.max_scale()
   size = total(slots, slots.size, exponent).abs()
   digits_are_bounded(slots, slots.size - 1, exponent)
   prove size >= (1 << digit_bits) * two_to(top_exponent)
 
-  two_to_shifts(product_exponent, 69)
-  two_to_shifts(product_exponent + 69, top_exponent - product_exponent - 69)
-  prove size > (1 << 100) * two_to(product_exponent)
+  two_to_shifts(span.highest, 69)
+  two_to_shifts(span.highest + 69, top_exponent - span.highest - 69)
+  prove size > (1 << 100) * two_to(span.highest)
 
-  special_numbers(format)
-  two_to_multiplies(format.max_scale(), format.max_scale())
-  scaling_keeps_order((1 << 100) * two_to(product_exponent), size, two_to(0))
+  scaling_keeps_order((1 << 100) * two_to(span.highest), size, two_to(0))
 }
 
 proof fn product_is_bounded(x: Number, y: Number) {
