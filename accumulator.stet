@@ -49,15 +49,19 @@ spec fn Span.sum_of(self, slots: [i128]) -> Int {
 
 pub spec fn Accumulator.is_error(self) -> Bool { @has_error }
 
-// The size of sum that always fits, which is 2^100 of the largest product.
+// The size of sum that always fits, which is 2^100 of the largest product, or of the largest number
+// if that's more.
 pub spec fn Format.capacity(self) -> Int {
   opaque
 
-  (1 << 100) * (@largest().value() * @largest().value())
+  (1 << 100) * @largest_term()
 }
 
+spec fn Format.largest_term(self) -> Int { @largest().value() * max(@largest().value(), two_to(0)) }
+
+// In a range that's all on one side of 1, some plain numbers are beyond every product.
 fn Format.span(self) -> Span {
-  Span { lowest: -2 * @max_scale(), highest: 2 * @max_scale() }
+  Span { lowest: @min_scale() + min(@min_scale(), 0), highest: @max_scale() + max(@max_scale(), 0) }
 }
 
 // Whether a product has a slot to go in, or doesn't need one.

@@ -43,8 +43,8 @@ pub fn Number.add(self, other: Number) -> Number {
   if @word == -other.word { return @format.zero() }
 
   // Patterns sort as their values do, so they show which operand is larger, and the sum's sign.
-  large = decode(max(@word.abs(), other.word.abs()), @format.exponent_bits)
-  small = decode(min(@word.abs(), other.word.abs()), @format.exponent_bits)
+  large = @format.magnitude_of(max(@word.abs(), other.word.abs()))
+  small = @format.magnitude_of(min(@word.abs(), other.word.abs()))
   is_negative = Int(@word) + Int(other.word) < 0
 
   // A shift of 62 already leaves nothing but the sticky bit.
@@ -160,8 +160,9 @@ pub fn Number.sqrt(self) -> Number {
   if @word < 0 { return @format.error() }
   if @is_zero() { return self }
 
-  // The root has 30 fraction bits, and then a sticky bit. Only the midpoints in a format's longest
-  // runs can need more, and a root has half the scale of its square, so it never gets that far.
+  // The root has 30 fraction bits, and then a sticky bit. The only midpoints with more are 2^-32
+  // above a power of two. An inexact root is about 2^-30 above one or further, and so it's on the
+  // same side of them as its sticky bit, at 2^-31.
   square = @magnitude()
   radicand = square.significand << (31 + (square.scale & 1))
   root = radicand.isqrt()

@@ -27,9 +27,17 @@ type Scale = Int where -4096 <= it <= 4096
 inline fn Number.magnitude(self) -> Magnitude {
   require not @is_zero(), not @is_error()
 
-  decode(@word.abs(), @format.exponent_bits)
+  @format.magnitude_of(@word.abs())
 }
 
+inline fn Format.magnitude_of(self, word: u32) -> Magnitude {
+  require 0 < word < 1 << 31
+
+  unscaled = decode(word, @exponent_bits)
+  Magnitude { ..unscaled, scale: unscaled.scale + @scale }
+}
+
+// Reads a word as if its format's scale were 0.
 inline fn decode(word: u32, exponent_bits: ExponentBits) -> Magnitude {
   require 0 < word < 1 << 31
 
@@ -98,8 +106,13 @@ inline fn float_magnitude(x: F64) -> Unrounded {
   Unrounded { scale: biased_scale - float_bias, fraction: fraction << (wide_point - float_point) }
 }
 
-// The largest number is 2^max_scale, and the smallest is 2^-max_scale.
-inline fn Format.max_scale(self) -> Int { (Int(@width) - 2) << Int(@exponent_bits) }
+// How many scales the range has on either side of the format's own.
+inline fn Format.reach(self) -> Int { (Int(@width) - 2) << Int(@exponent_bits) }
+
+// The smallest number is 2^min_scale, and the largest is 2^max_scale.
+inline fn Format.min_scale(self) -> Int { @scale - @reach() }
+
+inline fn Format.max_scale(self) -> Int { @scale + @reach() }
 
 // All rounding happens here.
 inline fn Format.round(self, is_negative: Bool, exact: Unrounded) -> Number {
@@ -117,7 +130,7 @@ inline fn Format.encode(self, exact: Unrounded) -> i32 {
   claim @is_between_midpoints(result, exact.place())
 
   exponent_bits = Int(@exponent_bits)
-  run = exact.scale >> exponent_bits
+  run = @run_of(exact.scale)
   extra_run = max(run, -run - 1)      // The length of the run, less 1
   room = Int(@width) - 3 - extra_run  // The bits that are left after the run and its closing bit
   if room < 0 {
@@ -125,7 +138,7 @@ inline fn Format.encode(self, exact: Unrounded) -> i32 {
     return if run < 0 { @smallest().word } else { @largest().word }
   }
 
-  tail = exact.tail(exponent_bits)
+  tail = Unrounded { ..exact, scale: exact.scale - @scale }.tail(exponent_bits)
   below = @truncate(run, extra_run, tail)
   lost = tail <<% room
   midpoint = midpoints[max(exponent_bits - room, 0)]
@@ -133,6 +146,9 @@ inline fn Format.encode(self, exact: Unrounded) -> i32 {
   proof rounding_up_is_right(self, exact, below, goes_up)
   @word_of(below + Int(goes_up))
 }
+
+// What the run stands for in the numbers that have this scale.
+inline fn Format.run_of(self, scale: Scale) -> Int { (scale - @scale) >> Int(@exponent_bits) }
 
 // Returns what follows the run, which is the exponent and then the fraction, at the top of a u64.
 inline fn Unrounded.tail(self, exponent_bits: Int) -> u64 {

@@ -85,9 +85,9 @@ pub spec fn exact_dot(xs: [Number], ys: [Number], count: Int) -> Int {
 spec data Fields { run: Int, exponent: Int, fraction: Int, fraction_bits: Int }
   where fraction_bits >= 0
 
-// 2^(run * 2^exponent_bits + exponent) * 1.fraction
+// 2^(scale + run * 2^exponent_bits + exponent) * 1.fraction
 spec fn Fields.value(self, format: Format) -> Int {
-  scale = @run * (1 << Int(format.exponent_bits)) + @exponent
+  scale = format.scale + @run * (1 << Int(format.exponent_bits)) + @exponent
   ((1 << @fraction_bits) + @fraction) * two_to(scale - @fraction_bits)
 }
 
@@ -133,6 +133,12 @@ spec fn low_bits(n: Int, count: Int) -> Int {
 pub proof fn example_is_ten(x: Number) {
   require x.format == Format { width: 8, exponent_bits: 1 }, x.bits() == 0b0_110_1_010
   claim x.value() == 10 * two_to(0)
+}
+
+// The same pattern at a scale of 10.
+pub proof fn scaled_example(x: Number) {
+  require x.format == Format { width: 8, exponent_bits: 1, scale: 10 }, x.bits() == 0b0_110_1_010
+  claim x.value() == 10240 * two_to(0)
 }
 
 // The exact value of a finite float, as IEEE 754 lays it out.

@@ -34,19 +34,19 @@ pub proof fn tests_follow_values(x: Number) {
 }
 
 pub proof fn special_numbers(format: Format) {
-  spec max_scale = (format.width - 2) * (1 << Int(format.exponent_bits))
+  spec reach = (format.width - 2) * (1 << Int(format.exponent_bits))
   spec all = [format.zero(), format.one(), format.smallest(), format.largest(), format.error()]
   claim every x in all { x.format == format }
   claim format.error().is_error() and format.zero().is_zero()
-  claim format.one().value() == two_to(0)
-  claim format.smallest().bits() == 1 and format.smallest().value() == two_to(-max_scale)
+  claim format.one().is_rounding_of(two_to(0), 1)
+  claim if format.scale == 0 { format.one().value() == two_to(0) }
+  claim format.smallest().bits() == 1 and format.smallest().value() == two_to(format.scale - reach)
   claim format.largest().bits() == (1 << (format.width - 1)) - 1
-    and format.largest().value() == two_to(max_scale)
+    and format.largest().value() == two_to(format.scale + reach)
 
   extremes_decode(format)
-  power_has_value(format.one(), 0)
-  power_has_value(format.smallest(), -max_scale)
-  power_has_value(format.largest(), max_scale)
+  power_has_value(format.smallest(), format.min_scale())
+  power_has_value(format.largest(), format.max_scale())
 }
 
 proof fn larger_word_is_larger(low: u32, high: u32, exponent_bits: ExponentBits) {

@@ -38,8 +38,8 @@ SampleError is Shown {
   }
 }
 
-// Recommends the format of this width that has the smallest worst relative error on the sample. Of
-// several that tie, it's the one with the fewest exponent bits.
+// Recommends the format of this width and scale 0 that has the smallest worst relative error on the
+// sample. Of several that tie, it's the one with the fewest exponent bits.
 pub fn recommend(width: Width, sample: [F64]) -> Recommendation fails SampleError {
   claim never panics except ["deep recursion"]
   claim fails == (sample.is_empty() or sample.any(x => not x.is_finite()))
@@ -49,24 +49,28 @@ pub fn recommend(width: Width, sample: [F64]) -> Recommendation fails SampleErro
   // Each setting's measurement has a value that it rounds worst, and reports that value's error.
   claim if succeeds {
     result.measurements.size == max_exponent_bits + 1
-      and every bits, measured in result.measurements { measured.is_of(width, bits, sample) }
+      and every bits, measured in result.measurements {
+        measured.is_of(width, bits, sample) and measured.format.scale == 0
+      }
   }
 
   // No setting's worst error is smaller, and with fewer exponent bits it's larger.
   claim if succeeds {
     chosen = Int(result.format.exponent_bits)
-    result.format.width == width and every bits, measured in result.measurements {
-      best = result.measurements[chosen].error(sample)
-      best.is_at_most(measured.error(sample))
-        and (bits >= chosen or not measured.error(sample).is_at_most(best))
-    }
+    result.format.width == width
+      and result.format.scale == 0
+      and every bits, measured in result.measurements {
+        best = result.measurements[chosen].error(sample)
+        best.is_at_most(measured.error(sample))
+          and (bits >= chosen or not measured.error(sample).is_at_most(best))
+      }
   }
 
-  // Whatever was measured, any format of this width rounds some value at least as badly as the
-  // recommended one rounds any.
+  // Whatever was measured, any format of this width and scale rounds some value at least as badly
+  // as the recommended one rounds any.
   claim if succeeds {
     every other: Format {
-      if other.width == width {
+      if other.width == width and other.scale == 0 {
         any bad in sample {
           every x in sample { result.format.error_on(x).is_at_most(other.error_on(bad)) }
         }
@@ -83,6 +87,7 @@ pub fn recommend(width: Width, sample: [F64]) -> Recommendation fails SampleErro
     invariant measurements.size == exponent_bits and errors.size == exponent_bits
     invariant every bits in 0..exponent_bits {
       measurements[bits].is_of(width, bits, sample)
+        and measurements[bits].format.scale == 0
         and errors[bits].value().equals(measurements[bits].error(sample))
     }
 
@@ -95,7 +100,7 @@ pub fn recommend(width: Width, sample: [F64]) -> Recommendation fails SampleErro
 
   best = find_smallest(errors)
   prove every other: Format {
-    if other.width == width {
+    if other.width == width and other.scale == 0 {
       any bad in sample {
         every x in sample {
           measurements[best].format.error_on(x).is_at_most(other.error_on(bad))
@@ -156,7 +161,7 @@ simd fn Format.worst_error(self, sample: [F64]) -> (RelativeError, Size) {
     }
 
     original = float_magnitude(x)
-    ratio = Ratio { rounded: decode(u32(@encode(original)), @exponent_bits), original }
+    ratio = Ratio { rounded: @magnitude_of(u32(@encode(original))), original }
     proof ratio_has_error(self, x, ratio)
 
     // Two cheap tests rule out nearly every value.

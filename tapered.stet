@@ -1,9 +1,9 @@
-// Tapered numbers of 6 to 32 bits, which are most precise near one.
+// Tapered numbers of 6 to 32 bits, which are most precise near a chosen power of two.
 //
 // A positive number's pattern is a 0, a run of equal bits, the opposite bit, the exponent and the
 // fraction. A run of n ones stands for n - 1, and a run of n zeros for -n. The value is
 //
-//   2^(run * 2^exponent_bits + exponent) * 1.fraction
+//   2^(scale + run * 2^exponent_bits + exponent) * 1.fraction
 //
 // A longer run leaves less room, and the bits that don't fit count as zeros. A negative number's
 // pattern is the two's complement of the positive one's. The most negative pattern is the error
@@ -26,7 +26,12 @@ pub type Width = u8 where 6 <= it <= 32
 // With any more, the widest formats would have numbers that an F64 can't hold.
 pub type ExponentBits = u8 where it <= max_exponent_bits
 
-pub data Format { width: Width, exponent_bits: ExponentBits }
+// A format allows fewer scales than this, by its width and its exponent bits.
+pub type FormatScale = i16 where -max_normal_scale <= it <= max_normal_scale
+
+// A format is most precise near 2^scale. Its scale has to leave every number exactly an F64.
+pub data Format { width: Width, exponent_bits: ExponentBits, scale: FormatScale = 0 }
+  where Int(scale).abs() <= scale_limit(width, exponent_bits)
 
 Format is Ordered
 
@@ -46,15 +51,32 @@ Number is Shown {
   }
 }
 
-// Returns none unless the width is from 6 to 32 and there are from 0 to 5 exponent bits.
-pub fn Format.of(width: Int, exponent_bits: Int) -> Format? {
+// Returns none unless the width is from 6 to 32, there are from 0 to 5 exponent bits, and
+// |scale| + (width - 2) * 2^exponent_bits is at most 1022.
+pub fn Format.of(width: Int, exponent_bits: Int, scale: Int = 0) -> Format? {
   claim never panics
-  claim (result is not none) == (6 <= width <= 32 and 0 <= exponent_bits <= 5)
+  claim (result is not none)
+    == (6 <= width <= 32
+      and 0 <= exponent_bits <= 5
+      and max(scale, -scale) + (width - 2) * (1 << exponent_bits) <= 1022)
   claim if result is some(format) {
-    format.width == width and format.exponent_bits == exponent_bits
+    format.width == width and format.exponent_bits == exponent_bits and format.scale == scale
   }
 
-  Format { width: try Width.of(width), exponent_bits: try ExponentBits.of(exponent_bits) }
+  unscaled = Format {
+    width: try Width.of(width),
+    exponent_bits: try ExponentBits.of(exponent_bits),
+  }
+
+  limit = scale_limit(unscaled.width, unscaled.exponent_bits)
+  if scale < -limit or scale > limit { return none }
+
+  Format { ..unscaled, scale: i16(scale) }
+}
+
+// The largest scale that's allowed. The smallest is its negative.
+fn scale_limit(width: Width, exponent_bits: ExponentBits) -> Int {
+  max_normal_scale - ((Int(width) - 2) << Int(exponent_bits))
 }
 
 fn Format.unused_bits(self) -> Int { 32 - Int(@width) }
@@ -78,10 +100,11 @@ pub fn Format.zero(self) -> Number {
   Number { format: self, word: 0 }
 }
 
+// The number nearest to 1, which a scaled format may not have exactly.
 pub fn Format.one(self) -> Number {
   claim never panics
 
-  Number { format: self, word: 1 << 30 }
+  @from_float(1.0)
 }
 
 // The result of an operation that has no real answer.
@@ -91,7 +114,7 @@ pub fn Format.error(self) -> Number {
   Number { format: self, word: i32.min_value() }
 }
 
-// The smallest positive number, which is the reciprocal of the largest.
+// The smallest positive number, which is as many times below 2^scale as the largest is above it.
 pub fn Format.smallest(self) -> Number {
   claim never panics
 

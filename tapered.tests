@@ -31,6 +31,24 @@ test "2^100 of the largest product fit" {
   }
 }
 
+test "2^100 of the largest term fit at any scale, even if that's a plain number" {
+  (width, exponent_bits) = each((6, 0), (16, 1), (32, 5))
+  limit = scale_limit(u8(width), u8(exponent_bits))
+  for scale in [-limit, -40, -20, 20, limit] {
+    format = Format { width: u8(width), exponent_bits: u8(exponent_bits), scale: i16(scale) }
+    var sum = Accumulator.new(format)
+    sum.add(format.largest())
+    sum.add_product(format.largest(), format.largest())
+    for _ in 0..100 {
+      for edit slot in sum.slots { slot *= 2 }
+      carry(edit sum.slots, proof_only(0))
+    }
+
+    expect sum.round() == format.largest()
+    expect sum.slots[sum.slots.size - 1].abs() <= digit_mask
+  }
+}
+
 test "a slot that's as full as it can get rounds correctly" {
   format = Format { width: 32, exponent_bits: 2 }
   y = format.from_float(each(1.9375, -1.9375))

@@ -1,6 +1,9 @@
 import random
 import tapered { Accumulator, Number }
-import ./model { Exact, format_of, formats_up_to, is_rounding_of, number_of, random_number, value }
+import ./model {
+  Exact, format_of, formats_up_to, random_formats, scaled_formats_up_to, is_rounding_of, number_of,
+  random_number, value,
+}
 
 test "a dot product keeps what rounding each step would lose" {
   format = format_of(16, 1)
@@ -20,6 +23,18 @@ test "the smallest product survives beside the largest" {
     expect format.dot([huge, tiny], [huge.neg(), tiny]) == huge.neg()
     expect format.dot([tiny, tiny], [tiny, tiny.neg()]).is_zero()
   }
+}
+
+test "a scaled accumulator takes plain numbers and products that are far apart" {
+  format = format_of(8, 0, -20)
+  x = format.from_float((1.0).ldexp(-20))
+  var sum = Accumulator.new(format)
+  sum.add(x)
+  sum.add_product(x, x)
+  expect sum.round().to_float() == (1.0).ldexp(-20)
+
+  sum.add(x.neg())
+  expect sum.round().to_float() == (1.0).ldexp(-26)
 }
 
 test "an error lasts until the accumulator is cleared" {
@@ -58,7 +73,7 @@ test "a term of any size decides a tie" (seed: Int) {
 // Taking the terms out again brings the small ones to the top, where a lost bit would show.
 test "a sum is exact as terms go in and come out in another order" (seed: Int) {
   var rng = random.new(seed)
-  for format in formats_up_to(32) {
+  for format in random_formats(edit rng) {
     var sum = Accumulator.new(format), exact = Exact.of(0), terms = List<(Number, Number)>()
     for _ in 0..6 {
       x = random_number(format, edit rng)
@@ -79,5 +94,25 @@ test "a sum is exact as terms go in and come out in another order" (seed: Int) {
     }
 
     expect sum.round().is_zero()
+  }
+}
+
+test "plain numbers and products are exact together at any scale" (seed: Int) {
+  var rng = random.new(seed)
+  for format in random_formats(edit rng) {
+    numbers = [format.smallest(), format.largest(), random_number(format, edit rng)]
+    var terms = List<(Number, Bool)>()
+    for x in numbers {
+      terms.append([(x, false), (x, true), (x.neg(), false), (x.neg(), true)])
+    }
+
+    rng.shuffle(edit terms)
+
+    var sum = Accumulator.new(format), exact = Exact.of(0)
+    for (x, is_product) in terms {
+      if is_product { sum.add_product(x, x.abs()) } else { sum.add(x) }
+      exact = exact.add(if is_product { value(x).mul(value(x).abs()) } else { value(x) })
+      expect is_rounding_of(sum.round(), exact)
+    }
   }
 }

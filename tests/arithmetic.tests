@@ -1,8 +1,8 @@
 import random
 import tapered { Number }
 import ./model {
-  format_of, formats_up_to, is_rounding_by, is_rounding_of, number_of, random_number, real_numbers,
-  value,
+  format_of, formats_up_to, random_formats, scaled_formats_up_to, is_rounding_by, is_rounding_of,
+  number_of, random_number, real_numbers, value,
 }
 
 test "answers that were worked out by hand" {
@@ -17,8 +17,19 @@ test "answers that were worked out by hand" {
   expect three.neg().abs() == three and three.abs() == three
 }
 
+test "arithmetic in a scaled format is on the scaled values" {
+  format = format_of(16, 0, 16)
+  p = format.from_float(101_325.0)
+  q = format.from_float(90_000.0)
+  expect p.to_float() == 101_328.0 and q.to_float() == 90_000.0
+  expect p.add(q).to_float() == 191_328.0 and p.sub(q).to_float() == 11_328.0
+  expect p.mul(q).to_float() == (1.0).ldexp(30) and p.div(q).to_float() == 4.0
+  expect p.sqrt().to_float() == 320.0
+  expect format_of(8, 1, 3).from_float(192.0).sqrt().to_float() == 14.0
+}
+
 test "the error value comes from having no real answer, and spreads" {
-  for format in formats_up_to(32) {
+  for format in scaled_formats_up_to(32) {
     error = format.error()
     for x in [error, format.zero(), format.smallest(), format.largest().neg()] {
       expect [x.add(error), x.sub(error), x.mul(error), x.div(error)].all(y => y == error)
@@ -57,7 +68,7 @@ fn check_root(number: Number) {
 }
 
 test "every pair of 6-bit and 7-bit numbers gives the nearest answers" {
-  for format in formats_up_to(7) {
+  for format in scaled_formats_up_to(7) {
     numbers = real_numbers(format)
     for a in numbers {
       for b in numbers { check_pair(a, b) }
@@ -66,14 +77,14 @@ test "every pair of 6-bit and 7-bit numbers gives the nearest answers" {
 }
 
 test "every narrow number has the nearest root" {
-  for format in formats_up_to(12) {
+  for format in scaled_formats_up_to(12) {
     for number in real_numbers(format) { check_root(number.abs()) }
   }
 }
 
 test "every format gives the nearest answers" (seed: Int) {
   var rng = random.new(seed)
-  for format in formats_up_to(32) {
+  for format in random_formats(edit rng) {
     a = random_number(format, edit rng)
     check_pair(a, random_number(format, edit rng))
     check_root(a.abs())

@@ -25,7 +25,7 @@ const usual = Format { width: 16, exponent_bits: 1 }
 
 // Zero and the error value take shortcuts, which mustn't skip the check.
 fn each_stranger() -> Number {
-  format = each(format_of(16, 2), format_of(17, 1))
+  format = each(format_of(16, 2), format_of(17, 1), format_of(16, 1, 1))
   each(format.one(), format.zero(), format.error())
 }
 
@@ -77,4 +77,20 @@ test "a dot product panics if either list is longer" {
   xs = List.filled(x_count, usual.one())
   ys = List.filled(y_count, usual.one())
   expect tasks.isolated(() => usual.dot(xs, ys)) fails tasks.StopReport { .. }
+}
+
+test "formats that differ only in scale don't mix" {
+  sim.allow_panics(1)
+  p = format_of(16, 0, 16).from_float(101_325.0)
+  expect tasks.isolated(() => p.add(format_of(16, 0, 17).one())) fails tasks.StopReport { .. }
+}
+
+test "a scale that isn't allowed panics as it's put in a format" {
+  sim.allow_panics(1)
+  scale: i16 = each(63, -63, 1023)
+  expect tasks.isolated(() => Format {
+    width: 32,
+    exponent_bits: 5,
+    scale,
+  }) fails tasks.StopReport { .. }
 }

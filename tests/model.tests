@@ -63,7 +63,7 @@ fn pattern_value(format: Format, pattern: Int) -> Exact {
     at += 1
   }
 
-  Exact.of(significand, scale)
+  Exact.of(significand, scale + format.scale)
 }
 
 // Whether a number is the right rounding of an answer. The answer is given by how it compares with
@@ -93,8 +93,8 @@ pub fn is_rounding_of(number: Number, answer: Exact) -> Bool {
   is_rounding_by(number, other => answer.compare(other))
 }
 
-pub fn format_of(width: Int, exponent_bits: Int) -> Format {
-  Format.of(width, exponent_bits) else panic("there's no such format")
+pub fn format_of(width: Int, exponent_bits: Int, scale: Int = 0) -> Format {
+  Format.of(width, exponent_bits, scale) else panic("there's no such format")
 }
 
 pub fn number_of(format: Format, bits: Int) -> Number {
@@ -108,6 +108,37 @@ pub fn formats_up_to(max_width: Int) -> List<Format> {
   }
 
   formats
+}
+
+pub fn largest_scale(width: Int, exponent_bits: Int) -> Int {
+  1022 - (width - 2) * 2.pow(exponent_bits)
+}
+
+// Each width and setting with no scale, with an odd one, and with the two that are furthest out.
+pub fn scaled_formats_up_to(max_width: Int) -> List<Format> {
+  formats_up_to(max_width).flat_map(format => {
+    limit = largest_scale(format.width, format.exponent_bits)
+    [0, 3, -limit, limit].map(scale => format_of(format.width, format.exponent_bits, scale))
+  })
+}
+
+// Each width and setting with no scale, and with a random one.
+pub fn random_formats(edit rng: Rng) -> List<Format> {
+  var formats = formats_up_to(32)
+  for format in formats_up_to(32) { formats.push(at_random_scale(format, edit rng)) }
+  formats
+}
+
+// It favors the scales that are furthest out, and those that leave 1 in or near the range.
+pub fn at_random_scale(format: Format, edit rng: Rng) -> Format {
+  limit = largest_scale(format.width, format.exponent_bits)
+  size = match rng.below(4) {
+    0 => limit
+    1 => rng.between(0, limit)
+    else => rng.between(0, min(limit, 2 * (1022 - limit)))
+  }
+
+  format_of(format.width, format.exponent_bits, if rng.chance(0.5) { -size } else { size })
 }
 
 // Every number but the error value, in the order of their patterns.

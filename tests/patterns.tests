@@ -1,6 +1,9 @@
 import random
 import tapered { Format }
-import ./model { Exact, format_of, formats_up_to, number_of, random_number, real_numbers, value }
+import ./model {
+  Exact, is_rounding_of, largest_scale, format_of, formats_up_to, random_formats,
+  scaled_formats_up_to, number_of, random_number, real_numbers, value,
+}
 
 fn pattern_to_float(width: Int, exponent_bits: Int, bits: Int) -> F64 {
   number_of(format_of(width, exponent_bits), bits).to_float()
@@ -26,6 +29,28 @@ test "only widths of 6 to 32 bits with 0 to 5 exponent bits are formats" {
   }
 }
 
+test "a scale multiplies every value, and one is the number nearest to 1" {
+  format = Format { width: 8, exponent_bits: 1, scale: 10 }
+  expect number_of(format, 0b0_110_1_010).to_float() == 10240.0
+  expect format.smallest().to_float() == 0.25 and format.largest().to_float() == 4_194_304.0
+  expect format.one().to_float() == 1.0 and format.one().bits() == 2
+  expect format_of(8, 0, 16).one().to_float() == 1024.0
+  expect Format { width: 8, exponent_bits: 1 } == format_of(8, 1, 0)
+}
+
+test "a scale has to leave every number exactly a float" {
+  expect format_of(32, 5, 62).largest().to_float() == (1.0).ldexp(1022)
+  expect format_of(32, 5, -62).smallest().to_float() == (1.0).ldexp(-1022)
+  expect Format.of(16, 1, 994) is not none and Format.of(16, 1, 995) is none
+  expect Format.of(32, 5, 63) is none and Format.of(32, 5, -63) is none
+  for format in formats_up_to(32) {
+    limit = largest_scale(format.width, format.exponent_bits)
+    for scale in [Int.min_value(), -limit - 1, limit + 1, 65536, Int.max_value()] {
+      expect Format.of(format.width, format.exponent_bits, scale) is none
+    }
+  }
+}
+
 test "a pattern has to fit the width" {
   format = format_of(6, 1)
   expect format.from_bits(31) == format.largest() and format.from_bits(32) is none
@@ -33,12 +58,13 @@ test "a pattern has to fit the width" {
 }
 
 test "the special numbers of every format" {
-  for format in formats_up_to(32) {
-    max_scale = (Int(format.width) - 2) * 2.pow(format.exponent_bits)
-    expect format.largest().to_float() == (1.0).ldexp(max_scale)
-    expect format.smallest().to_float() == (1.0).ldexp(-max_scale)
+  for format in scaled_formats_up_to(32) {
+    reach = (Int(format.width) - 2) * 2.pow(format.exponent_bits)
+    expect format.largest().to_float() == (1.0).ldexp(format.scale + reach)
+    expect format.smallest().to_float() == (1.0).ldexp(format.scale - reach)
     expect format.zero().is_zero() and format.zero().to_float().bits() == 0
-    expect format.one().to_float() == 1.0
+    expect is_rounding_of(format.one(), Exact.of(1))
+    expect format.scale != 0 or format.one().to_float() == 1.0
     expect format.error().is_error() and format.error().to_float().is_nan()
     expect not format.error().is_negative() and not format.zero().is_negative()
   }
@@ -51,7 +77,7 @@ test "a number prints as its value" {
 
 test "a printed number reads back as its exact value" (seed: Int) {
   var rng = random.new(seed)
-  for format in formats_up_to(32) {
+  for format in random_formats(edit rng) {
     for number in [format.smallest(), format.largest(), random_number(format, edit rng)] {
       printed = "{number}".to_float() else panic("{number} doesn't read as a float")
       expect Exact.of_float(printed).compare(value(number)) == 0
@@ -60,7 +86,7 @@ test "a printed number reads back as its exact value" (seed: Int) {
 }
 
 test "every narrow pattern has the model's value, and is above the one before it" {
-  for format in formats_up_to(10) {
+  for format in scaled_formats_up_to(10) {
     numbers = real_numbers(format)
     expect format.error() < numbers[0]
     for i, number in numbers {
@@ -72,7 +98,7 @@ test "every narrow pattern has the model's value, and is above the one before it
 
 test "patterns of every format have the model's values, and sort as those do" (seed: Int) {
   var rng = random.new(seed)
-  for format in formats_up_to(32) {
+  for format in random_formats(edit rng) {
     a = random_number(format, edit rng)
     b = random_number(format, edit rng)
     expect Exact.of_float(a.to_float()).compare(value(a)) == 0
@@ -84,6 +110,12 @@ test "patterns of every format have the model's values, and sort as those do" (s
 
 test "numbers of different formats compare by format, whatever their values" {
   low = format_of(16, 1)
-  high = each(format_of(16, 2), format_of(17, 0))
+  high = each(
+    format_of(16, 1, 1),
+    format_of(16, 2),
+    format_of(16, 2, -99),
+    format_of(17, 0),
+    format_of(17, 0, -99),
+  )
   expect low.largest() < high.error() and low.one() != high.one()
 }

@@ -1,7 +1,8 @@
 import random
 import tapered { Number }
 import ./model {
-  Exact, format_of, formats_up_to, is_rounding_of, number_of, random_number, real_numbers,
+  Exact, format_of, formats_up_to, random_formats, scaled_formats_up_to, is_rounding_of, number_of,
+  random_number, real_numbers,
 }
 
 fn rounded(width: Int, exponent_bits: Int, x: F64) -> F64 {
@@ -22,7 +23,7 @@ test "nearness is by value even where exponent bits are cut off" {
 }
 
 test "a float that's out of range becomes the largest or the smallest number" {
-  for format in formats_up_to(32) {
+  for format in scaled_formats_up_to(32) {
     for tiny in [F64.from_bits(1), F64.smallest_normal(), format.smallest().to_float() / 2.0] {
       expect format.from_float(tiny) == format.smallest()
       expect format.from_float(-tiny).bits() == -1
@@ -33,6 +34,12 @@ test "a float that's out of range becomes the largest or the smallest number" {
       expect format.from_float(-huge).bits() == -format.largest().bits()
     }
   }
+}
+
+test "the ends of the range move with the scale" {
+  format = format_of(8, 0, 16)
+  expect format.from_float(0.001).to_float() == 1024.0
+  expect format.from_float(-1.0e9).to_float() == -4_194_304.0
 }
 
 test "both zeros are zero, and NaN and the infinities are the error value" {
@@ -55,13 +62,13 @@ fn check_floats_near(number: Number) {
 }
 
 test "floats round correctly around every narrow number and midpoint" {
-  for format in formats_up_to(9) {
+  for format in scaled_formats_up_to(9) {
     for number in real_numbers(format) { check_floats_near(number) }
   }
 }
 
 test "floats round correctly at the ends of every format" {
-  for format in formats_up_to(32) {
+  for format in scaled_formats_up_to(32) {
     for step in 0..16 {
       check_floats_near(number_of(format, step))
       check_floats_near(number_of(format, format.largest().bits() - step))
@@ -71,7 +78,7 @@ test "floats round correctly at the ends of every format" {
 
 test "floats round correctly in every format" (seed: Int, x: F64) {
   var rng = random.new(seed)
-  for format in formats_up_to(32) {
+  for format in random_formats(edit rng) {
     check_floats_near(random_number(format, edit rng))
     if x.is_finite() {
       expect is_rounding_of(format.from_float(x), Exact.of_float(x))
