@@ -37,13 +37,24 @@ inline fn Format.magnitude_of(self, word: u32) -> Magnitude {
   Magnitude { ..unscaled, scale: unscaled.scale + @scale }
 }
 
+// The magnitude's scale and fraction as one fixed-point number. Ranks sort as magnitudes do,
+// whatever their formats.
+inline fn Number.rank(self) -> Int {
+  require not @is_zero(), not @is_error()
+
+  (level(@word.abs()) << Int(@format.exponent_bits)) + (Int(@format.scale) << point)
+}
+
+inline fn Magnitude.at_rank(rank: Int) -> Magnitude {
+  Magnitude { scale: rank >> point, significand: (1 << point) + (rank & ((1 << point) - 1)) }
+}
+
 // Reads a word as if its format's scale were 0.
 inline fn decode(word: u32, exponent_bits: ExponentBits) -> Magnitude {
   require 0 < word < 1 << 31
 
   // The shift moves the exponent out of the level's fraction, and joins it to the run.
-  fixed = level(word) << Int(exponent_bits)
-  Magnitude { scale: fixed >> point, significand: (1 << point) + (fixed & ((1 << point) - 1)) }
+  Magnitude.at_rank(level(word) << Int(exponent_bits))
 }
 
 // Returns a fixed-point number, whose whole part is what the run stands for, and whose fraction is

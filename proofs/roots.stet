@@ -2,7 +2,7 @@
 
 part of tapered
 
-proof fn root_is_rounded(x: Number, root: Int, units: Int) {
+proof fn root_is_rounded(format: Format, x: Number, root: Int, units: Int) {
   require x.word > 0
 
   spec square = x.magnitude()
@@ -13,19 +13,19 @@ proof fn root_is_rounded(x: Number, root: Int, units: Int) {
   require units == 2 * root + Int(root * root != radicand)
 
   claim 1 << 31 <= units < 1 << 32 and exponent.abs() <= 960
-  claim x.format.round(false, Unrounded.of(units, exponent)).is_root_of(x.value())
+  claim format.round(false, Unrounded.of(units, exponent)).is_root_of(x.value())
 
   unit = two_to(exponent)
   is_inexact = root * root != radicand
   low = units - Int(is_inexact)
   high = units + Int(is_inexact)
   operand_is_decoded(x)
-  root_has_room(x.format, square.scale, units)
-  units_are_taken(x.format, false, units, exponent, is_inexact)
+  root_has_room(format, square.scale, units)
+  units_are_taken(format, false, units, exponent, is_inexact)
   radicand_is_square(square)
   squares_scale(low, 4 * radicand, high, unit)
   taken_root_is_rounded(
-    x.format.round(false, Unrounded.of(units, exponent)),
+    format.round(false, Unrounded.of(units, exponent)),
     low * unit,
     high * unit,
     x.value(),

@@ -129,6 +129,10 @@ pub fn random_formats(edit rng: Rng) -> List<Format> {
   formats
 }
 
+pub fn random_format(edit rng: Rng) -> Format {
+  at_random_scale(format_of(rng.between(6, 32), rng.between(0, 5)), edit rng)
+}
+
 // It favors the scales that are furthest out, and those that leave 1 in or near the range.
 pub fn at_random_scale(format: Format, edit rng: Rng) -> Format {
   limit = largest_scale(format.width, format.exponent_bits)
@@ -139,6 +143,13 @@ pub fn at_random_scale(format: Format, edit rng: Rng) -> Format {
   }
 
   format_of(format.width, format.exponent_bits, if rng.chance(0.5) { -size } else { size })
+}
+
+// Any width and setting, at the allowed scale that's nearest to this one.
+pub fn random_format_near(scale: Int, edit rng: Rng) -> Format {
+  (width, exponent_bits) = (rng.between(6, 32), rng.between(0, 5))
+  limit = largest_scale(width, exponent_bits)
+  format_of(width, exponent_bits, scale.clamp(-limit, limit))
 }
 
 // Every number but the error value, in the order of their patterns.

@@ -1,0 +1,107 @@
+// Arithmetic in which the caller names the result's format.
+import random
+import tapered { Format, Number }
+import ./model {
+  format_of, is_rounding_by, is_rounding_of, number_of, random_format, random_format_near,
+  random_number, real_numbers, scaled_formats_up_to, value,
+}
+
+test "pressures give answers at other scales" {
+  pressure = format_of(16, 0, 16)
+  p = pressure.from_float(101_325.0)
+  q = pressure.from_float(90_000.0)
+  expect format_of(16, 0, 33).mul(p, q).to_float() == 9_119_465_472.0
+  expect format_of(16, 1).div(p, q).to_float() == 1.1259765625
+  expect format_of(16, 1).add(p, q).to_float() == 188_416.0
+  expect format_of(16, 0, 8).sqrt(p).to_float() == 318.3125
+  expect pressure.mul(p, format_of(8, 0).from_float(0.5)).to_float() == 50_664.0
+  expect pressure.div(p, format_of(8, 0).zero()) == pressure.error()
+}
+
+test "the error value and zero come back in the named format" {
+  format = format_of(12, 2, -7)
+  other = format_of(20, 1, 300)
+  error = other.error()
+  for x in [error, other.zero(), format.one(), format_of(6, 0).largest().neg()] {
+    for (a, b) in [(x, error), (error, x)] {
+      answers = [format.add(a, b), format.sub(a, b), format.mul(a, b), format.div(a, b)]
+      expect answers.all(y => y == format.error())
+    }
+
+    expect format.div(x, other.zero()) == format.error()
+  }
+
+  expect format.sqrt(error) == format.error() and format.sqrt(other.one().neg()) == format.error()
+
+  zero = other.zero()
+  answers = [format.add(zero, zero), format.div(zero, other.one()), format.sqrt(zero)]
+  expect answers.all(y => y == format.zero())
+  expect format.sub(format.one(), format_of(32, 5).one()) == format.zero()
+}
+
+test "answers that are furthest out of range stop at its ends" {
+  huge = format_of(32, 5, 62).largest()
+  tiny = format_of(32, 5, -62).smallest()
+  for format in scaled_formats_up_to(32) {
+    expect format.mul(huge, huge) == format.largest() and format.div(huge, tiny) == format.largest()
+    expect format.mul(tiny, tiny) == format.smallest()
+    expect format.div(tiny, huge.neg()) == format.smallest().neg()
+    expect format.sub(tiny, huge) == format.largest().neg()
+  }
+}
+
+fn check_answers(format: Format, a: Number, b: Number) {
+  x = value(a)
+  y = value(b)
+  root = format.sqrt(a.abs())
+  answers = [format.add(a, b), format.sub(a, b), format.mul(a, b), format.div(a, b), root]
+  expect answers.all(answer => answer.format == format)
+  expect is_rounding_of(answers[0], x.add(y))
+  expect is_rounding_of(answers[1], x.add(y.neg()))
+  expect is_rounding_of(answers[2], x.mul(y))
+  expect b.is_zero() or is_rounding_by(answers[3], other => x.compare(other.mul(y)) * y.sign())
+  expect is_rounding_by(root, other => x.abs().compare(other.mul(other)))
+}
+
+test "every pair from two narrow formats gives the nearest answers in a third" {
+  format = each(format_of(6, 0, -2), format_of(6, 3, 5), format_of(9, 1, 1), format_of(32, 2))
+  for a in real_numbers(format_of(6, 1, 3)) {
+    for b in real_numbers(format_of(7, 0, -1)) { check_answers(format, a, b) }
+  }
+}
+
+test "any three formats give the nearest answers" (seed: Int) {
+  var rng = random.new(seed)
+  for _ in 0..40 {
+    a = random_number(random_format(edit rng), edit rng)
+    b = random_number(random_format(edit rng), edit rng)
+    check_answers(random_format(edit rng), a, b)
+
+    // Most of those are out of range, so aim a format at each answer.
+    (_, x) = a.to_float().frexp()
+    (_, y) = b.to_float().frexp()
+    for scale in [max(x, y), x + y, x - y, x / 2] {
+      check_answers(random_format_near(scale + rng.between(-40, 40), edit rng), a, b)
+    }
+
+    // The same value in another format cancels all or most of its bits.
+    close = random_format_near(x, edit rng).from_float(a.to_float())
+    check_answers(random_format_near(x - rng.below(30), edit rng), a, close)
+  }
+}
+
+// The two largest numbers of 6/5/-127 are 2^-31 and 2, so their midpoint is 1 + 2^-32. No midpoint
+// has more fraction bits, and only operands of another format can get so close to it.
+test "answers that barely miss the finest midpoint round the right way" {
+  format = format_of(6, 5, -127)
+  fine = format_of(32, 0)
+  near = List.filled_by(9, i => number_of(fine, fine.one().bits() + i - 4))
+  expect format.sqrt(near[4]).to_float() == (1.0).ldexp(-31)
+  expect format.sqrt(near[5]).to_float() == 2.0
+
+  hair = format_of(32, 0, -32)
+  for a in near {
+    for b in near { check_answers(format, a, b) }
+    for step in -1..=1 { check_answers(format, a, number_of(hair, (1 << 30) + step)) }
+  }
+}
