@@ -21,6 +21,9 @@ const spare_slots = 5
 type Span { lowest: TermScale, highest: TermScale } where lowest <= highest
 type TermScale = Int where -2 * max_normal_scale <= it <= 2 * max_normal_scale
 
+// This takes the product of any two numbers.
+const widest_span = Span { lowest: -2 * max_normal_scale, highest: 2 * max_normal_scale }
+
 // A plain number goes in as its product with this.
 const exact_one = Format { width: 6, exponent_bits: 0 }.one()
 
@@ -370,3 +373,29 @@ pub simd fn Format.dot(self, xs: [Number], ys: [Number]) -> Number {
 }
 
 fn formats_differ() -> never { panic("a number in the dot product has another format") }
+
+// Returns the number of this format that's nearest to the sum of the products of two lists'
+// numbers, which may have any formats.
+pub simd fn Format.mixed_dot(self, xs: [Number], ys: [Number]) -> Number {
+  require xs.size == ys.size
+  claim never panics
+  claim result.format == self
+  claim result.is_error() == any i in 0..xs.size { xs[i].is_error() or ys[i].is_error() }
+  claim result.is_error() or result.is_rounding_of(exact_dot(xs, ys, xs.size), two_to(0))
+  claim result.is_error() or result.sign() == exact_dot(xs, ys, xs.size).sign()
+
+  slots = List.filled(widest_span.slot_count(), i128(0))
+  var sum = Accumulator { format: self, span: widest_span, slots }
+  for i, x in xs {
+    invariant sum.format == self and sum.span == widest_span
+    invariant sum.is_error() == any k in 0..i { xs[k].is_error() or ys[k].is_error() }
+    invariant sum.sum() == exact_dot(xs, ys, i)
+
+    // No list is long enough to fill the register.
+    invariant sum.sum().abs() <= i * (two_to(widest_span.highest) * two_to(0))
+
+    sum.add_term(x, ys[i])
+  }
+
+  sum.round()
+}

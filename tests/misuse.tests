@@ -76,7 +76,12 @@ test "a dot product panics if either list is longer" {
   (x_count, y_count) = each((1, 2), (2, 1), (0, 1))
   xs = List.filled(x_count, usual.one())
   ys = List.filled(y_count, usual.one())
-  expect tasks.isolated(() => usual.dot(xs, ys)) fails tasks.StopReport { .. }
+  is_mixed = each(false, true)
+  expect tasks.isolated(() => if is_mixed {
+    usual.mixed_dot(xs, ys)
+  } else {
+    usual.dot(xs, ys)
+  }) fails tasks.StopReport { .. }
 }
 
 test "formats that differ only in scale don't mix" {

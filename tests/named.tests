@@ -2,7 +2,7 @@
 import random
 import tapered { Format, Number }
 import ./model {
-  format_of, is_rounding_by, is_rounding_of, number_of, random_format, random_format_near,
+  Exact, format_of, is_rounding_by, is_rounding_of, number_of, random_format, random_format_near,
   random_number, real_numbers, scaled_formats_up_to, value,
 }
 
@@ -103,5 +103,49 @@ test "answers that barely miss the finest midpoint round the right way" {
   for a in near {
     for b in near { check_answers(format, a, b) }
     for step in -1..=1 { check_answers(format, a, number_of(hair, (1 << 30) + step)) }
+  }
+}
+
+test "the smallest product of any format decides a tie beside the largest" {
+  format = format_of(8, 0)
+  huge = format_of(32, 5, 62).largest()
+  tiny = format_of(32, 5, -62).smallest()
+  xs = [huge, format_of(16, 1).from_float(1.015625), huge, tiny]
+  ys = [huge, format_of(16, 1).one(), huge.neg(), tiny]
+  expect format.mixed_dot(xs, ys).to_float() == 1.03125
+  expect format.mixed_dot(xs[..3], ys[..3]).to_float() == 1.0
+  expect format.mixed_dot([tiny.neg()], [tiny]) == format.smallest().neg()
+  expect format.mixed_dot([huge, huge], [huge, huge]) == format.largest()
+}
+
+test "a mixed dot product is zero with no terms, and the error value if a term has it" {
+  format = format_of(8, 0, 5)
+  other = format_of(16, 1)
+  (x, y) = each((other.error(), format.zero()), (format.one(), other.error()))
+  expect format.mixed_dot([], []) == format.zero()
+  expect format.mixed_dot([x, other.one()], [y, other.one()]) == format.error()
+}
+
+// Taking the terms out again brings the small ones to the top, where a lost bit would show.
+test "a dot product of any formats is exact until it's rounded" (seed: Int) {
+  var rng = random.new(seed)
+  terms = List.filled_by(12, _ => {
+    x = random_number(random_format(edit rng), edit rng)
+    (x, random_number(random_format(edit rng), edit rng))
+  })
+
+  var opposites = terms.map(((x, y)) => (y.neg(), x))
+  rng.shuffle(edit opposites)
+
+  var xs = List<Number>(), ys = List<Number>(), exact = Exact.of(0)
+  for (x, y) in terms + opposites {
+    xs.push(x)
+    ys.push(y)
+    exact = exact.add(value(x).mul(value(y)))
+    scale = exact.exponent + exact.units.magnitude.bit_length()
+    for format in [random_format(edit rng), random_format_near(scale, edit rng)] {
+      answer = format.mixed_dot(xs, ys)
+      expect answer.format == format and is_rounding_of(answer, exact)
+    }
   }
 }
