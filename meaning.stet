@@ -203,3 +203,44 @@ pub spec fn Format.error_on(self, x: F64) -> Fraction {
 pub spec fn Format.is_worst_at(self, sample: [F64], at: Int) -> Bool {
   0 <= at < sample.size and every x in sample { @error_on(x).is_at_most(@error_on(sample[at])) }
 }
+
+// floor(log2 |x|), for a finite float that isn't zero.
+pub spec fn floor_log2(x: F64) -> Int {
+  opaque
+
+  biased_scale = low_bits(Int(x.bits() >> 52), 11)
+  fraction = Int(x.bits() % (1 << 52))
+  if biased_scale == 0 { fraction.bit_width() - 1075 } else { biased_scale - 1023 }
+}
+
+// Twice a sample's middle, which is the mean of the least and the greatest floor(log2 |x|) over its
+// nonzero values, or 0 if there are none.
+pub spec fn doubled_middle(sample: [F64]) -> Int {
+  opaque
+
+  logs = sample.filter(x => x != 0.0).map(x => floor_log2(x))
+  (logs.min() else 0) + (logs.max() else 0)
+}
+
+// Whether a scale is nearer to the middle than another, or as near and no lower.
+pub spec fn is_preferred(scale: Int, other: Int, twice_middle: Int) -> Bool {
+  distance = (2 * scale - twice_middle).abs()
+  other_distance = (2 * other - twice_middle).abs()
+  distance < other_distance or (distance == other_distance and scale >= other)
+}
+
+// Whether every scale of this width and setting has a value whose error is above `worst`, or has
+// one whose error equals it and loses the tie.
+pub spec fn Format.has_best_scale(self, worst: Fraction, sample: [F64]) -> Bool {
+  every other: Format {
+    if other.width == @width and other.exponent_bits == @exponent_bits {
+      any x in sample {
+        if is_preferred(@scale, other.scale, doubled_middle(sample)) {
+          worst.is_at_most(other.error_on(x))
+        } else {
+          not other.error_on(x).is_at_most(worst)
+        }
+      }
+    }
+  }
+}

@@ -78,9 +78,7 @@ pub fn recommend(width: Width, sample: [F64]) -> Recommendation fails SampleErro
     }
   }
 
-  if sample.is_empty() { fail :empty }
-  if sample.find_where(x => not x.is_finite()) is some(at) { fail :not_finite(at) }
-
+  check_sample(sample)
   var measurements = List<Measurement>(), errors = List<RelativeError>()
   for exponent_bits in 0..max_exponent_bits + 1 {
     // Each setting so far has its measurement and its exact error, at its own position.
@@ -112,6 +110,11 @@ pub fn recommend(width: Width, sample: [F64]) -> Recommendation fails SampleErro
   }
 
   Recommendation { format: measurements[best].format, measurements }
+}
+
+fn check_sample(sample: [F64]) fails SampleError {
+  if sample.is_empty() { fail :empty }
+  if sample.find_where(x => not x.is_finite()) is some(at) { fail :not_finite(at) }
 }
 
 fn find_smallest(errors: [RelativeError]) -> Size {

@@ -1,5 +1,5 @@
 // A slow, plain statement of the format in exact arithmetic. It shares no code with the package,
-// and only takes a number's format and bits from it.
+// and only takes a number's format and bits from it, and what a sample's values round to.
 import big { Integer }
 import random { Rng }
 import tapered { Format, Number }
@@ -168,4 +168,42 @@ pub fn random_number(format: Format, edit rng: Rng) -> Number {
   if rng.chance(0.5) { bits = largest - bits }
   if rng.chance(0.3) { bits = bits.round_down(1 << rng.below(body_bits)) }
   number_of(format, if rng.chance(0.5) { -bits } else { bits })
+}
+
+// The relative error difference / original.
+pub data Error { difference: Exact, original: Exact }
+
+pub fn Error.compare(self, other: Error) -> Int {
+  @difference.mul(other.original).compare(other.difference.mul(@original))
+}
+
+pub fn error_of(format: Format, x: F64) -> Error {
+  if x == 0.0 {
+    return Error { difference: Exact.of(0), original: Exact.of(1) }
+  }
+
+  original = Exact.of_float(x)
+  Error {
+    difference: value(format.from_float(x)).add(original.neg()).abs(),
+    original: original.abs(),
+  }
+}
+
+// Whether no other float is nearer to an error. Infinity stands where 2^1024 would be.
+pub fn Error.is_nearest(self, reported: F64) -> Bool {
+  for step in [-1, 1] {
+    neighbor = reported.nextafter(F64(step) * F64.infinity())
+    if neighbor == reported { continue }
+
+    ends = [reported, neighbor].map(x => if x.is_finite() {
+      Exact.of_float(x)
+    } else {
+      Exact.of(1, 1024)
+    })
+
+    midpoint = Error { difference: ends[0].add(ends[1]), original: Exact.of(2) }
+    if @compare(midpoint) == step { return false }
+  }
+
+  true
 }

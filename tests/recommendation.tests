@@ -1,6 +1,6 @@
 import random
-import tapered { Format, Width, recommend }
-import ./model { Exact, format_of, random_number, value }
+import tapered { Width, recommend }
+import ./model { Error, error_of, format_of, random_number }
 
 fn recommended(width: Width, sample: [F64]) -> Int { recommend(width, sample).format.exponent_bits }
 
@@ -39,44 +39,6 @@ test "a sample has to have values, and they have to be finite" {
   expect recommend(16, [1.0, each(F64.nan(), F64.infinity(), -F64.infinity())]) fails :not_finite(1)
   expect "{tapered.SampleError.empty}" == "the sample is empty"
   expect "{tapered.SampleError.not_finite(3)}" == "the sample's value at position 3 isn't finite"
-}
-
-// The relative error difference / original.
-data Error { difference: Exact, original: Exact }
-
-fn Error.compare(self, other: Error) -> Int {
-  @difference.mul(other.original).compare(other.difference.mul(@original))
-}
-
-fn error_of(format: Format, x: F64) -> Error {
-  if x == 0.0 {
-    return Error { difference: Exact.of(0), original: Exact.of(1) }
-  }
-
-  original = Exact.of_float(x)
-  Error {
-    difference: value(format.from_float(x)).add(original.neg()).abs(),
-    original: original.abs(),
-  }
-}
-
-// Whether no other float is nearer to an error. Infinity stands where 2^1024 would be.
-fn Error.is_nearest(self, reported: F64) -> Bool {
-  for step in [-1, 1] {
-    neighbor = reported.nextafter(F64(step) * F64.infinity())
-    if neighbor == reported { continue }
-
-    ends = [reported, neighbor].map(x => if x.is_finite() {
-      Exact.of_float(x)
-    } else {
-      Exact.of(1, 1024)
-    })
-
-    midpoint = Error { difference: ends[0].add(ends[1]), original: Exact.of(2) }
-    if @compare(midpoint) == step { return false }
-  }
-
-  true
 }
 
 fn check_recommendation(width: Width, sample: [F64]) {

@@ -1,0 +1,125 @@
+// Finds each exponent setting's best scale for a sample, and picks the best of those formats.
+
+part of tapered
+
+// Recommends the format of this width that has the smallest worst relative error on the sample,
+// of every setting and every scale. Each measurement is of a setting's best scale, and a tie
+// between settings goes to the fewest exponent bits.
+pub fn recommend_scaled(width: Width, sample: [F64]) -> Recommendation fails SampleError {
+  claim never panics except ["deep recursion"]
+  claim fails == (sample.is_empty() or sample.any(x => not x.is_finite()))
+  claim if fails :empty { sample.is_empty() }
+  claim if fails :not_finite(at) { at < sample.size and not sample[at].is_finite() }
+
+  // Each setting's measurement is a true one, of its best scale.
+  claim if succeeds {
+    result.measurements.size == max_exponent_bits + 1
+      and every bits, measured in result.measurements {
+        measured.is_of(width, bits, sample)
+          and measured.format.has_best_scale(measured.error(sample), sample)
+      }
+  }
+
+  // It's one of the measured formats. None has a smaller worst error, and with fewer exponent bits
+  // it's larger.
+  claim if succeeds {
+    chosen = Int(result.format.exponent_bits)
+    result.format == result.measurements[chosen].format
+      and every bits, measured in result.measurements {
+        best = result.measurements[chosen].error(sample)
+        best.is_at_most(measured.error(sample))
+          and (bits >= chosen or not measured.error(sample).is_at_most(best))
+      }
+  }
+
+  // Whatever was measured, any format of this width rounds some value at least as badly as the
+  // recommended one rounds any.
+  claim if succeeds {
+    every other: Format {
+      if other.width == width {
+        any bad in sample {
+          every x in sample { result.format.error_on(x).is_at_most(other.error_on(bad)) }
+        }
+      }
+    }
+  }
+
+  check_sample(sample)
+  twice_middle = twice_middle_of(sample)
+  var measurements = List<Measurement>(), errors = List<RelativeError>()
+  for exponent_bits in 0..max_exponent_bits + 1 {
+    // Each setting so far has its measurement and its exact error, at its own position.
+    invariant measurements.size == exponent_bits and errors.size == exponent_bits
+    invariant every bits in 0..exponent_bits {
+      measurements[bits].is_of(width, bits, sample)
+        and measurements[bits].format.has_best_scale(measurements[bits].error(sample), sample)
+        and errors[bits].value().equals(measurements[bits].error(sample))
+    }
+
+    (format, error, worst_at) = find_best_scale(width, u8(exponent_bits), sample, twice_middle)
+    measurements.push(Measurement { format, worst_error: error.to_float(), worst_at })
+    errors.push(error)
+  }
+
+  best = find_smallest(errors)
+  Recommendation { format: measurements[best].format, measurements }
+}
+
+// Returns the sum of the least and the greatest scale of the nonzero values. The middle itself may
+// not be a whole number.
+fn twice_middle_of(sample: [F64]) -> Int {
+  proved require every x in sample { x.is_finite() }
+
+  scales = sample.filter(x => x != 0.0).map(x => float_magnitude(x).scale)
+  (scales.min() else 0) + (scales.max() else 0)
+}
+
+// Returns a setting's best format, its worst error, and the position of a value that has it.
+//
+// A setting has up to 2,037 scales, which is too many to measure on a large sample. So they're only
+// compared on a few hard values, and just the winner is measured on them all. If it does no worse
+// there, it's the best, since more values can't lower another scale's worst error. Otherwise its
+// worst value joins the hard ones. No scale can be caught out twice, and most samples take a few
+// rounds.
+fn find_best_scale(
+  width: Width,
+  exponent_bits: ExponentBits,
+  sample: [F64],
+  twice_middle: Int,
+) -> (Format, RelativeError, Size) {
+  proved require not sample.is_empty(), every x in sample { x.is_finite() }
+
+  var hard: List<F64> = [sample[0]]
+  loop {
+    (format, hard_error) = try_every_scale(width, exponent_bits, hard, twice_middle)
+    (error, worst_at) = format.worst_error(sample)
+    if not hard_error.is_below(error) { return (format, error, worst_at) }
+
+    hard.push(sample[worst_at])
+  }
+}
+
+// Returns the format whose worst error on a few values is the smallest, and that error.
+fn try_every_scale(
+  width: Width,
+  exponent_bits: ExponentBits,
+  values: [F64],
+  twice_middle: Int,
+) -> (Format, RelativeError) {
+  proved require not values.is_empty(), every x in values { x.is_finite() }
+
+  limit = scale_limit(width, exponent_bits)
+  var best = Format { width, exponent_bits, scale: i16(-limit) }
+  var best_error = best.worst_error(values).0
+  for scale in 1 - limit..limit + 1 {
+    format = Format { width, exponent_bits, scale: i16(scale) }
+    error = format.worst_error(values).0
+
+    // Scales come in rising order, so the higher of two that are as near wins a tie.
+    wins_tie = (2 * scale - twice_middle).abs() <= (2 * Int(best.scale) - twice_middle).abs()
+    is_better = if wins_tie { not best_error.is_below(error) } else { error.is_below(best_error) }
+    if is_better { (best, best_error) = (format, error) }
+  }
+
+  (best, best_error)
+}

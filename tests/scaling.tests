@@ -1,0 +1,118 @@
+import random
+import tapered { Format, Width, recommend, recommend_scaled }
+import ./model { Error, error_of, format_of, largest_scale, random_format, random_number }
+
+test "pressures get a format that's centred on them" {
+  pressures = [90_000.0, 101_325.0, 110_000.0]
+  recommendation = recommend_scaled(16, pressures)
+  expect recommendation.format == format_of(16, 0, 16)
+  for exponent_bits in [0, 1] {
+    measured = recommendation.measurements[exponent_bits]
+    expect measured.format == format_of(16, exponent_bits, 16)
+    expect measured.worst_error == 3.0 / 101_325.0 and measured.worst_at == 1
+  }
+
+  expect recommend(16, pressures).format == format_of(16, 2, 0)
+}
+
+test "samples that are far from one" {
+  small = recommend_scaled(16, [6.62607015e-34, 1.054571817e-34])
+  expect small.format == format_of(16, 0, -112)
+  expect (small.measurements[0].worst_error - 3.398e-5).abs() < 0.0005e-5
+
+  wide = recommend_scaled(16, [1.0, 1.0e150])
+  expect wide.format == format_of(16, 5, 376)
+  expect (wide.measurements[5].worst_error - 0.002639).abs() < 0.0000005
+}
+
+test "a tie between scales goes to the nearest to the middle, and then the higher" {
+  exact = recommend_scaled(8, [1024.0, 2048.0, 4096.0])
+  expect exact.format == format_of(8, 0, 11) and exact.measurements[0].worst_error == 0.0
+  expect recommend_scaled(8, [1024.0, -2048.0]).format == format_of(8, 0, 11)
+  expect recommend_scaled(8, [0.0, 1.0 / 1024.0, -1.0 / 2048.0]).format == format_of(8, 0, -10)
+  expect recommend_scaled(8, [0.0]).format == format_of(8, 0, 0)
+}
+
+test "it fails on the samples that the unscaled recommendation does" {
+  expect recommend_scaled(8, []) fails :empty
+  expect recommend_scaled(8, [1.0, each(F64.nan(), F64.infinity())]) fails :not_finite(1)
+}
+
+fn worst_error(format: Format, sample: [F64]) -> Error {
+  var worst = error_of(format, sample[0])
+  for x in sample[1..] {
+    error = error_of(format, x)
+    if error.compare(worst) > 0 { worst = error }
+  }
+
+  worst
+}
+
+// Measures every scale on every value, with the scales in the order that breaks ties.
+fn best_format(width: Int, exponent_bits: Int, sample: [F64]) -> Format {
+  logs = sample.filter(x => x != 0.0).map(x => x.frexp().1 - 1).sorted()
+  twice_middle = if logs.is_empty() { 0 } else { logs[0] + logs[logs.size - 1] }
+  limit = largest_scale(width, exponent_bits)
+  formats = List
+    .filled_by(2 * limit + 1, i => i - limit)
+    .sorted_by(scale => ((2 * scale - twice_middle).abs(), -scale))
+    .map(scale => format_of(width, exponent_bits, scale))
+
+  errors = formats.map(format => worst_error(format, sample))
+  var best = 0
+  for i, error in errors {
+    if error.compare(errors[best]) < 0 { best = i }
+  }
+
+  formats[best]
+}
+
+fn check_recommendation(width: Width, sample: [F64]) {
+  recommendation = recommend_scaled(width, sample)
+  expect recommendation.measurements.size == 6
+
+  var worst = List<Error>()
+  for exponent_bits, measured in recommendation.measurements {
+    expect measured.format == best_format(width, exponent_bits, sample)
+
+    error = worst_error(measured.format, sample)
+    expect error_of(measured.format, sample[measured.worst_at]).compare(error) == 0
+    expect error.is_nearest(measured.worst_error)
+    worst.push(error)
+  }
+
+  chosen = Int(recommendation.format.exponent_bits)
+  expect recommendation.format == recommendation.measurements[chosen].format
+  expect worst.all(error => worst[chosen].compare(error) <= 0)
+  expect worst[..chosen].all(error => worst[chosen].compare(error) < 0)
+}
+
+test "no format beats the recommended one at the ends of the floats" {
+  tiny = F64.from_bits(1)
+  check_recommendation(each(6, 32), match each(0..5) {
+    0 => [tiny]
+    1 => [F64.max_value()]
+    2 => [tiny, -F64.max_value(), 0.0]
+    3 => [F64.from_bits(12345), (1.0).ldexp(-200)]
+    else => [-0.0, 0.0]
+  })
+}
+
+test "no format beats the recommended one at any spread of scales" {
+  spread = each(0, 3, 20, 100, 400, 1000)
+  var rng = random.new(1000 * each(0..4) + spread)
+  centre = rng.between(spread - 1020, 1020 - spread)
+  check_recommendation(
+    u8(rng.between(6, 32)),
+    List.filled_by(rng.between(2, 12), _ => {
+      (rng.float() - 0.5).ldexp(centre + rng.between(-spread, spread))
+    }),
+  )
+}
+
+test "no format beats the recommended one when many are exact or tie" {
+  var rng = random.new(each(0..12))
+  format = random_format(edit rng)
+  sample = List.filled_by(rng.between(1, 4), _ => random_number(format, edit rng).to_float())
+  check_recommendation(u8(rng.between(format.width, 32)), sample)
+}
