@@ -112,6 +112,12 @@ pub fn Accumulator.add(edit self, x: Number) {
   claim @format == old @format and @is_error() == ((old self).is_error() or x.is_error())
   claim @sum() == (old self).sum() + x.value() * two_to(0)
 
+  proof {
+    exact_one_is_one()
+    span_takes_terms(x, exact_one)
+    span_has_capacity(@span, @format)
+  }
+
   @add_term(x, exact_one)
 }
 
@@ -126,6 +132,8 @@ pub inline fn Accumulator.add_product(edit self, x: Number, y: Number) {
   claim @is_error() == ((old self).is_error() or x.is_error() or y.is_error())
   claim @sum() == (old self).sum() + x.value() * y.value()
 
+  proof span_takes_terms(x, y)
+  proof span_has_capacity(@span, @format)
   @add_term(x, y)
 }
 
@@ -365,6 +373,7 @@ pub simd fn Format.dot(self, xs: [Number], ys: [Number]) -> Number {
 
     if x.format != self or ys[i].format != self { formats_differ() }
     proof product_is_bounded(x, ys[i])
+    proof products_fit(self)
     proof scaling_keeps_order(i + 1, 1 << 100, @largest().value() * @largest().value())
     sum.add_product(x, ys[i])
   }
@@ -385,6 +394,7 @@ pub simd fn Format.mixed_dot(self, xs: [Number], ys: [Number]) -> Number {
   claim result.is_error() or result.sign() == exact_dot(xs, ys, xs.size).sign()
 
   slots = List.filled(widest_span.slot_count(), i128(0))
+  proof zeros_add_nothing(slots, 0, slots.size, widest_span.register_exponent())
   var sum = Accumulator { format: self, span: widest_span, slots }
   for i, x in xs {
     invariant sum.format == self and sum.span == widest_span
@@ -394,6 +404,8 @@ pub simd fn Format.mixed_dot(self, xs: [Number], ys: [Number]) -> Number {
     // No list is long enough to fill the register.
     invariant sum.sum().abs() <= i * (two_to(widest_span.highest) * two_to(0))
 
+    proof widest_span_takes_all(x, ys[i])
+    proof scaling_keeps_order(i + 1, 1 << 100, two_to(widest_span.highest) * two_to(0))
     sum.add_term(x, ys[i])
   }
 

@@ -28,6 +28,7 @@ pub fn Number.add(self, other: Number) -> Number {
   claim result.is_error() or result.sign() == (@bits() + other.bits()).sign()
   claim result.is_error() or result.is_rounding_of(@value() + other.value(), 1)
 
+  proof sum_has_sign_of_bits(self, other)
   @format.add(self, other)
 }
 

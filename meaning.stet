@@ -139,6 +139,8 @@ pub proof fn example_is_ten(x: Number) {
 pub proof fn scaled_example(x: Number) {
   require x.format == Format { width: 8, exponent_bits: 1, scale: 10 }, x.bits() == 0b0_110_1_010
   claim x.value() == 10240 * two_to(0)
+
+  two_to_shifts(0, 10)
 }
 
 // The exact value of a finite float, as IEEE 754 lays it out.
@@ -213,6 +215,18 @@ pub spec fn floor_log2(x: F64) -> Int {
   if biased_scale == 0 { fraction.bit_width() - 1075 } else { biased_scale - 1023 }
 }
 
+// A check on that definition.
+pub proof fn floor_log2_is_right(x: F64) {
+  require x.is_finite(), x != 0.0
+  claim two_to(floor_log2(x)) <= float_value(x).abs() < two_to(floor_log2(x) + 1)
+
+  scale_is_floor_log2(x)
+  two_to_shifts(floor_log2(x) - wide_point, wide_point)
+  two_to_shifts(floor_log2(x), 1)
+  prove float_value(x).abs()
+    == float_magnitude(x).significand() * two_to(floor_log2(x) - wide_point)
+}
+
 // Twice a sample's middle, which is the mean of the least and the greatest floor(log2 |x|) over its
 // nonzero values, or 0 if there are none.
 pub spec fn doubled_middle(sample: [F64]) -> Int {
@@ -229,18 +243,33 @@ pub spec fn is_preferred(scale: Int, other: Int, twice_middle: Int) -> Bool {
   distance < other_distance or (distance == other_distance and scale >= other)
 }
 
-// Whether every scale of this width and setting has a value whose error is above `worst`, or has
-// one whose error equals it and loses the tie.
-pub spec fn Format.has_best_scale(self, worst: Fraction, sample: [F64]) -> Bool {
+// Whether a format whose worst error is `worst` is at least as good as one of another scale. The
+// other has a value with more error, or has one with as much and loses the tie.
+pub spec fn Format.outdoes(
+  self,
+  worst: Fraction,
+  other: Format,
+  sample: [F64],
+  twice_middle: Int,
+) -> Bool {
+  opaque
+
+  any x in sample {
+    if is_preferred(@scale, other.scale, twice_middle) {
+      worst.is_at_most(other.error_on(x))
+    } else {
+      not other.error_on(x).is_at_most(worst)
+    }
+  }
+}
+
+// Whether that holds against every scale of its width and setting.
+pub spec fn Format.has_best_scale(self, worst: Fraction, sample: [F64], twice_middle: Int) -> Bool {
+  opaque
+
   every other: Format {
     if other.width == @width and other.exponent_bits == @exponent_bits {
-      any x in sample {
-        if is_preferred(@scale, other.scale, doubled_middle(sample)) {
-          worst.is_at_most(other.error_on(x))
-        } else {
-          not other.error_on(x).is_at_most(worst)
-        }
-      }
+      @outdoes(worst, other, sample, twice_middle)
     }
   }
 }

@@ -16,8 +16,8 @@ pub proof fn patterns_sort_as_values(a: Number, b: Number) {
   value_is_decoded(b)
   x = a.word.abs()
   y = b.word.abs()
-  if 0 < x < y { larger_word_is_larger(x, y, a.format.exponent_bits) }
-  if 0 < y < x { larger_word_is_larger(y, x, a.format.exponent_bits) }
+  if 0 < x < y { larger_word_is_larger(a.format, x, y) }
+  if 0 < y < x { larger_word_is_larger(a.format, y, x) }
 }
 
 pub proof fn error_sorts_first(x: Number) {
@@ -45,17 +45,18 @@ pub proof fn special_numbers(format: Format) {
     and format.largest().value() == two_to(format.scale + reach)
 
   extremes_decode(format)
+  one_is_exact(format)
   power_has_value(format.smallest(), format.min_scale())
   power_has_value(format.largest(), format.max_scale())
 }
 
-proof fn larger_word_is_larger(low: u32, high: u32, exponent_bits: ExponentBits) {
+proof fn larger_word_is_larger(format: Format, low: u32, high: u32) {
   require 0 < low < high < 1 << 31
-  claim decode(low, exponent_bits).value() < decode(high, exponent_bits).value()
+  claim format.magnitude_of(low).value() < format.magnitude_of(high).value()
 
-  a = decode(low, exponent_bits)
-  b = decode(high, exponent_bits)
-  decoding_keeps_order(low, high, exponent_bits)
+  a = format.magnitude_of(low)
+  b = format.magnitude_of(high)
+  decoding_keeps_order(low, high, format.exponent_bits)
   scale_outweighs_significand(a, b)
 }
 

@@ -16,7 +16,7 @@ pub fn recommend_scaled(width: Width, sample: [F64]) -> Recommendation fails Sam
     result.measurements.size == max_exponent_bits + 1
       and every bits, measured in result.measurements {
         measured.is_of(width, bits, sample)
-          and measured.format.has_best_scale(measured.error(sample), sample)
+          and measured.format.has_best_scale(measured.error(sample), sample, doubled_middle(sample))
       }
   }
 
@@ -52,7 +52,11 @@ pub fn recommend_scaled(width: Width, sample: [F64]) -> Recommendation fails Sam
     invariant measurements.size == exponent_bits and errors.size == exponent_bits
     invariant every bits in 0..exponent_bits {
       measurements[bits].is_of(width, bits, sample)
-        and measurements[bits].format.has_best_scale(measurements[bits].error(sample), sample)
+        and measurements[bits].format.has_best_scale(
+          measurements[bits].error(sample),
+          sample,
+          twice_middle,
+        )
         and errors[bits].value().equals(measurements[bits].error(sample))
     }
 
@@ -62,6 +66,24 @@ pub fn recommend_scaled(width: Width, sample: [F64]) -> Recommendation fails Sam
   }
 
   best = find_smallest(errors)
+  prove every other: Format {
+    if other.width == width {
+      any bad in sample {
+        every x in sample {
+          measurements[best].format.error_on(x).is_at_most(other.error_on(bad))
+        }
+      }
+    }
+  } by {
+    best_scale_is_best(
+      measurements[best],
+      measurements[other.exponent_bits],
+      other,
+      sample,
+      twice_middle,
+    )
+  }
+
   Recommendation { format: measurements[best].format, measurements }
 }
 
@@ -69,6 +91,11 @@ pub fn recommend_scaled(width: Width, sample: [F64]) -> Recommendation fails Sam
 // not be a whole number.
 fn twice_middle_of(sample: [F64]) -> Int {
   proved require every x in sample { x.is_finite() }
+  claim result == doubled_middle(sample) and result.abs() <= 8192
+
+  prove every x in sample { x == 0.0 or float_magnitude(x).scale == floor_log2(x) } by {
+    if x != 0.0 { scale_is_floor_log2(x) }
+  }
 
   scales = sample.filter(x => x != 0.0).map(x => float_magnitude(x).scale)
   (scales.min() else 0) + (scales.max() else 0)
@@ -88,13 +115,43 @@ fn find_best_scale(
   twice_middle: Int,
 ) -> (Format, RelativeError, Size) {
   proved require not sample.is_empty(), every x in sample { x.is_finite() }
+  proved require twice_middle.abs() <= 8192
+  claim result.0.width == width and result.0.exponent_bits == exponent_bits
+  claim result.0.is_worst_at(sample, result.2)
+  claim result.1.value().equals(result.0.error_on(sample[result.2]))
+  claim result.0.has_best_scale(result.0.error_on(sample[result.2]), sample, twice_middle)
 
   var hard: List<F64> = [sample[0]]
+  spec var has_joined = List.filled(sample.size, false)
   loop {
+    invariant not hard.is_empty() and every x in hard { x.is_finite() } and is_from(hard, sample)
+
+    // No value joins twice, so the search ends.
+    invariant has_joined.size == sample.size
+    invariant every i in 0..sample.size {
+      if has_joined[i] {
+        any x in hard { identical(x, sample[i]) }
+      }
+    }
+
+    decreases has_joined.count(has => not has)
+
     (format, hard_error) = try_every_scale(width, exponent_bits, hard, twice_middle)
     (error, worst_at) = format.worst_error(sample)
-    if not hard_error.is_below(error) { return (format, error, worst_at) }
+    if not hard_error.is_below(error) {
+      proof best_on_some_is_best(
+        format,
+        hard_error.value(),
+        hard,
+        format.error_on(sample[worst_at]),
+        sample,
+        twice_middle,
+      )
+      return (format, error, worst_at)
+    }
 
+    prove not has_joined[worst_at]
+    spec has_joined = has_joined.with_item_at(worst_at, true)
     hard.push(sample[worst_at])
   }
 }
@@ -107,19 +164,40 @@ fn try_every_scale(
   twice_middle: Int,
 ) -> (Format, RelativeError) {
   proved require not values.is_empty(), every x in values { x.is_finite() }
+  proved require twice_middle.abs() <= 8192
+  claim result.0.width == width and result.0.exponent_bits == exponent_bits
+  claim result.0.stays_within(result.1.value(), values)
+  claim result.0.has_best_scale(result.1.value(), values, twice_middle)
 
   limit = scale_limit(width, exponent_bits)
   var best = Format { width, exponent_bits, scale: i16(-limit) }
-  var best_error = best.worst_error(values).0
+  (first_error, first_at) = best.worst_error(values)
+  var best_error = first_error
+  proof search_starts(best, best_error.value(), first_at, values, twice_middle)
   for scale in 1 - limit..limit + 1 {
+    invariant best.width == width and best.exponent_bits == exponent_bits and best.scale < scale
+    invariant best.stays_within(best_error.value(), values)
+    invariant best.is_best_below(scale, best_error.value(), values, twice_middle)
+
     format = Format { width, exponent_bits, scale: i16(scale) }
-    error = format.worst_error(values).0
+    (error, worst_at) = format.worst_error(values)
 
     // Scales come in rising order, so the higher of two that are as near wins a tie.
     wins_tie = (2 * scale - twice_middle).abs() <= (2 * Int(best.scale) - twice_middle).abs()
     is_better = if wins_tie { not best_error.is_below(error) } else { error.is_below(best_error) }
+    proof search_goes_on(
+      best,
+      best_error.value(),
+      format,
+      error.value(),
+      worst_at,
+      values,
+      twice_middle,
+      is_better,
+    )
     if is_better { (best, best_error) = (format, error) }
   }
 
+  proof search_ends(best, best_error.value(), values, twice_middle)
   (best, best_error)
 }

@@ -17,7 +17,8 @@ import big { Integer, Nat }
 
 part accumulator, arithmetic, encoding, meaning, order, recommendation, scaling
 part proofs/arithmetic, proofs/decoding, proofs/errors, proofs/floats, proofs/midpoints
-part proofs/powers, proofs/register, proofs/roots, proofs/rounding, proofs/sticky
+part proofs/powers, proofs/register, proofs/roots, proofs/rounding, proofs/scales
+part proofs/sticky
 
 pub const max_exponent_bits = 5
 

@@ -5,7 +5,8 @@ part of tapered
 proof fn operand_is_decoded(x: Number) {
   require not x.is_zero(), not x.is_error()
   claim x.value() == if x.word < 0 { -x.magnitude().value() } else { x.magnitude().value() }
-  claim x.magnitude().scale.abs() <= x.format.max_scale() <= 960
+  claim x.format.min_scale() <= x.magnitude().scale <= x.format.max_scale()
+  claim x.magnitude().scale.abs() <= max_normal_scale
 
   value_is_decoded(x)
   decoded_scale_fits(x.format, x.word.abs())
@@ -18,8 +19,7 @@ proof fn magnitudes_multiply(x: Number, y: Number) {
   spec b = y.magnitude()
   spec size = a.significand * b.significand * (two_to(a.scale + b.scale - 2 * point) * two_to(0))
   claim size > 0 and x.value() * y.value() == if (x.word ^ y.word) < 0 { -size } else { size }
-  claim a.scale.abs() <= x.format.max_scale() <= 960
-    and b.scale.abs() <= y.format.max_scale() <= 960
+  claim a.scale.abs() <= max_normal_scale and b.scale.abs() <= max_normal_scale
 
   operand_is_decoded(x)
   operand_is_decoded(y)
@@ -33,7 +33,8 @@ proof fn quotient_has_sign(x: Number, y: Number) {
   spec size = x.magnitude().value() * two_to(0)
   claim size > 0 and y.value().abs() == y.magnitude().value()
   claim x.value() * two_to(0) * y.sign() == if (x.word ^ y.word) < 0 { -size } else { size }
-  claim x.magnitude().scale.abs() <= 960 and y.magnitude().scale.abs() <= 960
+  claim x.magnitude().scale.abs() <= max_normal_scale
+    and y.magnitude().scale.abs() <= max_normal_scale
 
   operand_is_decoded(x)
   operand_is_decoded(y)
@@ -41,7 +42,7 @@ proof fn quotient_has_sign(x: Number, y: Number) {
 }
 
 proof fn quotient_stands(a: Magnitude, b: Magnitude, units: Int) {
-  require a.scale.abs() <= 960, b.scale.abs() <= 960
+  require a.scale.abs() <= max_normal_scale, b.scale.abs() <= max_normal_scale
 
   spec dividend = a.significand << 33
 
@@ -95,26 +96,36 @@ proof fn aligning_sticks(significand: Significand, gap: Int) {
   if gap > 62 { prove aligned == 1 }
 }
 
-// Patterns that cancel have values that do, and otherwise the larger one decides the sign.
+// Ranks that cancel have values that do, and otherwise the larger one decides the sign.
 proof fn operands_compare(x: Number, y: Number) {
-  require x.format == y.format, not x.is_zero(), not x.is_error(), not y.is_zero(), not y.is_error()
+  require not x.is_zero(), not x.is_error(), not y.is_zero(), not y.is_error()
 
-  spec large = decode(max(x.word.abs(), y.word.abs()), x.format.exponent_bits)
-  spec small = decode(min(x.word.abs(), y.word.abs()), x.format.exponent_bits)
+  spec large = Magnitude.at_rank(max(x.rank(), y.rank()))
+  spec small = Magnitude.at_rank(min(x.rank(), y.rank()))
   spec total = large.value() + if (x.word ^ y.word) < 0 { -small.value() } else { small.value() }
-  claim x.value() + y.value() == if Int(x.word) + Int(y.word) < 0 { -total } else { total }
-  claim if x.word.abs() == y.word.abs() { small == large } else { small.precedes(large) }
-  claim large.scale.abs() <= 960
+  spec is_negative = (if x.rank() < y.rank() { y.word } else { x.word }) < 0
+  claim x.value() + y.value() == if is_negative { -total } else { total }
+  claim if x.rank() == y.rank() { small == large } else { small.precedes(large) }
+  claim large.scale.abs() <= max_normal_scale
 
   operand_is_decoded(x)
   operand_is_decoded(y)
-  if x.word.abs() != y.word.abs() {
-    decoding_keeps_order(
-      min(x.word.abs(), y.word.abs()),
-      max(x.word.abs(), y.word.abs()),
-      x.format.exponent_bits,
-    )
-  }
-
+  magnitude_is_at_rank(x)
+  magnitude_is_at_rank(y)
   prove ((x.word ^ y.word) < 0) == ((x.word < 0) != (y.word < 0))
+}
+
+proof fn magnitude_is_at_rank(x: Number) {
+  require not x.is_zero(), not x.is_error()
+  claim Magnitude.at_rank(x.rank()) == x.magnitude()
+}
+
+// In one format, the sum of two patterns has the sign of the sum of their values.
+proof fn sum_has_sign_of_bits(x: Number, y: Number) {
+  require x.format == y.format
+  claim x.is_error()
+    or y.is_error()
+    or (x.value() + y.value()).sign() == (x.bits() + y.bits()).sign()
+
+  if not x.is_error() and not y.is_error() { patterns_sort_as_values(x, y.neg()) }
 }

@@ -36,10 +36,10 @@ proof fn bits_are_in_word(format: Format, word: i32) {
 
 proof fn decoding_reads_fields(format: Format, word: u32, pattern: Int) {
   require 0 < word < 1 << 31, 0 < pattern < 1 << 31, word == pattern << format.unused_bits()
-  claim decode(word, format.exponent_bits).value() == format.fields(pattern).value(format)
+  claim format.magnitude_of(word).value() == format.fields(pattern).value(format)
 
   fields = format.fields(pattern)
-  decoded = decode(word, format.exponent_bits)
+  decoded = format.magnitude_of(word)
   run_is_measured(format, word, pattern, Int(format.width) - 1)
   fields_match(format, word, pattern)
   two_to_shifts(decoded.scale - point, point - fields.fraction_bits)
@@ -86,15 +86,15 @@ proof fn decoded_scale_fits(format: Format, word: u32) {
   require 0 < word < 1 << 31, format.holds(i32(word))
 
   spec decoded = decode(word, format.exponent_bits)
-  claim decoded.scale.abs() <= format.max_scale() <= 960 by bits
+  claim decoded.scale.abs() <= format.reach() by bits
+  claim format.magnitude_of(word).scale.abs() <= max_normal_scale
 }
 
 proof fn extremes_decode(format: Format) {
   spec low = format.smallest()
   spec high = format.largest()
   claim low.word > 0 and high.word > 0
-  claim format.one().magnitude() == Magnitude { scale: 0, significand: 1 << point }
-  claim low.magnitude().scale == -format.max_scale()
+  claim low.magnitude().scale == format.min_scale()
       and low.magnitude().significand == 1 << point by {
     cases format.width
   }
@@ -102,6 +102,18 @@ proof fn extremes_decode(format: Format) {
   claim high.magnitude().scale == format.max_scale()
       and high.magnitude().significand == 1 << point by {
     cases format.width
+  }
+}
+
+proof fn one_is_exact(format: Format) {
+  claim float_value(1.0) == two_to(0)
+  claim if format.scale == 0 { format.one().value() == two_to(0) }
+
+  two_to_shifts(-52, 52)
+  if format.scale == 0 {
+    exact = Number { format, word: 1 << 30 }
+    power_has_value(exact, 0)
+    unfold format.one().is_rounding_of(two_to(0), 1)
   }
 }
 

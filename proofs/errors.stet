@@ -51,7 +51,7 @@ proof fn zero_has_no_error(format: Format, x: F64, error: Fraction) {
 
 proof fn ratio_has_error(format: Format, x: F64, ratio: Ratio) {
   require x.is_finite(), x != 0.0, ratio.original == float_magnitude(x)
-  require ratio.rounded == decode(u32(format.encode(ratio.original)), format.exponent_bits)
+  require ratio.rounded == format.magnitude_of(u32(format.encode(ratio.original)))
   claim format.error_on(x) == ratio.exact_error()
 
   rounded = format.from_float(x)

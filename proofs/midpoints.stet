@@ -10,8 +10,11 @@ spec fn Unrounded.place(self) -> Int { (@scale << wide_point) + @fraction }
 spec fn Format.place(self, word: Int) -> Int {
   require 0 < word < 1 << 31
 
-  level(u32(word)) * (1 << (Int(@exponent_bits) + wide_point - point))
+  @origin() + level(u32(word)) * (1 << (Int(@exponent_bits) + wide_point - point))
 }
+
+// The place of 2^scale.
+spec fn Format.origin(self) -> Int { @scale * (1 << wide_point) }
 
 // The distance between the words of two neighbors.
 spec fn Format.step(self) -> Int { 1 << @unused_bits() }
@@ -140,7 +143,7 @@ proof fn next_place(format: Format, word: Int) {
   require format.has_next(word)
   claim format.is_positive(word + format.step())
   claim format.place(word + format.step()) == format.place(word) + (1 << format.gap_bits(word))
-  claim low_bits(format.place(word), format.gap_bits(word)) == 0
+  claim low_bits(format.place(word) - format.origin(), format.gap_bits(word)) == 0
 
   next_level(format, u32(word))
   level_is_scaled(
@@ -158,7 +161,7 @@ proof fn level_is_scaled(level: Int, cut: Int, shift: Int) {
 
 // A place that's out of range is beyond the first or the last midpoint.
 proof fn ends_are_nearest(format: Format, exact: Unrounded) {
-  spec run = exact.scale >> Int(format.exponent_bits)
+  spec run = format.run_of(exact.scale)
 
   require max(run, -run - 1) > Int(format.width) - 3
 
@@ -239,10 +242,13 @@ proof fn nearer_neighbor(format: Format, below: Int, place: Int, word: Int) {
 }
 
 proof fn rounding_up_is_right(format: Format, exact: Unrounded, below: Int, goes_up: Bool) {
+  require format.min_scale() <= exact.scale <= format.max_scale()
+
   spec exponent_bits = Int(format.exponent_bits)
-  spec run = exact.scale >> exponent_bits
+  spec unscaled = Unrounded { ..exact, scale: exact.scale - format.scale }
+  spec run = format.run_of(exact.scale)
   spec room = format.room(run)
-  spec tail = exact.tail(exponent_bits)
+  spec tail = unscaled.tail(exponent_bits)
 
   require format.has_next(below * format.step())
   require level(u32(below * format.step())) == kept_level(run, tail, room)
@@ -252,7 +258,7 @@ proof fn rounding_up_is_right(format: Format, exact: Unrounded, below: Int, goes
 
   word = below * format.step()
   prove format.is_even(word) == ((below & 1) == 0)
-  tail_is_split(exact, exponent_bits, room, tail)
+  tail_is_split(unscaled, exponent_bits, room, tail)
   midpoint_is_in_table(
     format.gap_bits(word),
     exact.place() - format.place(word),

@@ -15,6 +15,13 @@ proof fn two_to_multiplies(a: Int, b: Int) {
   power_of_sum(2, a + b - lowest_exponent, -lowest_exponent)
 }
 
+proof fn two_to_rises(low: Int, high: Int) {
+  require lowest_exponent <= low <= high
+  claim two_to(low) <= two_to(high)
+
+  two_to_shifts(low, high - low)
+}
+
 proof fn scaling_keeps_order(a: Int, b: Int, factor: Int) {
   require factor > 0
   claim (a < b) == (a * factor < b * factor) and (a == b) == (a * factor == b * factor)

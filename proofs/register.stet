@@ -211,6 +211,8 @@ proof fn product_is_bounded(x: Number, y: Number) {
   claim largest > 0 and (x.value() * y.value()).abs() <= largest * largest
 
   value_is_bounded(x)
+  value_is_bounded(y)
+  product_is_within(x.value(), y.value(), largest)
 }
 
 proof fn value_is_bounded(x: Number) {
@@ -224,4 +226,66 @@ proof fn value_is_bounded(x: Number) {
   if not x.is_zero() and not x.is_error() {
     words_sort_as_values(x.format, x.word.abs(), largest.word)
   }
+}
+
+// A format's own span takes its products and its plain numbers.
+proof fn span_takes_terms(x: Number, y: Number) {
+  require y.format == x.format or y == exact_one
+  claim x.format.span().takes(x, y)
+
+  if not x.is_zero() and not x.is_error() { operand_is_decoded(x) }
+  if not y.is_zero() and not y.is_error() { operand_is_decoded(y) }
+  prove exact_one.magnitude().scale == 0
+}
+
+proof fn exact_one_is_one() {
+  claim not exact_one.is_error() and exact_one.value() == two_to(0)
+
+  power_has_value(exact_one, 0)
+}
+
+proof fn span_has_capacity(span: Span, format: Format) {
+  require format.span().highest <= span.highest
+  claim format.capacity() <= span.capacity()
+
+  top = format.max_scale()
+  special_numbers(format)
+  prove format.largest().value() == two_to(top)
+  two_to_rises(min(top, 0), max(top, 0))
+  two_to_multiplies(top, max(top, 0))
+  two_to_rises(format.span().highest, span.highest)
+  scaling_keeps_order(two_to(format.span().highest), two_to(span.highest), two_to(0))
+}
+
+proof fn widest_span_takes_all(x: Number, y: Number) {
+  claim widest_span.takes(x, y)
+  claim (x.value() * y.value()).abs() <= two_to(widest_span.highest) * two_to(0)
+
+  if not x.is_zero() and not x.is_error() { operand_is_decoded(x) }
+  if not y.is_zero() and not y.is_error() { operand_is_decoded(y) }
+  value_is_a_float(x)
+  value_is_a_float(y)
+  two_to_multiplies(max_normal_scale, max_normal_scale)
+  product_is_within(x.value(), y.value(), two_to(max_normal_scale))
+}
+
+proof fn value_is_a_float(x: Number) {
+  claim x.value().abs() <= two_to(max_normal_scale)
+
+  value_is_bounded(x)
+  special_numbers(x.format)
+  two_to_rises(x.format.max_scale(), max_normal_scale)
+}
+
+proof fn product_is_within(a: Int, b: Int, limit: Int) {
+  require a.abs() <= limit, b.abs() <= limit
+  claim (a * b).abs() <= limit * limit
+}
+
+proof fn products_fit(format: Format) {
+  spec largest = format.largest().value()
+  claim (1 << 100) * (largest * largest) <= format.capacity()
+
+  value_is_bounded(format.largest())
+  scaling_keeps_order(largest, max(largest, two_to(0)), largest)
 }

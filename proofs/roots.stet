@@ -12,36 +12,51 @@ proof fn root_is_rounded(format: Format, x: Number, root: Int, units: Int) {
   require root >= 0, root * root <= radicand < (root + 1) * (root + 1)
   require units == 2 * root + Int(root * root != radicand)
 
-  claim 1 << 31 <= units < 1 << 32 and exponent.abs() <= 960
+  claim 1 << 31 <= units < 1 << 32 and exponent.abs() <= max_normal_scale
   claim format.round(false, Unrounded.of(units, exponent)).is_root_of(x.value())
 
   unit = two_to(exponent)
   is_inexact = root * root != radicand
   low = units - Int(is_inexact)
   high = units + Int(is_inexact)
+  rounded = format.round(false, Unrounded.of(units, exponent))
   operand_is_decoded(x)
-  root_has_room(format, square.scale, units)
-  units_are_taken(format, false, units, exponent, is_inexact)
   radicand_is_square(square)
-  squares_scale(low, 4 * radicand, high, unit)
-  taken_root_is_rounded(
-    format.round(false, Unrounded.of(units, exponent)),
-    low * unit,
-    high * unit,
-    x.value(),
-  )
+  if units == (1 << 31) + 1 {
+    // This root is too close to a power of two for its sticky bit alone, so take two more bits.
+    prove radicand == (1 << 60) + (1 << 31)
+    fine = two_to(exponent - 2)
+    two_to_shifts(exponent - 2, 2)
+    nearly_a_power_is_taken(rounded, exponent + 31)
+    squares_scale((1 << 33) + 6, 64 * radicand, (1 << 33) + 8, fine)
+    taken_root_is_rounded(rounded, ((1 << 33) + 6) * fine, ((1 << 33) + 8) * fine, x.value())
+  } else {
+    units_are_taken(format, false, units, exponent, is_inexact)
+    squares_scale(low, 4 * radicand, high, unit)
+    taken_root_is_rounded(rounded, low * unit, high * unit, x.value())
+  }
 }
 
-// A root has half the scale of its square, so its run is never one of the longest.
-proof fn root_has_room(format: Format, scale: Scale, units: Int) {
-  require scale.abs() <= format.max_scale(), 1 << 31 <= units < 1 << 32
+// No midpoint is from 2^-31 up to 2^-30 above a power of two, so all of that rounds alike.
+proof fn nearly_a_power_is_taken(x: Number, scale: Scale) {
+  require x.word > 0
+  require x.format.is_between_midpoints(x.word, Unrounded { scale, fraction: 1 << 28 }.place())
 
-  spec exact = Unrounded.of(units, (scale >> 1) - 31)
-  claim format.room(exact.scale >> Int(format.exponent_bits)) > 0
+  spec fine = two_to(scale - 33)
+  claim x.takes(((1 << 33) + 6) * fine, ((1 << 33) + 8) * fine)
+
+  format = x.format
+  word = Int(x.word)
+  exact = Unrounded { scale, fraction: 7 << 26 }
+  if format.has_next(word) { midpoint_is_short(format, word) }
+  prove format.is_between_midpoints(word, exact.place())
+  odd_units_are_clear(format, exact, (1 << 33) + 7, 26)
+  rounding_takes(x, exact, 1 << 26)
+  two_to_shifts(scale - wide_point, 26)
 }
 
 proof fn radicand_is_square(square: Magnitude) {
-  require square.scale.abs() <= 960
+  require square.scale.abs() <= max_normal_scale
 
   spec radicand = square.significand << (31 + (square.scale & 1))
   spec unit = two_to((square.scale >> 1) - 31)

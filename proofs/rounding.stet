@@ -41,7 +41,7 @@ proof fn higher_place_is_larger(low: Int, high: Int) {
 spec fn Format.word_value(self, word: Int) -> Int {
   require 0 < word < 1 << 31
 
-  decode(u32(word), @exponent_bits).value()
+  @magnitude_of(u32(word)).value()
 }
 
 proof fn word_is_at_its_place(format: Format, word: Int) {
@@ -49,7 +49,7 @@ proof fn word_is_at_its_place(format: Format, word: Int) {
   claim format.word_value(word) == value_at(format.place(word))
   claim format.place(word) >= -4096 * (1 << wide_point)
 
-  decoded = decode(u32(word), format.exponent_bits)
+  decoded = format.magnitude_of(u32(word))
 
   two_to_shifts(decoded.scale - wide_point, 30)
 }
@@ -63,11 +63,19 @@ proof fn midpoint_is_halfway(format: Format, word: Int) {
   next_place(format, word)
   word_is_at_its_place(format, word)
   word_is_at_its_place(format, word + format.step())
+  origin_is_aligned(format.place(word), format.scale, format.gap_bits(word))
   if format.gap_bits(word) <= wide_point {
     halfway_in_scale(format.place(word), format.gap_bits(word))
   } else {
     halfway_across_scales(format.place(word), format.gap_bits(word))
   }
+}
+
+proof fn origin_is_aligned(place: Int, scale: FormatScale, gap_bits: Int) {
+  require 30 <= gap_bits <= 64, low_bits(place - scale * (1 << wide_point), gap_bits) == 0
+  claim low_bits(place, min(gap_bits, wide_point)) == 0
+
+  cases gap_bits
 }
 
 proof fn halfway_in_scale(place: Int, gap_bits: Int) {
@@ -87,7 +95,7 @@ proof fn halfway_in_scale(place: Int, gap_bits: Int) {
 proof fn halfway_across_scales(place: Int, gap_bits: Int) {
   require place >= -4096 * (1 << wide_point),
     wide_point < gap_bits <= 64,
-    low_bits(place, gap_bits) == 0
+    low_bits(place, wide_point) == 0
   claim 2 * value_at(place + midpoint_offset(gap_bits))
     == value_at(place) + value_at(place + (1 << gap_bits))
 
@@ -205,8 +213,8 @@ proof fn words_sort_as_values(format: Format, a: Int, b: Int) {
   claim (a < b) == (format.word_value(a) < format.word_value(b))
   claim (a == b) == (format.word_value(a) == format.word_value(b))
 
-  if a < b { larger_word_is_larger(u32(a), u32(b), format.exponent_bits) }
-  if b < a { larger_word_is_larger(u32(b), u32(a), format.exponent_bits) }
+  if a < b { larger_word_is_larger(format, u32(a), u32(b)) }
+  if b < a { larger_word_is_larger(format, u32(b), u32(a)) }
 }
 
 // Whether an answer is strictly between two values, or is both of them.

@@ -4,12 +4,9 @@
 part of tapered
 
 // Whether enough bits are intact above a sticky bit. A midpoint has at most 30 fraction bits,
-// unless its run leaves no room at all.
-spec fn Format.can_stick(self, units: Int, exponent: Int) -> Bool {
-  require 0 < units < 2 << wide_point, exponent.abs() <= 4000
-
-  run = Unrounded.of(units, exponent).scale >> Int(@exponent_bits)
-  units % 2 == 1 and (units >= 1 << 33 or (units >= 1 << 31 and @room(run) > 0))
+// unless it's 2^-32 above a power of two.
+spec fn can_stick(units: Int) -> Bool {
+  units % 2 == 1 and (units >= 1 << 33 or (1 << 31) + 1 < units < 1 << 32)
 }
 
 proof fn units_are_taken(
@@ -20,7 +17,7 @@ proof fn units_are_taken(
   is_inexact: Bool,
 ) {
   require 0 < units < 2 << wide_point, exponent.abs() <= 4000
-  require if is_inexact { format.can_stick(units, exponent) }
+  require if is_inexact { can_stick(units) }
 
   spec x = format.round(is_negative, Unrounded.of(units, exponent))
   claim x.takes(
@@ -42,7 +39,7 @@ proof fn units_are_taken(
 
 proof fn odd_units_are_clear(format: Format, exact: Unrounded, units: Int, shift: Int) {
   require 0 <= shift <= 28, exact.significand() == units * (1 << shift), units % 2 == 1
-  require shift <= 26 or format.room(exact.scale >> Int(format.exponent_bits)) > 0
+  require shift <= 26 or exact.fraction > 1 << 28
   claim 1 << shift <= exact.fraction <= (1 << wide_point) - (1 << shift)
   claim format.is_clear(exact.place(), 1 << shift)
 
@@ -57,38 +54,36 @@ proof fn odd_units_are_clear(format: Format, exact: Unrounded, units: Int, shift
 proof fn midpoint_is_missed(format: Format, word: Int, exact: Unrounded, units: Int, shift: Int) {
   require format.has_next(word)
   require 0 <= shift <= 28, exact.significand() == units * (1 << shift), units % 2 == 1
-  require shift <= 26 or format.room(exact.scale >> Int(format.exponent_bits)) > 0
+  require shift <= 26 or exact.fraction > 1 << 28
   claim (format.midpoint(word) - exact.place()).abs() >= 1 << shift
 
-  midpoint_is_short(format, word, exact.scale)
+  midpoint_is_short(format, word)
   odd_units_miss(exact, units, shift, format.midpoint(word))
 }
 
-proof fn midpoint_is_short(format: Format, word: Int, scale: Scale) {
+spec fn is_short(place: Int) -> Bool {
+  place.floor_mod(1 << 29) == 0 or place.floor_mod(1 << wide_point) == 1 << 27
+}
+
+proof fn midpoint_is_short(format: Format, word: Int) {
   require format.has_next(word)
 
   spec midpoint = format.midpoint(word)
-  claim midpoint % (1 << 27) == 0
-  claim if midpoint >> wide_point == scale and format.room(scale >> Int(format.exponent_bits)) > 0 {
-    midpoint % (1 << 29) == 0
-  }
+  claim is_short(midpoint)
 
   gap_bits = format.gap_bits(word)
   offset = midpoint_offset(gap_bits)
   prove format.place(word) % (1 << 30) == 0 by { cases format.exponent_bits }
-  prove offset % (1 << 27) == 0 and (gap_bits == 64 or offset % (1 << 29) == 0) by {
-    cases gap_bits
-  }
-
-  prove if gap_bits == 64 {
-    (midpoint >> wide_point) >> Int(format.exponent_bits) == level(u32(word)) >> point
+  prove gap_bits == 64 or offset % (1 << 29) == 0 by { cases gap_bits }
+  if gap_bits == 64 {
+    next_place(format, word)
+    origin_is_aligned(format.place(word), format.scale, 64)
   }
 }
 
 proof fn odd_units_miss(exact: Unrounded, units: Int, shift: Int, midpoint: Int) {
   require 0 <= shift <= 28, exact.significand() == units * (1 << shift), units % 2 == 1
-  require midpoint % (1 << 27) == 0
-  require shift <= 26 or midpoint % (1 << 29) == 0 or midpoint >> wide_point != exact.scale
+  require is_short(midpoint), shift <= 26 or exact.fraction > 1 << 28
   claim midpoint <= exact.place() - (1 << shift) or midpoint >= exact.place() + (1 << shift)
 
   cases shift
