@@ -34,8 +34,14 @@ fn time_format(format: Format, floats: [F64]) {
     bench.time("div", inputs, on => on.sum((x, y) => x.div(y)))
     bench.time("sqrt", inputs, on => on.sum((x, _) => x.abs().sqrt()))
     bench.time("dot", inputs, on => on.format.dot(on.xs, on.ys))
+    bench.time("mixed_dot", inputs, on => on.format.mixed_dot(on.xs, on.ys))
     bench.time("dots of 4", inputs, on => on.sum_of_short_dots())
     bench.time("recommend", inputs, on => tapered.recommend(on.format.width, on.floats).format)
+    bench.time(
+      "recommend_scaled",
+      inputs,
+      on => tapered.recommend_scaled(on.format.width, on.floats).format,
+    )
   })
 
   Console.print(

@@ -31,6 +31,7 @@ fn check_long_sum(format: Format) {
 fn main() {
   check_every_pattern(Format { width: 32, exponent_bits: 0 })
   check_every_pattern(Format { width: 32, exponent_bits: 5 })
+  check_every_pattern(Format { width: 32, exponent_bits: 5, scale: -62 })
   check_long_sum(Format { width: 32, exponent_bits: 2 })
   Console.print("passed")
 }

@@ -1,6 +1,6 @@
-// Runs a million values through a dot product and a recommendation, in a built program.
+// Runs a million values through each dot product and each recommendation, in a built program.
 import random
-import tapered { Format }
+import tapered { Format, Recommendation }
 
 const count = 1_000_000
 
@@ -12,19 +12,50 @@ fn check_dot(format: Format, floats: [F64]) {
   if format.dot(xs, ys) != format.smallest() { panic("the dot product in {format} wasn't exact") }
 }
 
-fn check_recommendation(floats: [F64]) {
-  recommendation = tapered.recommend(32, floats)
+// The same, with each value in one of several formats.
+fn check_mixed_dot(floats: [F64]) {
+  low = Format { width: 32, exponent_bits: 5, scale: -62 }
+  formats = [
+    low,
+    Format { width: 6, exponent_bits: 0, scale: 1018 },
+    Format { width: 16, exponent_bits: 1 },
+  ]
+  numbers = List.filled_by(count / 2, i => formats[i % 3].from_float(floats[i]))
+  xs = [low.smallest()] + numbers + numbers.map(x => x.neg())
+  ys = [low.one()] + numbers + numbers
+  if low.mixed_dot(xs, ys) != low.smallest() { panic("the mixed dot product wasn't exact") }
+}
+
+fn worst_error(format: Format, floats: [F64]) -> F64 {
+  var worst = 0.0
+  for x in floats {
+    worst = max(worst, ((format.from_float(x).to_float() - x) / x).abs())
+  }
+
+  worst
+}
+
+fn check_recommendation(recommendation: Recommendation, floats: [F64]) {
   best = recommendation.measurements[recommendation.format.exponent_bits]
   for measured in recommendation.measurements {
-    var worst = 0.0
-    for x in floats {
-      worst = max(worst, ((measured.format.from_float(x).to_float() - x) / x).abs())
-    }
-
+    worst = worst_error(measured.format, floats)
     if (measured.worst_error / worst - 1.0).abs() > 1.0e-15
         or measured.worst_error < best.worst_error {
       panic("{measured.format} has a worst error of {worst}, and not {measured.worst_error}")
     }
+  }
+}
+
+// Only scales near the recommended one are tried, since each takes a pass over the values.
+fn check_scaled_recommendation(floats: [F64]) {
+  recommendation = tapered.recommend_scaled(16, floats)
+  check_recommendation(recommendation, floats)
+
+  best = recommendation.format
+  least = worst_error(best, floats)
+  for step in -16..=16 {
+    other = Format { ..best, scale: i16(best.scale + step) }
+    if worst_error(other, floats) < least { panic("{other} is better than {best}") }
   }
 }
 
@@ -33,5 +64,8 @@ fn main() {
   floats = List.filled_by(count, _ => rng.normal().ldexp(rng.between(-40, 40)))
   check_dot(Format { width: 6, exponent_bits: 0 }, floats)
   check_dot(Format { width: 32, exponent_bits: 5 }, floats)
-  check_recommendation(floats)
+  check_dot(Format { width: 32, exponent_bits: 5, scale: -62 }, floats)
+  check_mixed_dot(floats)
+  check_recommendation(tapered.recommend(32, floats), floats)
+  check_scaled_recommendation(floats.map(x => x.ldexp(200)))
 }
