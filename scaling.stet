@@ -117,6 +117,7 @@ fn find_best_scale(
   proved require not sample.is_empty(), every x in sample { x.is_finite() }
   proved require twice_middle.abs() <= 8192
   claim result.0.width == width and result.0.exponent_bits == exponent_bits
+  claim terminates
   claim result.0.is_worst_at(sample, result.2)
   claim result.1.value().equals(result.0.error_on(sample[result.2]))
   claim result.0.has_best_scale(result.0.error_on(sample[result.2]), sample, twice_middle)

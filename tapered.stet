@@ -32,7 +32,7 @@ pub type FormatScale = i16 where -max_normal_scale <= it <= max_normal_scale
 
 // A format is most precise near 2^scale. Its scale has to leave every number exactly an F64.
 pub data Format { width: Width, exponent_bits: ExponentBits, scale: FormatScale = 0 }
-  where Int(scale).abs() <= scale_limit(width, exponent_bits)
+  where -scale_limit(width, exponent_bits) <= scale <= scale_limit(width, exponent_bits)
 
 Format is Ordered
 
