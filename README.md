@@ -1,5 +1,5 @@
 # tapered
-Posit-style numbers of 6 to 32 bits, whose precision is greatest near one. The package has arithmetic, square roots, an exact accumulator for dot products, and a way to choose the exponent setting from a sample of your values.
+Posit-style numbers of 6 to 32 bits, whose precision is greatest near one, or near a power of two that you choose. The package has arithmetic, square roots, an exact accumulator for dot products, and a way to choose the exponent setting and the scale from a sample of your values.
 
 Add it to a program with `stet add PATH/TO/tapered numerics/tapered`, and then:
 
@@ -23,50 +23,85 @@ fn main() {
 
 demo/main.stet also prints the error of each setting. Build it with `stet build demo/main.stet -o tmp/demo`.
 
-## The format
-A format has a width of 6 to 32 bits, and 0 to 5 exponent bits. After the sign comes a run of equal bits, which the opposite bit closes, and then the exponent and the fraction. Bits that don't fit count as zeros. A run of n ones stands for n - 1, and a run of n zeros for -n.
+## Data that's far from one
+A format's scale moves its best precision to 2^scale. A product or a ratio of such numbers is far from that scale, so name a format for the result.
 
-    value = 2^(run * 2^exponent_bits + exponent) * 1.fraction
+```stet
+import numerics/tapered { Format }
+
+fn main() {
+  // Pick the 16-bit format, of any scale, that suits these pressures.
+  pressure = tapered.recommend_scaled(16, [90_000.0, 101_325.0, 110_000.0]).format
+  Console.print("{pressure.exponent_bits} {pressure.scale}")  // 0 16
+
+  p = pressure.from_float(101_325.0)
+  q = pressure.from_float(90_000.0)
+  Console.print("{p.add(q)}")  // 191328
+
+  // Their own format stops at 2^30, so the product needs another.
+  squared = Format { width: 16, exponent_bits: 0, scale: 33 }
+  Console.print("{p.mul(q)}")  // 1073741824
+  Console.print("{squared.mul(p, q)}")  // 9119465472
+}
+```
+
+## The format
+A format has a width of 6 to 32 bits, 0 to 5 exponent bits, and a scale, which is 0 unless you give one. After the sign comes a run of equal bits, which the opposite bit closes, and then the exponent and the fraction. Bits that don't fit count as zeros. A run of n ones stands for n - 1, and a run of n zeros for -n.
+
+    value = 2^(scale + run * 2^exponent_bits + exponent) * 1.fraction
 
     0 110 1 010   With 8 bits and 1 for the exponent, this is 2^(1 * 2 + 1) * 1.25 = 10.
+                  At a scale of 10, it's 10240.
 
-A negative number's pattern is the two's complement of the positive one's. All zeros is zero, and the most negative pattern is the one error value. The largest number is 2^((width - 2) * 2^exponent_bits), and the smallest positive one is its reciprocal.
+A negative number's pattern is the two's complement of the positive one's. All zeros is zero, and the most negative pattern is the one error value. The positive numbers go from 2^(scale - reach) to 2^(scale + reach), where reach is (width - 2) * 2^exponent_bits. A scale is allowed if |scale| + reach is at most 1022, so that every number is exactly an F64.
 
-A result is the number nearest to the exact answer, and a tie goes to the even pattern. One that's out of range stops at the largest or the smallest number of its sign. With 2 exponent bits, patterns mean what standard posits do, but the standard rounds differently near the ends of the range, where exponent bits are cut off.
+A result is the number nearest to the exact answer, and a tie goes to the even pattern. One that's out of range stops at the largest or the smallest number of its sign. With 2 exponent bits and a scale of 0, patterns mean what standard posits do, but the standard rounds differently near the ends of the range, where exponent bits are cut off.
 
 ## Calls
 | Call | What it does |
 |-|-|
-| `Format { width: 16, exponent_bits: 1 }` | Names a format. `Format.of(width, exponent_bits)` takes any Ints, and returns none if they're out of range. |
+| `Format { width: 16, exponent_bits: 1 }` | Names a format, and may have a `scale` too. `Format.of(width, exponent_bits, scale = 0)` takes any Ints, and returns none if they're out of range. |
 | `format.from_float(x)`, `x.to_float()` | The first rounds, and the second is exact. NaN and the infinities become the error value, which becomes NaN. |
 | `format.from_bits(n)`, `x.bits()` | Convert a pattern, as a signed integer. The first returns none if it doesn't fit the width. |
-| `format.zero()`, `one()`, `smallest()`, `largest()`, `error()` | The special numbers. |
+| `format.zero()`, `one()`, `smallest()`, `largest()`, `error()` | The special numbers. `one` is the number nearest to 1, which in a scaled format may be far from it. |
 | `x.add(y)`, `sub`, `mul`, `div`, `x.sqrt()`, `neg()`, `abs()` | Arithmetic. An error operand, division by zero or the root of a negative number gives the error value. |
+| `format.add(x, y)`, `sub`, `mul`, `div`, `format.sqrt(x)` | The same on operands of any formats. The exact answer is rounded once, into `format`. |
 | `x.is_zero()`, `is_negative()`, `is_error()`, `==`, `<` | Tests. The error value equals itself, and is below every other number. |
 | `format.dot(xs, ys)` | A dot product that's rounded once. |
-| `Accumulator.new(format)`, `add(x)`, `add_product(x, y)`, `round()`, `clear()` | The same, a term at a time. `round` leaves the sum exact. It has room for 2^100 of the largest product. |
-| `recommend(width, sample)` | Returns the best `format`, and `measurements`, which has each setting's `worst_error` and the position `worst_at` of a value with that error. It fails if the sample is empty or has a value that isn't finite. |
+| `Accumulator.new(format)`, `add(x)`, `add_product(x, y)`, `round()`, `clear()` | The same, a term at a time. `round` leaves the sum exact. It has room for 2^100 terms of any size. |
+| `format.mixed_dot(xs, ys)` | A dot product of numbers of any formats, even within one list, that's rounded once into `format`. |
+| `recommend(width, sample)` | Returns the best `format` with a scale of 0, and `measurements`, which has each setting's `worst_error` and the position `worst_at` of a value with that error. It fails if the sample is empty or has a value that isn't finite. |
+| `recommend_scaled(width, sample)` | The same, of every allowed scale. Each measurement is of its setting's best scale. Of scales that tie, that's the nearest to the sample's middle, and then the higher. The middle is the mean of the least and the greatest floor(log2 \|x\|) over the nonzero values, or 0 if there are none. |
 
-Arithmetic on numbers of different formats panics, and so does `dot` on lists of different sizes. A width or an exponent setting that's out of range panics as it's put in a `Format` or passed to `recommend`, so check one that comes from input with `Format.of`. `==` and `<` compare formats before values. To change a number's format, write `other_format.from_float(x.to_float())`, which rounds once.
+Formats that differ only in scale are different formats. A number's own arithmetic, `dot` and an accumulator panic on another format, and both dot products panic on lists of different sizes. A width, an exponent setting or a scale that's out of range panics as it's put in a `Format` or passed to a recommendation, so check one that comes from input with `Format.of`. To change a number's format, write `other_format.from_float(x.to_float())`, which rounds once.
 
-On one core of a modest server, an operation takes 20 to 30 ns, a term of a long dot product about 15 ns, and `recommend` about 100 ns for each value. bench/main.stet measures these.
+**Comparing numbers of different formats ignores their values.** `==`, `<`, `max` and sorting go by width, then exponent bits and then scale, so a 16-bit 100 is below a 32-bit 1, and the same value at two scales isn't equal. Compare their floats instead, which are exact. The error value's float is NaN, which isn't equal to, above or below anything.
+
+```stet
+hundred = Format { width: 16, exponent_bits: 1 }.from_float(100.0)
+one = Format { width: 16, exponent_bits: 1, scale: 4 }.one()
+Console.print("{hundred < one}")  // true
+Console.print("{hundred.to_float() < one.to_float()}")  // false
+```
+
+On one core of a modest server, an operation takes 20 to 30 ns, a term of a long dot product about 15 ns, and `recommend` about 100 ns for each value. `recommend_scaled` takes up to about 10 ms on a few values, and 0.2 to 1.2 s on a million, depending on their spread. bench/main.stet times the calls on a million values.
 
 ## What's proved
-These hold for every format and every input.
-- **Values.** Each pattern has the value described above, and `to_float` returns exactly that. `from_bits` accepts just the patterns that fit, and `bits` gives them back. The special numbers, the tests, `neg` and `abs` agree with those values. For `==` and `<`, that's within one format.
+These hold for every format, at every allowed scale, and for every input.
+- **Values.** `Format.of` accepts just the formats described above. Each pattern has the value described above, and `to_float` returns exactly that. `from_bits` accepts just the patterns that fit, and `bits` gives them back. The special numbers, the tests, `neg` and `abs` agree with those values, and `one` is the number nearest to 1. For `==` and `<`, that's within one format.
 - **Order.** Patterns sort as signed integers in the same order as their values, and no two have the same value. The error value sorts first.
-- **Rounding.** `from_float`, `add`, `sub`, `mul`, `div` and `sqrt` give the nonzero number that's nearest to the exact answer, with its sign, and a tie goes to the even pattern. They give zero only if the answer is zero, and the error value in just the cases above.
-- **Sums.** An accumulator holds the exact sum of what it has been given since it was made or cleared. `round` and `dot` round that sum once, by the same rule. They give the error value only if a term had it, and always then. `dot` gives no answer if any number has another format.
-- **Recommending.** Each measurement's `worst_at` is a value with that setting's largest |rounded - value| / |value|, and `worst_error` is what the library call `big.Integer.divide_to_float` makes of that exact fraction. No setting's worst error is below the recommended one's, and a tie goes to the fewest exponent bits. `recommend` fails for just the samples named above.
-- **Panics.** No index, shift or sum in the package can fail. A call only panics if its formats or its lists' sizes differ, or if an accumulator's sum passes 2^100 of the largest product, which `dot` can't reach.
+- **Rounding.** `from_float`, `add`, `sub`, `mul`, `div` and `sqrt` give the nonzero number that's nearest to the exact answer, with its sign, and a tie goes to the even pattern. They give zero only if the answer is zero, and the error value in just the cases above. That includes a result in a named format, from operands of any formats.
+- **Sums.** An accumulator holds the exact sum of what it has been given since it was made or cleared. `round` rounds that sum once, by the same rule, and `dot` and `mixed_dot` do the same with the exact sum of their products. They give the error value only if a term had it, and always then. `dot` gives no answer if any number has another format.
+- **Recommending.** Each measurement's `worst_at` is a value with that setting's largest |rounded - value| / |value|, and `worst_error` is what the library call `big.Integer.divide_to_float` makes of that exact fraction. No format of that width has a smaller worst error than the one from `recommend_scaled`, and none with a scale of 0 has a smaller one than that from `recommend`. A tie goes to the fewest exponent bits. `recommend_scaled` measures each setting at its best scale, with ties broken as above. Both fail for just the samples named above.
+- **Panics.** No index, shift or sum in the package can fail. A call only panics if its lists' sizes differ, if it takes one format and is given another, or if an accumulator's sum passes 2^100 of its largest term, which neither dot product can reach. That term is the largest product, or the largest number if that's more.
 
 The proofs stop here:
-- They take "value", "nearest" and "error" from meaning.stet, which states this page's rules and IEEE 754's layout of an F64. Read that file to judge them. The lemmas in proofs/ needn't be read.
-- They rely on the claims of Stet's `big` package. They don't cover running out of memory, or of stack in `big`, and they say nothing about time.
+- They take "value", "nearest", "error" and "middle" from meaning.stet, which states this page's rules and IEEE 754's layout of an F64. Read that file to judge them. The lemmas in proofs/ needn't be read.
+- They rely on the claims of Stet's `big` package. They don't cover running out of memory, or of stack in `big`, and they say nothing about time, except that the search for a scale ends.
 
 ## What's only tested
 - `worst_error` is the F64 nearest to the exact error, since `divide_to_float` has no claim.
-- Mixed formats do panic in arithmetic and in an accumulator, and so do lists of different sizes in `dot`. That's checked on every call.
+- Mixed formats do panic in a number's own arithmetic and in an accumulator, and so do lists of different sizes in a dot product, and a scale that isn't allowed in a `Format`. That's checked on every call.
 - How numbers and failures print, and that `==` and `<` compare formats before values.
 
-The tests also compare values, rounding, sums and recommendations with a slow model in exact arithmetic, tests/model.tests, which shares nothing with the code or with meaning.stet. slow/full_size.stet, which takes over a minute, tries every positive pattern of two 32-bit formats, and a sum of five billion terms.
+The tests also compare values, rounding, sums and recommendations with a slow model in exact arithmetic, tests/model.tests, which shares nothing with the code or with meaning.stet. To check `recommend_scaled`, they measure every scale on every value of small samples. slow/full_size.stet, which takes over a minute, tries every positive pattern of three 32-bit formats, and a sum of five billion terms.
