@@ -220,10 +220,7 @@ pub fn Accumulator.round(self) -> Number {
 
   // A short sum only touches a few of a wide register's slots.
   proof zero_is_exact(@format, two_to(0))
-  first = @slots.find_where(slot => slot != 0) else {
-    proof zeros_add_nothing(@slots, 0, @slots.size, @span.register_exponent())
-    return @format.zero()
-  }
+  first = @slots.find_where(slot => slot != 0) else return @format.zero()
 
   last = @slots.find_last_where(slot => slot != 0) else never
   end = min(last + digits_per_slot, @slots.size)
@@ -397,7 +394,6 @@ pub simd fn Format.mixed_dot(self, xs: [Number], ys: [Number]) -> Number {
   proof zeros_add_nothing(slots, 0, slots.size, widest_span.register_exponent())
   var sum = Accumulator { format: self, span: widest_span, slots }
   for i, x in xs {
-    invariant sum.format == self and sum.span == widest_span
     invariant sum.is_error() == any k in 0..i { xs[k].is_error() or ys[k].is_error() }
     invariant sum.sum() == exact_dot(xs, ys, i)
 

@@ -90,11 +90,6 @@ pub inline fn Format.add(self, x: Number, y: Number) -> Number {
 
   if x.is_error() or y.is_error() { return @error() }
 
-  proof {
-    tests_follow_values(x)
-    tests_follow_values(y)
-  }
-
   if x.is_zero() { return @convert(y) }
   if y.is_zero() { return @convert(x) }
 

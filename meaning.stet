@@ -223,8 +223,6 @@ pub proof fn floor_log2_is_right(x: F64) {
   scale_is_floor_log2(x)
   two_to_shifts(floor_log2(x) - wide_point, wide_point)
   two_to_shifts(floor_log2(x), 1)
-  prove float_value(x).abs()
-    == float_magnitude(x).significand() * two_to(floor_log2(x) - wide_point)
 }
 
 // Twice a sample's middle, which is the mean of the least and the greatest floor(log2 |x|) over its

@@ -139,19 +139,8 @@ fn find_best_scale(
 
     (format, hard_error) = try_every_scale(width, exponent_bits, hard, twice_middle)
     (error, worst_at) = format.worst_error(sample)
-    if not hard_error.is_below(error) {
-      proof best_on_some_is_best(
-        format,
-        hard_error.value(),
-        hard,
-        format.error_on(sample[worst_at]),
-        sample,
-        twice_middle,
-      )
-      return (format, error, worst_at)
-    }
+    if not hard_error.is_below(error) { return (format, error, worst_at) }
 
-    prove not has_joined[worst_at]
     spec has_joined = has_joined.with_item_at(worst_at, true)
     hard.push(sample[worst_at])
   }
@@ -176,9 +165,12 @@ fn try_every_scale(
   var best_error = first_error
   proof search_starts(best, best_error.value(), first_at, values, twice_middle)
   for scale in 1 - limit..limit + 1 {
-    invariant best.width == width and best.exponent_bits == exponent_bits and best.scale < scale
-    invariant best.stays_within(best_error.value(), values)
-    invariant best.is_best_below(scale, best_error.value(), values, twice_middle)
+    // The best so far outdoes every lower scale.
+    invariant best.width == width
+      and best.exponent_bits == exponent_bits
+      and best.scale < scale
+      and best.stays_within(best_error.value(), values)
+      and best.is_best_below(scale, best_error.value(), values, twice_middle)
 
     format = Format { width, exponent_bits, scale: i16(scale) }
     (error, worst_at) = format.worst_error(values)
@@ -199,6 +191,5 @@ fn try_every_scale(
     if is_better { (best, best_error) = (format, error) }
   }
 
-  proof search_ends(best, best_error.value(), values, twice_middle)
   (best, best_error)
 }

@@ -200,8 +200,6 @@ proof fn full_is_over_capacity(span: Span, slots: [i128]) {
   two_to_shifts(span.highest, 69)
   two_to_shifts(span.highest + 69, top_exponent - span.highest - 69)
   prove size > (1 << 100) * two_to(span.highest)
-
-  scaling_keeps_order((1 << 100) * two_to(span.highest), size, two_to(0))
 }
 
 proof fn product_is_bounded(x: Number, y: Number) {
@@ -211,7 +209,6 @@ proof fn product_is_bounded(x: Number, y: Number) {
   claim largest > 0 and (x.value() * y.value()).abs() <= largest * largest
 
   value_is_bounded(x)
-  value_is_bounded(y)
   product_is_within(x.value(), y.value(), largest)
 }
 
@@ -264,7 +261,6 @@ proof fn widest_span_takes_all(x: Number, y: Number) {
   if not x.is_zero() and not x.is_error() { operand_is_decoded(x) }
   if not y.is_zero() and not y.is_error() { operand_is_decoded(y) }
   value_is_a_float(x)
-  value_is_a_float(y)
   two_to_multiplies(max_normal_scale, max_normal_scale)
   product_is_within(x.value(), y.value(), two_to(max_normal_scale))
 }
@@ -286,6 +282,5 @@ proof fn products_fit(format: Format) {
   spec largest = format.largest().value()
   claim (1 << 100) * (largest * largest) <= format.capacity()
 
-  value_is_bounded(format.largest())
   scaling_keeps_order(largest, max(largest, two_to(0)), largest)
 }

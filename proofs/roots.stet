@@ -28,11 +28,12 @@ proof fn root_is_rounded(format: Format, x: Number, root: Int, units: Int) {
     fine = two_to(exponent - 2)
     two_to_shifts(exponent - 2, 2)
     nearly_a_power_is_taken(rounded, exponent + 31)
-    squares_scale((1 << 33) + 6, 64 * radicand, (1 << 33) + 8, fine)
     taken_root_is_rounded(rounded, ((1 << 33) + 6) * fine, ((1 << 33) + 8) * fine, x.value())
   } else {
     units_are_taken(format, false, units, exponent, is_inexact)
     squares_scale(low, 4 * radicand, high, unit)
+
+    // The root is between the units on either side, and all of those round alike.
     taken_root_is_rounded(rounded, low * unit, high * unit, x.value())
   }
 }
@@ -49,7 +50,6 @@ proof fn nearly_a_power_is_taken(x: Number, scale: Scale) {
   word = Int(x.word)
   exact = Unrounded { scale, fraction: 7 << 26 }
   if format.has_next(word) { midpoint_is_short(format, word) }
-  prove format.is_between_midpoints(word, exact.place())
   odd_units_are_clear(format, exact, (1 << 33) + 7, 26)
   rounding_takes(x, exact, 1 << 26)
   two_to_shifts(scale - wide_point, 26)

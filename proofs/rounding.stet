@@ -74,8 +74,6 @@ proof fn midpoint_is_halfway(format: Format, word: Int) {
 proof fn origin_is_aligned(place: Int, scale: FormatScale, gap_bits: Int) {
   require 30 <= gap_bits <= 64, low_bits(place - scale * (1 << wide_point), gap_bits) == 0
   claim low_bits(place, min(gap_bits, wide_point)) == 0
-
-  cases gap_bits
 }
 
 proof fn halfway_in_scale(place: Int, gap_bits: Int) {
@@ -104,7 +102,6 @@ proof fn halfway_across_scales(place: Int, gap_bits: Int) {
   prove place == scale * (1 << wide_point)
   value_in_scale(scale, 0)
   two_to_shifts(scale - wide_point, scales - 1)
-  two_to_shifts(scale - wide_point, scales)
 }
 
 // Whether all that's strictly between two values rounds to this number's magnitude. If they're the
@@ -143,11 +140,8 @@ proof fn rounding_takes(x: Number, exact: Unrounded, slack: Int) {
   format = x.format
   word = Int(x.word).abs()
   below = word - format.step()
-  unfold format.is_clear(exact.place(), slack)
   value_in_scale(exact.scale, exact.fraction - slack)
   value_in_scale(exact.scale, exact.fraction + slack)
-  low = value_at(exact.place() - slack)
-  high = value_at(exact.place() + slack)
   places_sort_as_values(exact.place() - slack, exact.place() + slack)
   if format.has_next(word) {
     midpoint_is_halfway(format, word)
@@ -158,8 +152,6 @@ proof fn rounding_takes(x: Number, exact: Unrounded, slack: Int) {
     midpoint_is_halfway(format, below)
     places_sort_as_values(exact.place() - slack, format.midpoint(below))
   }
-
-  prove x.takes(low, high)
 }
 
 // What holds against a number's neighbors holds against those beyond them.

@@ -41,8 +41,6 @@ proof fn search_starts(first: Format, worst: Fraction, at: Int, values: [F64], t
   require first.is_worst_at(values, at), worst.equals(first.error_on(values[at]))
   claim first.stays_within(worst, values)
   claim first.is_best_below(first.scale + 1, worst, values, twice_middle)
-
-  prove first.outdoes(worst, first, values, twice_middle)
 }
 
 proof fn search_goes_on(
@@ -76,60 +74,14 @@ proof fn search_goes_on(
     best.is_best_below(next.scale + 1, best_error, values, twice_middle)
   }
 
-  unfold best.is_best_below(next.scale, best_error, values, twice_middle)
   if is_better {
-    prove next.outdoes(error, next, values, twice_middle)
     prove every other: Format {
       if best.outdoes(best_error, other, values, twice_middle) {
         next.outdoes(error, other, values, twice_middle)
       }
-    } by {
-      better_outdoes_too(best, best_error, next, error, other, values, twice_middle)
     }
   } else {
     prove best.outdoes(best_error, next, values, twice_middle)
-  }
-}
-
-proof fn better_outdoes_too(
-  best: Format,
-  best_error: Fraction,
-  next: Format,
-  error: Fraction,
-  other: Format,
-  values: [F64],
-  twice_middle: Int,
-) {
-  require best.outdoes(best_error, other, values, twice_middle), error.is_at_most(best_error)
-  require is_preferred(next.scale, best.scale, twice_middle) or not best_error.is_at_most(error)
-  claim next.outdoes(error, other, values, twice_middle)
-}
-
-proof fn search_ends(best: Format, worst: Fraction, values: [F64], twice_middle: Int) {
-  spec limit = scale_limit(best.width, best.exponent_bits)
-
-  require best.is_best_below(limit + 1, worst, values, twice_middle)
-
-  claim best.has_best_scale(worst, values, twice_middle)
-}
-
-// A value that shows another scale to be no better is still there in the whole sample.
-proof fn best_on_some_is_best(
-  format: Format,
-  hard_error: Fraction,
-  hard: [F64],
-  error: Fraction,
-  sample: [F64],
-  twice_middle: Int,
-) {
-  require format.has_best_scale(hard_error, hard, twice_middle)
-  require is_from(hard, sample), error.is_at_most(hard_error)
-  claim format.has_best_scale(error, sample, twice_middle)
-
-  prove every other: Format {
-    if format.outdoes(hard_error, other, hard, twice_middle) {
-      format.outdoes(error, other, sample, twice_middle)
-    }
   }
 }
 
@@ -149,5 +101,4 @@ proof fn best_scale_is_best(
   }
 
   prove rival.format.outdoes(rival.error(sample), other, sample, twice_middle)
-  prove any bad in sample { rival.error(sample).is_at_most(other.error_on(bad)) }
 }

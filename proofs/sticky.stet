@@ -73,8 +73,8 @@ proof fn midpoint_is_short(format: Format, word: Int) {
 
   gap_bits = format.gap_bits(word)
   offset = midpoint_offset(gap_bits)
-  prove format.place(word) % (1 << 30) == 0 by { cases format.exponent_bits }
-  prove gap_bits == 64 or offset % (1 << 29) == 0 by { cases gap_bits }
+  prove format.place(word) % (1 << 30) == 0
+  prove gap_bits == 64 or offset % (1 << 29) == 0
   if gap_bits == 64 {
     next_place(format, word)
     origin_is_aligned(format.place(word), format.scale, 64)
@@ -85,8 +85,6 @@ proof fn odd_units_miss(exact: Unrounded, units: Int, shift: Int, midpoint: Int)
   require 0 <= shift <= 28, exact.significand() == units * (1 << shift), units % 2 == 1
   require is_short(midpoint), shift <= 26 or exact.fraction > 1 << 28
   claim midpoint <= exact.place() - (1 << shift) or midpoint >= exact.place() + (1 << shift)
-
-  cases shift
 }
 
 // Whether units * 2^exponent is the magnitude of numerator / denominator, or stands for it with a
