@@ -15,7 +15,7 @@ must only panic explicitly
 
 import big { Integer, Nat }
 
-part accumulator, arithmetic, encoding, meaning, order, recommendation, scaling
+part accumulator, arithmetic, encoding, meaning, order, reading, recommendation, scaling
 part proofs/arithmetic, proofs/decoding, proofs/errors, proofs/floats, proofs/midpoints
 part proofs/powers, proofs/register, proofs/roots, proofs/rounding, proofs/scales
 part proofs/sticky

@@ -1,0 +1,93 @@
+// Reads a number from text. A decimal is rounded from its exact value, since going through an F64
+// would round it twice, and would lose the values that are beyond an F64's range.
+
+part of tapered
+
+const exponent_marks = ascii_set("eE")
+
+// Every number of every format is between 10^-max_order and 10^max_order.
+const max_order = 350
+
+// The fraction bits that have to be intact above a sticky bit.
+const intact_bits = 32
+
+// Returns the number nearest to a decimal such as "-2.5", ".5" or "1e-3", of any length. "error"
+// gives the error value, and so do "nan", "inf" and "infinity", in any case and with an optional
+// sign. Any other text gives none, even if it only has a space too many.
+pub fn Format.from_text(self, text: Str) -> Number? {
+  if text == "error" or text.to_inf_or_nan() is not none { return @error() }
+
+  numeral = try Numeral.parse(text)
+  size = @round_numeral(numeral)
+  if text.starts_with("-") { size.neg() } else { size }
+}
+
+// The absolute value of a decimal, which is digits * 10^exponent. The digits have no leading zeros,
+// so zero has none at all.
+type Numeral { digits: Text, exponent: Int }
+
+fn Numeral.parse(text: Str) -> Numeral? {
+  (mantissa, exponent) = without_sign(text).cut_in(exponent_marks)
+  (whole, after_point) = mantissa.cut('.')
+  fraction = after_point else ""
+  digits = whole + fraction
+  if digits.is_empty() or not digits.bytes.all(c => c.is_digit()) { return none }
+
+  power = try parse_exponent(exponent else "0")
+  Numeral { digits: digits.trim_start_chars("0"), exponent: power - fraction.size }
+}
+
+// It stops at 2^56. No text has enough digits to bring a value back into range from there.
+fn parse_exponent(text: Str) -> Int? {
+  size = try without_sign(text).parse_size_clamped()
+  if text.starts_with("-") { -size } else { size }
+}
+
+fn without_sign(text: Str) -> Str {
+  if text.starts_with("+") or text.starts_with("-") { text[1..] } else { text }
+}
+
+// A nonzero numeral is at least 10^(order - 1), and below 10^order.
+fn Numeral.order(self) -> Int { @digits.size + @exponent }
+
+fn Format.round_numeral(self, numeral: Numeral) -> Number {
+  if numeral.digits.is_empty() { return @zero() }
+  if numeral.order() > max_order { return @largest() }
+  if numeral.order() <= -max_order { return @smallest() }
+
+  // A zero after the point takes less than 4 bits.
+  shift = intact_bits + 4 * max(1 - numeral.order(), 0)
+  shifted = numeral.shl(shift)
+  extra_bits = shifted.whole.bit_length() - (intact_bits + 1)
+  leading = shifted.div(Nat.from_u64(1).shl(extra_bits))
+  units = 2 * Int(leading.whole.to_u64() else never) + Int(leading.is_inexact)
+  @round(false, Unrounded.of(units, extra_bits - shift - 1))
+}
+
+// A value's whole part, and whether it had any more.
+type Truncated { whole: Nat, is_inexact: Bool }
+
+// Multiplies by 2^shift.
+fn Numeral.shl(self, shift: Size) -> Truncated {
+  // A multiple of 2^-shift has at most `shift` decimal places. So later digits only count by
+  // whether they're all zeros, which keeps the big numbers small however long the text is.
+  exponent = max(@exponent, -shift)
+  kept = @order() - exponent
+  head = Nat.parse_decimal(@digits[..kept]) else never
+  is_inexact = @digits.bytes[kept..].any(c => c != '0')
+
+  // 10^exponent is 5^exponent * 2^exponent.
+  fives = Nat.from_u64(5).pow(exponent.abs())
+  whole = head.shl(shift + exponent)
+  if exponent >= 0 { return Truncated { whole: whole.mul(fives), is_inexact } }
+
+  Truncated { whole, is_inexact }.div(fives)
+}
+
+fn Truncated.div(self, divisor: Nat) -> Truncated {
+  division = @whole.div_rem(divisor) else never
+  Truncated {
+    whole: division.quotient,
+    is_inexact: @is_inexact or not division.remainder.is_zero(),
+  }
+}
