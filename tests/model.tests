@@ -207,3 +207,64 @@ pub fn Error.is_nearest(self, reported: F64) -> Bool {
 
   true
 }
+
+// What a text says. A decimal is units * 10^exponent.
+pub type Reading = refused | error | decimal(Integer, Integer)
+
+// Reads a text one byte at a time.
+pub fn reading_of(text: Str) -> Reading {
+  var at = 0
+  sign = read_sign(text, edit at)
+  if text == "error" or text[at..].lower_ascii() is "nan" | "inf" | "infinity" { return :error }
+
+  var units = Integer.from_int(0), exponent = Integer.from_int(0), places = 0
+  whole_digits = read_digits(text, edit at, edit units)
+  if text.get(at) == '.' {
+    at += 1
+    places = read_digits(text, edit at, edit units)
+  }
+
+  if whole_digits + places == 0 { return :refused }
+
+  if text.get(at) is some('e' | 'E') {
+    at += 1
+    exponent_sign = read_sign(text, edit at)
+    if read_digits(text, edit at, edit exponent) == 0 { return :refused }
+    exponent = exponent.mul_int(exponent_sign)
+  }
+
+  if at < text.size { :refused } else { :decimal(units.mul_int(sign), exponent.sub_int(places)) }
+}
+
+fn read_sign(text: Str, edit at: Int) -> Int {
+  if text.get(at) is not some('+' | '-') { return 1 }
+
+  at += 1
+  if text[at - 1] == '-' { -1 } else { 1 }
+}
+
+// Appends a run of digits to a number, and returns how many there were.
+fn read_digits(text: Str, edit at: Int, edit number: Integer) -> Int {
+  start = at
+  while text.get(at) is some(c) and '0' <= c <= '9' {
+    number = number.mul_int(10).add_int(c - '0')
+    at += 1
+  }
+
+  at - start
+}
+
+// Whether a reader gave the right answer for a text.
+pub fn is_reading_of(answer: Number?, text: Str) -> Bool {
+  reading = reading_of(text)
+  number = answer else return reading is :refused
+  :decimal(units, exponent) = reading else return reading is :error and is_error(number)
+
+  // A power beyond this is too large to work out, and the value is out of range either way.
+  limit = text.size + 400
+  power = (exponent.to_int() else exponent.sign() * limit).clamp(-limit, limit)
+  ten = Integer.from_int(10)
+  numerator = Exact { units: units.mul(ten.pow(max(power, 0))), exponent: 0 }
+  denominator = Exact { units: ten.pow(max(-power, 0)), exponent: 0 }
+  is_rounding_by(number, other => numerator.compare(other.mul(denominator)))
+}

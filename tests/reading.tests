@@ -1,7 +1,9 @@
-import random
+import big { Integer }
+import random { Rng }
 import tapered { Format, Number }
 import ./model {
-  format_of, number_of, random_formats, random_number, real_numbers, scaled_formats_up_to,
+  format_of, is_reading_of, number_of, random_format, random_formats, random_number, real_numbers,
+  scaled_formats_up_to, value,
 }
 
 fn parsed(format: Format, text: Str) -> Number {
@@ -104,4 +106,78 @@ test "the error value and the ends of every format read back" {
 test "numbers of every format read back" (seed: Int) {
   var rng = random.new(seed)
   for format in random_formats(edit rng) { expect reads_back(random_number(format, edit rng)) }
+}
+
+fn check_text(format: Format, text: Str) {
+  answer = format.from_text(text)
+  expect is_reading_of(answer, text)
+  expect answer is not some(number) or number.format == format
+}
+
+// Writes units * 10^exponent, with leading zeros and its point anywhere.
+fn spell(units: Integer, exponent: Int, edit rng: Rng) -> Text {
+  sign = if units.sign() < 0 { "-" } else if rng.chance(0.5) { "+" } else { "" }
+  digits = "0".repeat(rng.below(3)) + units.abs().decimal()
+  at = rng.between(0, digits.size)
+  "{sign}{digits[..at]}.{digits[at..]}e{exponent + digits.size - at}"
+}
+
+// Tries the exact midpoint above a number, and a decimal just to either side of it.
+fn check_texts_near_midpoint(number: Number, edit rng: Rng) {
+  above = number.format.from_bits(number.bits() + 1) else return
+  sum = value(number).add(value(above))
+  twos = sum.exponent - 1
+  padding = rng.below(40)
+  units = sum.units.shl(max(twos, 0))
+    .mul(Integer.from_int(5).pow(max(-twos, 0)))
+    .mul(Integer.from_int(10).pow(padding))
+  for step in [-1, 0, 1] {
+    check_text(number.format, spell(units.add_int(step), min(twos, 0) - padding, edit rng))
+  }
+}
+
+test "decimals round correctly around every narrow midpoint" {
+  var rng = random.new(1)
+  for format in scaled_formats_up_to(7) {
+    for number in real_numbers(format) { check_texts_near_midpoint(number, edit rng) }
+  }
+}
+
+test "decimals round correctly at the ends of every format" {
+  var rng = random.new(1)
+  for format in scaled_formats_up_to(32) {
+    for step in 0..4 {
+      check_texts_near_midpoint(number_of(format, step), edit rng)
+      check_texts_near_midpoint(number_of(format, format.largest().bits() - step), edit rng)
+    }
+  }
+}
+
+test "decimals round correctly in every format" (seed: Int) {
+  var rng = random.new(seed)
+  for _ in 0..20 {
+    format = random_format(edit rng)
+    number = random_number(format, edit rng)
+    check_texts_near_midpoint(number, edit rng)
+
+    units = Integer.from_int(rng.between(-999_999, 999_999))
+    check_text(format, spell(units, rng.between(-400, 400), edit rng))
+    check_text(format, spell(units, format.scale * 3 / 10 + rng.between(-9, 0), edit rng))
+  }
+}
+
+test "every short text is read or refused as the model says" {
+  var texts: List<Text> = [""]
+  for _ in 0..5 {
+    texts = texts.flat_map(text => ["0", "7", ".", "+", "-", "e", "E", " "].map(c => text + c))
+    for text in texts { check_text(format_of(16, 2), text) }
+  }
+}
+
+test "any text is read or refused as the model says" (format: Format, text: Text, picks: List<u8>) {
+  check_text(format, text)
+
+  pieces = ["0", "1", "98765432109876543210", ".", "-", "+", "e", "error", "NaN", "inf", "inity"]
+  joined = picks.map(pick => pieces[Int(pick) % pieces.size]).join("")
+  for end in 0..=min(joined.size, 60) { check_text(format, joined[..end]) }
 }
