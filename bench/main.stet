@@ -5,7 +5,13 @@ import extra/timing
 
 const count = 1_000_000
 
-data Operands { format: Format, floats: List<F64>, xs: List<Number>, ys: List<Number> }
+data Operands {
+  format: Format,
+  floats: List<F64>,
+  texts: List<Text>,
+  xs: List<Number>,
+  ys: List<Number>,
+}
 
 fn Operands.sum(self, operation: fn(Number, Number) -> Number) -> Int {
   var total = 0
@@ -24,11 +30,12 @@ fn Operands.sum_of_short_dots(self) -> Int {
 
 fn time_format(format: Format, floats: [F64]) {
   xs = floats.map(x => format.from_float(x))
-  operands = Operands { format, floats, xs, ys: xs.reversed() }
+  operands = Operands { format, floats, texts: xs.map(x => "{x}"), xs, ys: xs.reversed() }
   inputs = timing.inputs_with_size([operands], "item", _ => count)
   report = timing.run(timing.Options { rounds: 5 }, (edit bench) => {
     bench.time("from_float", inputs, on => on.floats.sum(x => on.format.from_float(x).bits()))
     bench.time("to_float", inputs, on => on.xs.count(x => x.to_float() > 1.0))
+    bench.time("from_text", inputs, on => on.texts.count(t => on.format.from_text(t) == on.xs[0]))
     bench.time("add", inputs, on => on.sum((x, y) => x.add(y)))
     bench.time("mul", inputs, on => on.sum((x, y) => x.mul(y)))
     bench.time("div", inputs, on => on.sum((x, y) => x.div(y)))

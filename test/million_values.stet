@@ -1,4 +1,5 @@
-// Runs a million values through each dot product and each recommendation, in a built program.
+// Runs a million values through each dot product, each recommendation and `from_text`, in a built
+// program.
 import random
 import tapered { Format, Recommendation }
 
@@ -59,6 +60,24 @@ fn check_scaled_recommendation(floats: [F64]) {
   }
 }
 
+fn check_reading_back(format: Format, floats: [F64]) {
+  for x in floats {
+    number = format.from_float(x)
+    if format.from_text("{number}") != number { panic("{number} didn't read back in {format}") }
+  }
+}
+
+// Each text has ten million digits, and its last byte matters.
+fn check_long_texts() {
+  format = Format { width: 8, exponent_bits: 0 }
+  zeros = "0".repeat(10 * count)
+  above_tie = format.from_float(1.03125)
+  if format.from_text("1.015625{zeros}1") != above_tie { panic("the last digit was lost") }
+  if format.from_text("1{zeros}e-{zeros.size}") != format.one() { panic("the exponent was lost") }
+  if format.from_text("1e-{zeros}0") != format.one() { panic("the long exponent was misread") }
+  if format.from_text("1{zeros}x") is not none { panic("the last byte wasn't checked") }
+}
+
 fn main() {
   var rng = random.new(1)
   floats = List.filled_by(count, _ => rng.normal().ldexp(rng.between(-40, 40)))
@@ -68,4 +87,10 @@ fn main() {
   check_mixed_dot(floats)
   check_recommendation(tapered.recommend(32, floats), floats)
   check_scaled_recommendation(floats.map(x => x.ldexp(200)))
+  check_reading_back(Format { width: 32, exponent_bits: 2 }, floats)
+  check_reading_back(
+    Format { width: 32, exponent_bits: 5, scale: -62 },
+    floats.map(x => x.ldexp(rng.between(-980, 860))),
+  )
+  check_long_texts()
 }
