@@ -271,3 +271,45 @@ pub spec fn Format.has_best_scale(self, worst: Fraction, sample: [F64], twice_mi
     }
   }
 }
+
+// Whether a text is one of the words for the error value.
+pub spec fn is_error_word(text: [u8]) -> Bool {
+  word = after_sign(text)
+  text == "error"
+    or word.equals_no_case_ascii("nan")
+    or word.equals_no_case_ascii("inf")
+    or word.equals_no_case_ascii("infinity")
+}
+
+// The value units * 10^exponent.
+pub spec data Written { units: Int, exponent: Int }
+
+// What a decimal text says, or none for any other text. `parsed_int` takes an optional sign and one
+// or more digits.
+pub spec fn written_in(text: [u8]) -> Written? {
+  opaque
+
+  body = after_sign(text)
+  mark = body.find_in(ascii_set("eE")) else body.size
+  (whole, after_point) = body[..mark].cut('.')
+  fraction = after_point else []
+  digits = whole + fraction
+  if digits.size == 0 or not are_digits(digits) { return none }
+
+  size = value_of_digits(digits, 10)
+  exponent = if mark == body.size { 0 } else { try parsed_int(body[mark + 1..]) }
+  Written { units: if text[0] == '-' { -size } else { size }, exponent: exponent - fraction.size }
+}
+
+spec fn after_sign(text: [u8]) -> [u8] {
+  if text.size > 0 and (text[0] == '+' or text[0] == '-') { text[1..] } else { text }
+}
+
+spec fn are_digits(text: [u8]) -> Bool {
+  every c in text { '0' <= c <= '9' }
+}
+
+// A check on that definition.
+pub proof fn written_example() {
+  claim written_in("-01.5E+3") is some(written) and written.units == -15 and written.exponent == 2
+}

@@ -15,6 +15,9 @@ const intact_bits = 32
 // gives the error value, and so do "nan", "inf" and "infinity", in any case and with an optional
 // sign. Any other text gives none, even if it only has a space too many.
 pub fn Format.from_text(self, text: Str) -> Number? {
+  claim (result is none) == (written_in(text) is none and not is_error_word(text))
+  claim if result is some(x) { x.format == self and x.is_error() == is_error_word(text) }
+
   if text == "error" or text.to_inf_or_nan() is not none { return @error() }
 
   numeral = try Numeral.parse(text)
@@ -25,8 +28,16 @@ pub fn Format.from_text(self, text: Str) -> Number? {
 // The absolute value of a decimal, which is digits * 10^exponent. The digits have no leading zeros,
 // so zero has none at all.
 type Numeral { digits: Text, exponent: Int }
+  claim are_digits(@digits) and not @digits.starts_with("0") and @exponent.abs() <= 1 << 57
 
 fn Numeral.parse(text: Str) -> Numeral? {
+  claim never panics
+  claim (result is none) == (written_in(text) is none)
+  claim if result is some(numeral) and written_in(text) is some(written) {
+    numeral.stands_for(written)
+      and written.units.abs() * (if text.starts_with("-") { -1 } else { 1 }) == written.units
+  }
+
   (mantissa, exponent) = without_sign(text).cut_in(exponent_marks)
   (whole, after_point) = mantissa.cut('.')
   fraction = after_point else ""
@@ -34,16 +45,23 @@ fn Numeral.parse(text: Str) -> Numeral? {
   if digits.is_empty() or not digits.bytes.all(c => c.is_digit()) { return none }
 
   power = try parse_exponent(exponent else "0")
-  Numeral { digits: digits.trim_start_chars("0"), exponent: power - fraction.size }
+  zeros = digits.bytes.skip(0, "0")
+  proof leading_zeros_add_nothing(digits, zeros)
+  Numeral { digits: digits[zeros..], exponent: power - fraction.size }
 }
 
 // It stops at 2^56. No text has enough digits to bring a value back into range from there.
 fn parse_exponent(text: Str) -> Int? {
+  claim (result is none) == (parsed_int(text) is none)
+  claim if parsed_int(text) is some(exact) { result == max(-(1 << 56), min(exact, 1 << 56)) }
+
   size = try without_sign(text).parse_size_clamped()
   if text.starts_with("-") { -size } else { size }
 }
 
 fn without_sign(text: Str) -> Str {
+  claim result == after_sign(text)
+
   if text.starts_with("+") or text.starts_with("-") { text[1..] } else { text }
 }
 
@@ -51,6 +69,8 @@ fn without_sign(text: Str) -> Str {
 fn Numeral.order(self) -> Int { @digits.size + @exponent }
 
 fn Format.round_numeral(self, numeral: Numeral) -> Number {
+  claim result.format == self and not result.is_error()
+
   if numeral.digits.is_empty() { return @zero() }
   if numeral.order() > max_order { return @largest() }
   if numeral.order() <= -max_order { return @smallest() }

@@ -17,8 +17,8 @@ import big { Integer, Nat }
 
 part accumulator, arithmetic, encoding, meaning, order, reading, recommendation, scaling
 part proofs/arithmetic, proofs/decoding, proofs/errors, proofs/floats, proofs/midpoints
-part proofs/powers, proofs/register, proofs/roots, proofs/rounding, proofs/scales
-part proofs/sticky
+part proofs/numerals, proofs/powers, proofs/register, proofs/roots, proofs/rounding
+part proofs/scales, proofs/sticky
 
 pub const max_exponent_bits = 5
 
