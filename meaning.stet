@@ -284,6 +284,11 @@ pub spec fn is_error_word(text: [u8]) -> Bool {
 // The value units * 10^exponent.
 pub spec data Written { units: Int, exponent: Int }
 
+// That value is numerator / denominator. `power` gives 1 for a negative exponent.
+pub spec fn Written.numerator(self) -> Int { @units * Int(10).power(@exponent) }
+
+pub spec fn Written.denominator(self) -> Int { Int(10).power(-@exponent) }
+
 // What a decimal text says, or none for any other text. `parsed_int` takes an optional sign and one
 // or more digits.
 pub spec fn written_in(text: [u8]) -> Written? {

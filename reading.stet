@@ -15,13 +15,20 @@ const intact_bits = 32
 // gives the error value, and so do "nan", "inf" and "infinity", in any case and with an optional
 // sign. Any other text gives none, even if it only has a space too many.
 pub fn Format.from_text(self, text: Str) -> Number? {
+  claim never panics except ["deep recursion"]
   claim (result is none) == (written_in(text) is none and not is_error_word(text))
   claim if result is some(x) { x.format == self and x.is_error() == is_error_word(text) }
+  claim if written_in(text) is some(written) {
+    result is some(x) and x.is_rounding_of(written.numerator() * two_to(0), written.denominator())
+  }
 
+  proof words_are_not_decimals(text)
   if text == "error" or text.to_inf_or_nan() is not none { return @error() }
 
   numeral = try Numeral.parse(text)
-  size = @round_numeral(numeral)
+  spec written = written_in(text) else never
+  size = @round_numeral(numeral, proof_only(written.abs()))
+  proof sign_is_restored(size, written)
   if text.starts_with("-") { size.neg() } else { size }
 }
 
@@ -68,20 +75,38 @@ fn without_sign(text: Str) -> Str {
 // A nonzero numeral is at least 10^(order - 1), and below 10^order.
 fn Numeral.order(self) -> Int { @digits.size + @exponent }
 
-fn Format.round_numeral(self, numeral: Numeral) -> Number {
+// `exact` only tells the proof what was written.
+fn Format.round_numeral(self, numeral: Numeral, exact: ProofOnly<Written>) -> Number {
+  proved require numeral.stands_for(exact), exact.units >= 0
   claim result.format == self and not result.is_error()
+  claim result.is_rounding_of(exact.numerator() * two_to(0), exact.denominator())
 
+  proof zero_is_exact(self, exact.denominator())
   if numeral.digits.is_empty() { return @zero() }
+
+  proof digits_have_bounds(numeral.digits)
+  proof far_orders_take_ends(self, exact, numeral.digits.size)
   if numeral.order() > max_order { return @largest() }
   if numeral.order() <= -max_order { return @smallest() }
 
   // A zero after the point takes less than 4 bits.
   shift = intact_bits + 4 * max(1 - numeral.order(), 0)
   shifted = numeral.shl(shift)
+  proof shift_leaves_enough_bits(exact, numeral.digits.size, shift, shifted)
   extra_bits = shifted.whole.bit_length() - (intact_bits + 1)
   leading = shifted.div(Nat.from_u64(1).shl(extra_bits))
+  proof leading_bits_stand(exact, shift, shifted, extra_bits, leading)
   units = 2 * Int(leading.whole.to_u64() else never) + Int(leading.is_inexact)
-  @round(false, Unrounded.of(units, extra_bits - shift - 1))
+  exponent = extra_bits - shift - 1
+  proof units_are_rounded(
+    self,
+    false,
+    units,
+    exponent,
+    exact.numerator() * two_to(0),
+    exact.denominator(),
+  )
+  @round(false, Unrounded.of(units, exponent))
 }
 
 // A value's whole part, and whether it had any more.
@@ -89,22 +114,36 @@ type Truncated { whole: Nat, is_inexact: Bool }
 
 // Multiplies by 2^shift.
 fn Numeral.shl(self, shift: Size) -> Truncated {
+  proved require not @digits.is_empty(), -shift < @order() <= max_order, shift <= 2000
+  claim result.is_of(@written().numerator() * (1 << shift), @written().denominator())
+
   // A multiple of 2^-shift has at most `shift` decimal places. So later digits only count by
   // whether they're all zeros, which keeps the big numbers small however long the text is.
   exponent = max(@exponent, -shift)
   kept = @order() - exponent
   head = Nat.parse_decimal(@digits[..kept]) else never
   is_inexact = @digits.bytes[kept..].any(c => c != '0')
+  proof first_digits_truncate(@digits, kept, is_inexact)
 
   // 10^exponent is 5^exponent * 2^exponent.
   fives = Nat.from_u64(5).pow(exponent.abs())
   whole = head.shl(shift + exponent)
+  proof {
+    big_power_is_power(5, exponent.abs())
+    big_power_is_shift(shift + exponent)
+    kept_digits_are_shifted(@written(), shift, head.value(), is_inexact)
+  }
+
   if exponent >= 0 { return Truncated { whole: whole.mul(fives), is_inexact } }
 
   Truncated { whole, is_inexact }.div(fives)
 }
 
 fn Truncated.div(self, divisor: Nat) -> Truncated {
+  proved require divisor.value() > 0
+  claim result.whole.value() == @whole.value() / divisor.value()
+  claim result.is_inexact == (@is_inexact or @whole.value() % divisor.value() != 0)
+
   division = @whole.div_rem(divisor) else never
   Truncated {
     whole: division.quotient,

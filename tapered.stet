@@ -16,9 +16,9 @@ must only panic explicitly
 import big { Integer, Nat }
 
 part accumulator, arithmetic, encoding, meaning, order, reading, recommendation, scaling
-part proofs/arithmetic, proofs/decoding, proofs/errors, proofs/floats, proofs/midpoints
-part proofs/numerals, proofs/powers, proofs/register, proofs/roots, proofs/rounding
-part proofs/scales, proofs/sticky
+part proofs/arithmetic, proofs/decimals, proofs/decoding, proofs/errors, proofs/floats
+part proofs/midpoints, proofs/numerals, proofs/powers, proofs/register, proofs/roots
+part proofs/rounding, proofs/scales, proofs/sticky
 
 pub const max_exponent_bits = 5
 

@@ -45,3 +45,21 @@ proof fn leading_zeros_add_nothing(digits: [u8], count: Int) {
   digits_split(digits, count)
   digits_have_bounds(digits[..count])
 }
+
+proof fn first_digits_truncate(digits: [u8], kept: Int, is_inexact: Bool) {
+  require are_digits(digits), 0 <= kept <= digits.size
+  require is_inexact == digits[kept..].any(c => c != '0')
+  claim truncates(
+    value_of_digits(digits[..kept], 10),
+    is_inexact,
+    value_of_digits(digits, 10),
+    Int(10).power(digits.size - kept),
+  )
+
+  digits_split(digits, kept)
+  digits_have_bounds(digits[kept..])
+}
+
+proof fn words_are_not_decimals(text: [u8]) {
+  claim if is_error_word(text) { written_in(text) is none }
+}

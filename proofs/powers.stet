@@ -34,3 +34,30 @@ proof fn big_power_is_shift(count: Int) {
 
   if count > 0 { big_power_is_shift(count - 1) }
 }
+
+proof fn big_power_is_power(base: Int, count: Int) {
+  claim big.power(base, count) == base.power(count)
+  decreases count
+
+  if count > 0 { big_power_is_power(base, count - 1) }
+}
+
+proof fn tens_split(count: Int) {
+  require count >= 0
+  claim Int(10).power(count) == Int(5).power(count) * (1 << count)
+
+  power_of_product(5, 2, count)
+  shift_is_power(count)
+}
+
+proof fn tens_have_bounds(count: Int) {
+  require count >= 0
+  claim 1 << (3 * count) <= Int(10).power(count) <= 1 << (4 * count)
+  decreases count
+
+  if count > 0 {
+    tens_have_bounds(count - 1)
+    shift_of_sum(3 * (count - 1), 3)
+    shift_of_sum(4 * (count - 1), 4)
+  }
+}
