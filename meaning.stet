@@ -289,6 +289,12 @@ pub spec fn Written.numerator(self) -> Int { @units * Int(10).power(@exponent) }
 
 pub spec fn Written.denominator(self) -> Int { Int(10).power(-@exponent) }
 
+// Whether it's within one part in 2^32 of a value.
+pub spec fn Written.is_near(self, value: Int) -> Bool {
+  target = value * @denominator()
+  (@numerator() * two_to(0) - target).abs() * (1 << 32) <= target.abs()
+}
+
 // What a decimal text says, or none for any other text. `parsed_int` takes an optional sign and one
 // or more digits.
 pub spec fn written_in(text: [u8]) -> Written? {

@@ -32,6 +32,23 @@ pub fn Format.from_text(self, text: Str) -> Number? {
   if text.starts_with("-") { size.neg() } else { size }
 }
 
+pub proof fn error_reads_back(format: Format) {
+  claim format.from_text("{format.error()}") == format.error()
+}
+
+// Any decimal within one part in 2^32 of a number reads as that number. A printed F64 is far nearer
+// than that, but std has no claim that says so.
+pub proof fn near_decimal_reads_back(x: Number, text: Str) {
+  require not x.is_error()
+  claim if written_in(text) is some(written) and written.is_near(x.value()) {
+    x.format.from_text(text) == x
+  }
+
+  if written_in(text) is some(written) and written.is_near(x.value()) {
+    if x.format.from_text(text) is some(y) { only_near_number_is_rounding(x, y, written) }
+  }
+}
+
 // The absolute value of a decimal, which is digits * 10^exponent. The digits have no leading zeros,
 // so zero has none at all.
 type Numeral { digits: Text, exponent: Int }

@@ -312,3 +312,44 @@ proof fn negation_is_rounded(x: Number, numerator: Int, denominator: Int) {
     )
   }
 }
+
+proof fn only_near_number_is_rounding(x: Number, y: Number, written: Written) {
+  spec numerator = written.numerator() * two_to(0)
+  spec denominator = written.denominator()
+
+  require x.format == y.format, not x.is_error(), written.is_near(x.value())
+  require y.is_rounding_of(numerator, denominator)
+
+  claim y == x
+
+  tests_follow_values(x)
+  tests_follow_values(y)
+  patterns_sort_as_values(x, y)
+  scaling_keeps_order(x.value(), 0, denominator)
+  if y != x and x.value() != 0 {
+    prove y.beats(
+      (y.value() * denominator - numerator).abs(),
+      (x.value() * denominator - numerator).abs(),
+    )
+    numbers_are_apart(x, y)
+    scaling_keeps_order(x.value().abs(), (x.value() - y.value()).abs() * (1 << 31), denominator)
+  }
+}
+
+proof fn numbers_are_apart(x: Number, y: Number) {
+  require x.value() != 0, x.value() != y.value()
+  claim (x.value() - y.value()).abs() * (1 << 31) > x.value().abs()
+
+  value_is_decoded(x)
+  value_is_decoded(y)
+  if y.value() != 0 {
+    magnitudes_are_apart(x.magnitude(), y.magnitude())
+    magnitudes_are_apart(y.magnitude(), x.magnitude())
+  }
+}
+
+proof fn magnitudes_are_apart(a: Magnitude, b: Magnitude) {
+  claim if a.precedes(b) { (b.value() - a.value()) * (1 << 30) > a.value() }
+
+  if a.precedes(b) { two_to_shifts(a.scale - point, b.scale - a.scale) }
+}
