@@ -45,6 +45,25 @@ fn main() {
 }
 ```
 
+## Reading text
+`format.from_text(text)` gives the number that's nearest to what's written, or none if the text is refused.
+
+```stet
+format = Format { width: 16, exponent_bits: 1 }
+for text in ["-2.5", "0.1", "1.5E+2", "NaN", "1,5"] {
+  match format.from_text(text) {
+    some(x) => Console.print("{x}")  // -2.5, 0.100006103515625, 150 and error
+    none => Console.print("{text} isn't a number")  // 1,5 isn't a number
+  }
+}
+```
+
+- **A decimal** is an optional + or -, then digits with at most one point, and then an optional exponent. The point may come first or last, but there must be a digit. An exponent is e or E, an optional sign, and one or more digits. Digits are 0 to 9, and there may be any number of them, with leading zeros. The exact value is rounded once, so "1e999" gives the largest number and "1e-999" the smallest. "-0" is zero.
+- **The error value** is "error", just as it prints. It's also "nan", "inf" or "infinity", in any case and with an optional sign.
+- **Any other text is refused.** That includes an empty one, and one with a space, a line break, a comma or an underscore, so split and trim a line first.
+
+What a number prints as reads back, in its own format, as that same number.
+
 ## The format
 A format has a width of 6 to 32 bits, 0 to 5 exponent bits, and a scale, which is 0 unless you give one. After the sign comes a run of equal bits, which the opposite bit closes, and then the exponent and the fraction. Bits that don't fit count as zeros. A run of n ones stands for n - 1, and a run of n zeros for -n.
 
@@ -62,6 +81,7 @@ A result is the number nearest to the exact answer, and a tie goes to the even p
 |-|-|
 | `Format { width: 16, exponent_bits: 1 }` | Names a format, and may have a `scale` too. `Format.of(width, exponent_bits, scale = 0)` takes any Ints, and returns none if they're out of range. |
 | `format.from_float(x)`, `x.to_float()` | The first rounds, and the second is exact. NaN and the infinities become the error value, which becomes NaN. |
+| `format.from_text(text)` | Reads a decimal, or a word for the error value, as above. It returns none for any other text. |
 | `format.from_bits(n)`, `x.bits()` | Convert a pattern, as a signed integer. The first returns none if it doesn't fit the width. |
 | `format.zero()`, `one()`, `smallest()`, `largest()`, `error()` | The special numbers. `one` is the number nearest to 1, which in a scaled format may be far from it. |
 | `x.add(y)`, `sub`, `mul`, `div`, `x.sqrt()`, `neg()`, `abs()` | Arithmetic. An error operand, division by zero or the root of a negative number gives the error value. |
@@ -84,24 +104,26 @@ Console.print("{hundred < one}")  // true
 Console.print("{hundred.to_float() < one.to_float()}")  // false
 ```
 
-On one core of a modest server, an operation takes 20 to 30 ns, a term of a long dot product about 15 ns, and `recommend` about 100 ns for each value. `recommend_scaled` takes up to about 10 ms on a few values, and 0.2 to 1.2 s on a million, depending on their spread. bench/main.stet times the calls on a million values.
+On one core of a modest server, an operation takes 20 to 30 ns, a term of a long dot product about 15 ns, reading a printed number near 1 about 200 ns, and `recommend` about 100 ns for each value. `recommend_scaled` takes up to about 10 ms on a few values, and 0.2 to 1.2 s on a million, depending on their spread. bench/main.stet times the calls on a million values.
 
 ## What's proved
 These hold for every format, at every allowed scale, and for every input.
 - **Values.** `Format.of` accepts just the formats described above. Each pattern has the value described above, and `to_float` returns exactly that. `from_bits` accepts just the patterns that fit, and `bits` gives them back. The special numbers, the tests, `neg` and `abs` agree with those values, and `one` is the number nearest to 1. For `==` and `<`, that's within one format.
 - **Order.** Patterns sort as signed integers in the same order as their values, and no two have the same value. The error value sorts first.
 - **Rounding.** `from_float`, `add`, `sub`, `mul`, `div` and `sqrt` give the nonzero number that's nearest to the exact answer, with its sign, and a tie goes to the even pattern. They give zero only if the answer is zero, and the error value in just the cases above. That includes a result in a named format, from operands of any formats.
+- **Reading.** `from_text` refuses just the texts described above, and gives the error value for just those words. It rounds a decimal's exact value once, by the same rule. The error value reads back from what it prints as, and any other number from every decimal that's within one part in 2^32 of it.
 - **Sums.** An accumulator holds the exact sum of what it has been given since it was made or cleared. `round` rounds that sum once, by the same rule, and `dot` and `mixed_dot` do the same with the exact sum of their products. They give the error value only if a term had it, and always then. `dot` gives no answer if any number has another format.
 - **Recommending.** Each measurement's `worst_at` is a value with that setting's largest |rounded - value| / |value|, and `worst_error` is what the library call `big.Integer.divide_to_float` makes of that exact fraction. No format of that width has a smaller worst error than the one from `recommend_scaled`, and none with a scale of 0 has a smaller one than that from `recommend`. A tie goes to the fewest exponent bits. `recommend_scaled` measures each setting at its best scale, with ties broken as above. Both fail for just the samples named above.
-- **Panics.** No index, shift or sum in the package can fail. A call only panics if its lists' sizes differ, if it takes one format and is given another, or if an accumulator's sum passes 2^100 of its largest term, which neither dot product can reach. That term is the largest product, or the largest number if that's more.
+- **Panics.** No index, shift or sum in the package can fail, and no text makes `from_text` panic. A call only panics if its lists' sizes differ, if it takes one format and is given another, or if an accumulator's sum passes 2^100 of its largest term, which neither dot product can reach. That term is the largest product, or the largest number if that's more.
 
 The proofs stop here:
-- They take "value", "nearest", "error" and "middle" from meaning.stet, which states this page's rules and IEEE 754's layout of an F64. Read that file to judge them. The lemmas in proofs/ needn't be read.
+- They take "value", "nearest", "error", "middle" and what a text says from meaning.stet, which states this page's rules and IEEE 754's layout of an F64. Read that file to judge them. The lemmas in proofs/ needn't be read.
 - They rely on the claims of Stet's `big` package. They don't cover running out of memory, or of stack in `big`, and they say nothing about time, except that the search for a scale ends.
 
 ## What's only tested
 - `worst_error` is the F64 nearest to the exact error, since `divide_to_float` has no claim.
 - Mixed formats do panic in a number's own arithmetic and in an accumulator, and so do lists of different sizes in a dot product, and a scale that isn't allowed in a `Format`. That's checked on every call.
+- A number other than the error value reads back from what it prints as. The proof needs the printed decimal to be that near, and Stet has no claim about it.
 - How numbers and failures print, and that `==` and `<` compare formats before values.
 
-The tests also compare values, rounding, sums and recommendations with a slow model in exact arithmetic, tests/model.tests, which shares nothing with the code or with meaning.stet. To check `recommend_scaled`, they measure every scale on every value of small samples. slow/full_size.stet, which takes over a minute, tries every positive pattern of three 32-bit formats, and a sum of five billion terms.
+The tests also compare values, rounding, reading, sums and recommendations with a slow model in exact arithmetic, tests/model.tests, which shares nothing with the code or with meaning.stet. To check `recommend_scaled`, they measure every scale on every value of small samples. slow/full_size.stet, which takes over a minute, tries every positive pattern of three 32-bit formats, and a sum of five billion terms.
