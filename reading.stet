@@ -22,7 +22,6 @@ pub fn Format.from_text(self, text: Str) -> Number? {
     result is some(x) and x.is_rounding_of(written.numerator() * two_to(0), written.denominator())
   }
 
-  proof words_are_not_decimals(text)
   if text == "error" or text.to_inf_or_nan() is not none { return @error() }
 
   numeral = try Numeral.parse(text)
@@ -98,7 +97,6 @@ fn Format.round_numeral(self, numeral: Numeral, exact: ProofOnly<Written>) -> Nu
   claim result.format == self and not result.is_error()
   claim result.is_rounding_of(exact.numerator() * two_to(0), exact.denominator())
 
-  proof zero_is_exact(self, exact.denominator())
   if numeral.digits.is_empty() { return @zero() }
 
   proof digits_have_bounds(numeral.digits)

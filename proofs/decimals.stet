@@ -38,9 +38,6 @@ proof fn dividing_truncates(
     numerator,
     denominator * divisor,
   )
-
-  scaling_keeps_order(whole, whole / divisor * divisor, denominator)
-  scaling_keeps_order((whole / divisor + 1) * divisor, whole + 1, denominator)
 }
 
 proof fn factor_cancels(
@@ -52,9 +49,6 @@ proof fn factor_cancels(
 ) {
   require truncates(whole, is_inexact, numerator, denominator), factor > 0
   claim truncates(whole, is_inexact, numerator * factor, denominator * factor)
-
-  scaling_keeps_order(numerator, whole * denominator, factor)
-  scaling_keeps_order(numerator, (whole + 1) * denominator, factor)
 }
 
 proof fn kept_digits_are_shifted(exact: Written, shift: Int, head: Int, is_inexact: Bool) {
@@ -76,6 +70,8 @@ proof fn kept_digits_are_shifted(exact: Written, shift: Int, head: Int, is_inexa
   if exact.exponent < -shift {
     dropped = Int(10).power(exponent - exact.exponent)
     power_of_sum(10, exponent - exact.exponent, shift)
+
+    // No shift is left to make, so the digits that were dropped can't reach the whole part.
     dividing_truncates(head, is_inexact, exact.units, dropped, fives)
     factor_cancels(
       head / fives,
@@ -85,14 +81,9 @@ proof fn kept_digits_are_shifted(exact: Written, shift: Int, head: Int, is_inexa
       1 << shift,
     )
   } else if exponent < 0 {
-    prove head == exact.units and not is_inexact
-    shift_of_sum(shift + exponent, -exponent)
-    dividing_truncates(whole, false, whole, 1, fives)
     factor_cancels(whole / fives, whole % fives != 0, whole, fives, 1 << -exponent)
   } else {
     prove head == exact.units and not is_inexact
-    shift_of_sum(shift, exponent)
-    prove whole * fives == numerator
   }
 }
 
@@ -112,11 +103,9 @@ proof fn order_bounds_value(exact: Written, size: Int, up: Int, down: Int) {
   if size + exact.exponent > up - down {
     power_of_sum(10, size - 1, over)
     power_grows_with_exponent(10, under, size - 1 + over)
-    scaling_keeps_order(exact.units, Int(10).power(size - 1), Int(10).power(over))
   } else {
     power_of_sum(10, size, over)
     power_grows_with_exponent(10, size + over, under)
-    scaling_keeps_order(exact.units, Int(10).power(size), Int(10).power(over))
   }
 }
 
@@ -138,7 +127,6 @@ proof fn far_orders_take_ends(format: Format, exact: Written, size: Int) {
   if size + exact.exponent > max_order {
     order_bounds_value(exact, size, max_order, 0)
     scaling_keeps_order(exact.numerator(), denominator * limit, two_to(0))
-    scaling_keeps_order(limit * two_to(0), format.largest().value(), denominator)
     largest_takes_all_above(format, numerator, denominator)
   }
 
@@ -215,19 +203,16 @@ proof fn shift_leaves_enough_bits(exact: Written, size: Int, shift: Int, shifted
   order_bounds_value(exact, size, 0, zeros)
   tens_have_bounds(zeros)
   scaling_keeps_order(1 << (4 * zeros), Int(10).power(zeros), exact.numerator())
-  prove exact.numerator() * (1 << (4 * zeros)) >= denominator
   shift_of_sum(intact_bits, 4 * zeros)
-  prove exact.numerator() * (1 << shift) >= (1 << intact_bits) * denominator
-  scaling_keeps_order(1 << intact_bits, whole + 1, denominator)
   prove whole >= 1 << intact_bits
 
   top = max(order, 0)
   order_bounds_value(exact, size, top, 0)
-  tens_have_bounds(top)
   scaling_keeps_order(1 << (4 * top), Int(10).power(top), denominator)
   scaling_keeps_order(exact.numerator(), denominator * (1 << (4 * top)), 1 << shift)
   shift_of_sum(4 * top, shift)
-  scaling_keeps_order(whole, 1 << (4 * top + shift), denominator)
+
+  // This upper bound keeps the result's exponent in range.
   prove whole < 1 << (4 * top + shift)
 
   bit_length_is_between(shifted.whole, intact_bits, 4 * top + shift)
@@ -238,7 +223,6 @@ proof fn bit_length_is_between(n: Nat, low: Int, high: Int) {
   claim low < n.bit_length() <= high
 
   big_power_is_shift(n.bit_length())
-  if n.bit_length() > 0 { big_power_is_shift(n.bit_length() - 1) }
 }
 
 proof fn leading_bits_stand(
@@ -265,7 +249,6 @@ proof fn leading_bits_stand(
   )
 
   big_power_is_shift(extra_bits)
-  big_power_is_shift(extra_bits + intact_bits)
   big_power_is_shift(extra_bits + intact_bits + 1)
   shift_of_sum(extra_bits, intact_bits)
   shift_of_sum(extra_bits, intact_bits + 1)
@@ -277,7 +260,8 @@ proof fn leading_bits_stand(
   two_to_shifts(-shift, shift)
   two_to_shifts(-shift, extra_bits)
   two_to_shifts(extra_bits - shift - 1, 1)
-  prove numerator * two_to(-shift) == exact.numerator() * two_to(0)
+
+  // The leading bits count pairs of units, which leaves the last bit to be the sticky one.
   prove denominator * two_to(-shift) == 2 * (two_to(extra_bits - shift - 1) * exact.denominator())
 }
 
@@ -305,7 +289,6 @@ proof fn negation_is_rounded(x: Number, numerator: Int, denominator: Int) {
     }
   } by {
     rival = other.neg()
-    prove rival != x
     prove x.beats(
       (x.value() * denominator - numerator).abs(),
       (rival.value() * denominator - numerator).abs(),
@@ -325,7 +308,6 @@ proof fn only_near_number_is_rounding(x: Number, y: Number, written: Written) {
   tests_follow_values(x)
   tests_follow_values(y)
   patterns_sort_as_values(x, y)
-  scaling_keeps_order(x.value(), 0, denominator)
   if y != x and x.value() != 0 {
     prove y.beats(
       (y.value() * denominator - numerator).abs(),

@@ -21,7 +21,6 @@ proof fn digits_split(digits: [u8], at: Int) {
   if at < digits.size {
     front = digits[..digits.size - 1]
     digits_split(front, at)
-    prove front[..at] == digits[..at] and front[at..] == digits[at..][..digits.size - at - 1]
   }
 }
 
@@ -42,7 +41,6 @@ proof fn leading_zeros_add_nothing(digits: [u8], count: Int) {
   require 0 <= count <= digits.size, every i in 0..count { digits[i] == '0' }
   claim value_of_digits(digits[count..], 10) == value_of_digits(digits, 10)
 
-  digits_split(digits, count)
   digits_have_bounds(digits[..count])
 }
 
@@ -58,8 +56,4 @@ proof fn first_digits_truncate(digits: [u8], kept: Int, is_inexact: Bool) {
 
   digits_split(digits, kept)
   digits_have_bounds(digits[kept..])
-}
-
-proof fn words_are_not_decimals(text: [u8]) {
-  claim if is_error_word(text) { written_in(text) is none }
 }

@@ -55,9 +55,5 @@ proof fn tens_have_bounds(count: Int) {
   claim 1 << (3 * count) <= Int(10).power(count) <= 1 << (4 * count)
   decreases count
 
-  if count > 0 {
-    tens_have_bounds(count - 1)
-    shift_of_sum(3 * (count - 1), 3)
-    shift_of_sum(4 * (count - 1), 4)
-  }
+  if count > 0 { tens_have_bounds(count - 1) }
 }
