@@ -108,22 +108,27 @@ On one core of a modest server, an operation takes 20 to 30 ns, a term of a long
 
 ## What's proved
 These hold for every format, at every allowed scale, and for every input.
-- **Values.** `Format.of` accepts just the formats described above. Each pattern has the value described above, and `to_float` returns exactly that. `from_bits` accepts just the patterns that fit, and `bits` gives them back. The special numbers, the tests, `neg` and `abs` agree with those values, and `one` is the number nearest to 1. For `==` and `<`, that's within one format.
-- **Order.** Patterns sort as signed integers in the same order as their values, and no two have the same value. The error value sorts first.
-- **Rounding.** `from_float`, `add`, `sub`, `mul`, `div` and `sqrt` give the nonzero number that's nearest to the exact answer, with its sign, and a tie goes to the even pattern. They give zero only if the answer is zero, and the error value in just the cases above. That includes a result in a named format, from operands of any formats.
-- **Reading.** `from_text` refuses just the texts described above, and gives the error value for just those words. It rounds a decimal's exact value once, by the same rule. The error value reads back from what it prints as, and any other number from every decimal that's within one part in 2^32 of it.
+- **Values.** `Format.of` accepts just the formats described above. Each pattern has the value described above, and `to_float` returns exactly that. `from_bits` accepts just the patterns that fit, and `bits` gives them back. The special numbers, `is_zero`, `is_negative`, `is_error`, `neg` and `abs` agree with those values, and `one` is the number nearest to 1.
+- **Order.** Within one format, patterns sort as signed integers in the same order as their values, and no two have the same value. `==` and `<` follow that order, with the error value first.
+- **Rounding.** `from_float`, `add`, `sub`, `mul`, `div` and `sqrt` give the number that's nearest to the exact answer, except that a nonzero answer never becomes zero. They keep its sign, and a tie goes to the even pattern. They give the error value in just the cases above. All of that also holds for a result in a named format, from operands of any formats.
+- **Reading.** `from_text` refuses just the texts described above, and gives the error value for just those words. It rounds a decimal's exact value once, by the same rule. So a decimal within one part in 2^32 of a number reads as that number. The error value reads back from what it prints as, but for other numbers that's only tested.
 - **Sums.** An accumulator holds the exact sum of what it has been given since it was made or cleared. `round` rounds that sum once, by the same rule, and `dot` and `mixed_dot` do the same with the exact sum of their products. They give the error value only if a term had it, and always then. `dot` gives no answer if any number has another format.
-- **Recommending.** Each measurement's `worst_at` is a value with that setting's largest |rounded - value| / |value|, and `worst_error` is what the library call `big.Integer.divide_to_float` makes of that exact fraction. No format of that width has a smaller worst error than the one from `recommend_scaled`, and none with a scale of 0 has a smaller one than that from `recommend`. A tie goes to the fewest exponent bits. `recommend_scaled` measures each setting at its best scale, with ties broken as above. Both fail for just the samples named above.
-- **Panics.** No index, shift or sum in the package can fail, and no text makes `from_text` panic. A call only panics if its lists' sizes differ, if it takes one format and is given another, or if an accumulator's sum passes 2^100 of its largest term, which neither dot product can reach. That term is the largest product, or the largest number if that's more.
+- **Recommending.** No format of the given width has a smaller worst relative error on the sample than the one from `recommend_scaled`, and none with a scale of 0 has a smaller one than that from `recommend`. The best may still be poor, or stop short of the sample's largest values, so look at its `worst_error`. A tie goes to the fewest exponent bits. Both calls fail for just the samples named above.
+- **Measuring.** Each measurement's `worst_at` is the position of a value with that format's largest |rounded - value| / |value|. `worst_error` comes from that exact fraction, but its rounding to an F64 is only tested. `recommend_scaled` measures each setting at its best scale, with ties broken as above.
+- **Panics.** No text makes `from_text` panic, and nothing else panics except in these cases:
+  - A width, an exponent setting or a scale that's out of range is put in a `Format`, or such a width is passed to a recommendation. `Format.of` returns none instead.
+  - A dot product's lists have different sizes.
+  - A number's own arithmetic, `dot` or an accumulator is given a number of another format.
+  - An accumulator's sum passes 2^100 times the largest number or product that its format can give it. Neither dot product can get that far.
 
 The proofs stop here:
 - They take "value", "nearest", "error", "middle" and what a text says from meaning.stet, which states this page's rules and IEEE 754's layout of an F64. Read that file to judge them. The lemmas in proofs/ needn't be read.
 - They rely on the claims of Stet's `big` package. They don't cover running out of memory, or of stack in `big`, and they say nothing about time, except that the search for a scale ends.
 
 ## What's only tested
-- `worst_error` is the F64 nearest to the exact error, since `divide_to_float` has no claim.
+- `worst_error` is the F64 nearest to the exact error. The `big` package does that division, and has no claim about it.
 - Mixed formats do panic in a number's own arithmetic and in an accumulator, and so do lists of different sizes in a dot product, and a scale that isn't allowed in a `Format`. That's checked on every call.
-- A number other than the error value reads back from what it prints as. The proof needs the printed decimal to be that near, and Stet has no claim about it.
+- A number other than the error value reads back from what it prints as. A proof would need the printed decimal to be within one part in 2^32 of it, and Stet has no claim on how an F64 prints.
 - How numbers and failures print, and that `==` and `<` compare formats before values.
 
 The tests also compare values, rounding, reading, sums and recommendations with a slow model in exact arithmetic, tests/model.tests, which shares nothing with the code or with meaning.stet. To check `recommend_scaled`, they measure every scale on every value of small samples. slow/full_size.stet, which takes over a minute, tries every positive pattern of three 32-bit formats, and a sum of five billion terms.

@@ -15,7 +15,7 @@ All of it ran in optimized native programs that add the package. I didn't try a 
 
 ### For the owner to decide
 Each of these is deliberate, but could give a user a wrong result with no warning.
-1. **The recommended format may not cover the sample.** `recommend(8, [0.001, 1.0, 1.0e30])` gives 8/4/0, whose largest number is 7.9e28. The only sign is a `worst_error` of 0.92. NOTES.md has this rule, but README.md doesn't, and its examples take `.format` without looking at the error.
+1. **The recommended format may not cover the sample.** `recommend(8, [0.001, 1.0, 1.0e30])` gives 8/4/0, whose largest number is 7.9e28. The only sign is a `worst_error` of 0.92. README.md now warns of this, but its examples take `.format` without looking at the error.
 2. **Overflow looks like data.** In 8/0/0, "100" and "1e999" both read as 64, while "inf" is the error value. In 16/0/16, which README recommends for pressures, 101328 divided by itself is 4. No call says that a result stopped at an end of the range.
 3. **`one()` needn't be 1.** In 16/0/16 it's 4, so 101328 times `one()` is 405248, and a running product that starts from it is wrong.
 4. **Comparing ignores values across formats, and can hide the error value.** A 16/1/0 100 is `<` a 32/1/0 1, and their two ones aren't `==`. An earlier ticket settled that. Within a format, `max(error, one)` is one, so a column's maximum drops its errors, and the error value passes a test such as `x < limit`.
