@@ -1,6 +1,10 @@
 import random
-import tapered { Format, Width, recommend, recommend_scaled }
+import tapered { Format, Measurement, Recommendation, Width, recommend, recommend_scaled }
 import ./model { Error, error_of, format_of, largest_scale, random_format, random_number }
+
+fn winner(recommendation: Recommendation) -> Measurement {
+  recommendation.measurements[recommendation.format.exponent_bits]
+}
 
 test "pressures get a format that's centred on them" {
   pressures = [90_000.0, 101_325.0, 110_000.0]
@@ -31,6 +35,76 @@ test "a tie between scales goes to the nearest to the middle, and then the highe
   expect recommend_scaled(8, [1024.0, -2048.0]).format == format_of(8, 0, 11)
   expect recommend_scaled(8, [0.0, 1.0 / 1024.0, -1.0 / 2048.0]).format == format_of(8, 0, -10)
   expect recommend_scaled(8, [0.0]).format == format_of(8, 0, 0)
+}
+
+test "an underflowed value doesn't spoil the format for the others" {
+  sample = [1.0e-310, 0.5, 0.9]
+  recommendation = recommend_scaled(32, sample)
+  expect recommendation.format == format_of(32, 5, -62)
+  expect recommendation.format.from_float(0.5).to_float() == 0.5
+  expect recommendation.format.from_float(0.9).to_float().to_fixed(8) == "0.89999998"
+  for exponent_bits, scale in [-992, -962, -902, -782, -542, -62] {
+    measured = recommendation.measurements[exponent_bits]
+    expect measured.format == format_of(32, exponent_bits, scale)
+    expect measured.worst_error.to_fixed(3) == "221.507" and measured.worst_at == 0
+  }
+
+  negative = recommend_scaled(32, [-0.9, 0.0, 0.5, -1.0e-310])
+  expect negative.format == format_of(32, 5, -62)
+  expect winner(negative).worst_error.to_fixed(3) == "221.507" and winner(negative).worst_at == 3
+
+  expect recommend(32, sample).format == format_of(32, 5, 0)
+}
+
+test "a decay that underflows keeps the widest range" {
+  (width, scale) = each((32, -62), (16, -574))
+  recommendation = recommend_scaled(u8(width), List.filled_by(711, k => F64(-k).exp()))
+  expect recommendation.format == format_of(width, 5, scale)
+  expect winner(recommendation).worst_error.to_fixed(2) == "3.97"
+  expect winner(recommendation).worst_at == 710
+}
+
+test "the widest range doesn't always win a tie" {
+  expect recommend_scaled(32, [1.0e-310, 1.0e-300]).format == format_of(32, 0, -992)
+  expect recommend_scaled(32, [1.0e-310, 1.0e-290]).format == format_of(32, 1, -962)
+  expect recommend_scaled(32, [1.0e-310, 1.0e-250]).format == format_of(32, 3, -782)
+  expect recommend_scaled(32, [1.0e-310, 1.0e-200]).format == format_of(32, 4, -542)
+}
+
+test "errors on the reachable values are told apart even if they're equal as floats" {
+  recommendation = recommend_scaled(16, [1.0e-310, 0.5, 0.9])
+  expect recommendation.measurements.all(each => error_of(each.format, 0.9).is_nearest(1.0))
+  expect recommendation.format == format_of(16, 5, -574)
+}
+
+test "a value above every format's range doesn't spoil the format either" {
+  recommendation = recommend_scaled(32, [1.7e308, 1.0e290])
+  expect recommendation.measurements[..5].all(each => each.worst_error.to_fixed(4) == "0.7356")
+  expect recommendation.format == format_of(32, 1, 962)
+
+  error = (recommendation.format.from_float(1.0e290).to_float() / 1.0e290 - 1.0).abs()
+  expect (error - 1.4e-9).abs() < 0.05e-9
+}
+
+test "the reachable values only decide among the settings that tie" {
+  recommendation = recommend_scaled(16, [2.0e-308, 1.0e-280])
+  tied = recommendation.measurements.filter(each => each.worst_error.to_fixed(4) == "0.1125")
+  expect tied.map(each => Int(each.format.exponent_bits)) == [2, 3, 4]
+  expect recommendation.format == format_of(16, 3, -910)
+}
+
+test "a tie that remains goes to the fewest exponent bits" {
+  expect recommend_scaled(32, [1.0e-310]).format == format_of(32, 0, -992)
+  expect recommend_scaled(32, [1.0e-310, 0.0]).format == format_of(32, 0, -992)
+  expect recommend_scaled(32, [1.0e-310, (1.0).ldexp(-900)]).format == format_of(32, 2, -902)
+}
+
+test "a tiny value outweighs the others until it's set to zero" {
+  expect recommend_scaled(16, [1.0e-300, 0.01, 0.5, 0.9]).format == format_of(16, 5, -548)
+
+  zeroed = recommend_scaled(16, [0.0, 0.01, 0.5, 0.9])
+  expect zeroed.format == format_of(16, 1, -5)
+  expect (winner(zeroed).worst_error - 1.085e-4).abs() < 0.0005e-4 and winner(zeroed).worst_at == 3
 }
 
 test "it fails on the samples that the unscaled recommendation does" {
