@@ -15,10 +15,12 @@ Each holds at every allowed scale.
 8. Every number is exactly an F64. So a scale is only allowed when |scale| + (width - 2) * 2^exponent_bits is at most 1022.
 9. What a number prints as reads back, in its own format, as that same number. That includes the error value.
 10. No text makes `from_text` panic.
+11. No reported format that ties with the one that `recommend_scaled` gives has a smaller worst relative error on the sample's reachable values, which counts as 0 if there are none. A value is reachable if its size is from 2^-1022 to 2^1022, inclusive.
+12. If all of a sample's values are reachable or zero, `recommend_scaled` gives a tie between settings to the fewest exponent bits.
 
 ## Other rules
 - A value's relative error is |rounded - value| / |value|, and a zero in a sample has none.
-- Of several settings with the same worst error, the one with the fewest exponent bits is recommended.
+- Of several settings with the same worst error, `recommend` gives the one with the fewest exponent bits. So does `recommend_scaled`, of those that tie on the reachable values too.
 - Of a setting's scales with the same worst error, the best is the nearest to the sample's middle, and then the higher. The middle is the mean of the least and the greatest floor(log2 |x|) over the nonzero values, or 0 if there are none.
 - Errors are compared exactly, and reported as the nearest F64. So two formats can show the same error without being tied, and an error too large for an F64 shows as infinity.
 - A format whose range doesn't cover the sample can still be recommended, since a value above the range has an error under 100%.

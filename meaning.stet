@@ -206,6 +206,25 @@ pub spec fn Format.is_worst_at(self, sample: [F64], at: Int) -> Bool {
   0 <= at < sample.size and every x in sample { @error_on(x).is_at_most(@error_on(sample[at])) }
 }
 
+// Whether a finite float's size is from 2^-1022 to 2^1022, where the numbers of every format are.
+pub spec fn is_reachable(x: F64) -> Bool {
+  opaque
+
+  two_to(-1022) <= float_value(x).abs() <= two_to(1022)
+}
+
+// Whether a format's worst error on a sample's reachable values is at most another's. It is if
+// there are none.
+pub spec fn Format.is_as_good_on_reachable(self, other: Format, sample: [F64]) -> Bool {
+  opaque
+
+  every x in sample {
+    if is_reachable(x) {
+      any bad in sample { is_reachable(bad) and @error_on(x).is_at_most(other.error_on(bad)) }
+    }
+  }
+}
+
 // floor(log2 |x|), for a finite float that isn't zero.
 pub spec fn floor_log2(x: F64) -> Int {
   opaque

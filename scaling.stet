@@ -20,16 +20,26 @@ pub fn recommend_scaled(width: Width, sample: [F64]) -> Recommendation fails Sam
       }
   }
 
-  // It's one of the measured formats. None has a smaller worst error, and with fewer exponent bits
-  // it's larger.
+  // It's one of the measured formats, and none has a smaller worst error. None that ties with it
+  // does better on the reachable values, and one with fewer exponent bits does worse.
   claim if succeeds {
     chosen = Int(result.format.exponent_bits)
     result.format == result.measurements[chosen].format
       and every bits, measured in result.measurements {
         best = result.measurements[chosen].error(sample)
-        best.is_at_most(measured.error(sample))
-          and (bits >= chosen or not measured.error(sample).is_at_most(best))
+        best.is_at_most(measured.error(sample)) and if measured.error(sample).is_at_most(best) {
+          result.format.is_as_good_on_reachable(measured.format, sample)
+            and (bits >= chosen or not measured.format.is_as_good_on_reachable(result.format, sample))
+        }
       }
+  }
+
+  // If every value is reachable or zero, a tie just goes to the fewest exponent bits.
+  claim if succeeds and every x in sample { x == 0.0 or is_reachable(x) } {
+    chosen = Int(result.format.exponent_bits)
+    every bits in 0..chosen {
+      not result.measurements[bits].error(sample).is_at_most(result.measurements[chosen].error(sample))
+    }
   }
 
   // Whatever was measured, any format of this width rounds some value at least as badly as the

@@ -1,4 +1,4 @@
-import random
+import random { Rng }
 import tapered { Format, Measurement, Recommendation, Width, recommend, recommend_scaled }
 import ./model { Error, error_of, format_of, largest_scale, random_format, random_number }
 
@@ -113,8 +113,8 @@ test "it fails on the samples that the unscaled recommendation does" {
 }
 
 fn worst_error(format: Format, sample: [F64]) -> Error {
-  var worst = error_of(format, sample[0])
-  for x in sample[1..] {
+  var worst = error_of(format, 0.0)
+  for x in sample {
     error = error_of(format, x)
     if error.compare(worst) > 0 { worst = error }
   }
@@ -141,24 +141,32 @@ fn best_format(width: Int, exponent_bits: Int, sample: [F64]) -> Format {
   formats[best]
 }
 
+// Of the reported formats, the first that has the smallest worst error on the whole sample, and
+// then on its reachable values.
+fn best_reported(recommendation: Recommendation, sample: [F64]) -> Format {
+  reachable = sample.filter(x => (1.0).ldexp(-1022) <= x.abs() <= (1.0).ldexp(1022))
+  var formats = recommendation.measurements.map(measured => measured.format)
+  for values in [sample, reachable] {
+    errors = formats.map(format => worst_error(format, values))
+    formats.retain(format => errors.all(error => worst_error(format, values).compare(error) <= 0))
+  }
+
+  formats[0]
+}
+
 fn check_recommendation(width: Width, sample: [F64]) {
   recommendation = recommend_scaled(width, sample)
   expect recommendation.measurements.size == 6
 
-  var worst = List<Error>()
   for exponent_bits, measured in recommendation.measurements {
     expect measured.format == best_format(width, exponent_bits, sample)
 
     error = worst_error(measured.format, sample)
     expect error_of(measured.format, sample[measured.worst_at]).compare(error) == 0
     expect error.is_nearest(measured.worst_error)
-    worst.push(error)
   }
 
-  chosen = Int(recommendation.format.exponent_bits)
-  expect recommendation.format == recommendation.measurements[chosen].format
-  expect worst.all(error => worst[chosen].compare(error) <= 0)
-  expect worst[..chosen].all(error => worst[chosen].compare(error) < 0)
+  expect recommendation.format == best_reported(recommendation, sample)
 }
 
 test "no format beats the recommended one at the ends of the floats" {
@@ -189,4 +197,46 @@ test "no format beats the recommended one when many are exact or tie" {
   format = random_format(edit rng)
   sample = List.filled_by(rng.between(1, 4), _ => random_number(format, edit rng).to_float())
   check_recommendation(u8(rng.between(format.width, 32)), sample)
+}
+
+// A value of either sign that's at or beyond one end of the reachable sizes.
+fn extreme_value(side: Int, edit rng: Rng) -> F64 {
+  edge = (1.0).ldexp(1022 * side)
+  size = match rng.below(4) {
+    0 => edge
+    1 => edge.nextafter(if side < 0 { 0.0 } else { F64.infinity() })
+    else =>
+      (1.0 + rng.float()).ldexp(if side < 0 { -1023 - rng.below(52) } else { 1022 + rng.below(2) })
+  }
+
+  if rng.chance(0.5) { -size } else { size }
+}
+
+test "no format that ties with the recommended one does better on the reachable values" {
+  side = each(-1, 1)
+  var rng = random.new(side * each(1..=40))
+  spread = 2.pow(rng.between(3, 11)) - 4
+  var sample = List.filled_by(rng.below(5), _ => {
+    (F64(rng.between(-64, 64)) / 64.0).ldexp(side * (1022 - rng.below(spread)))
+  })
+
+  sample.push(extreme_value(side, edit rng))
+  if rng.chance(0.3) {
+    sample.push(extreme_value(if rng.chance(0.5) { -1 } else { 1 }, edit rng))
+  }
+
+  rng.shuffle(edit sample)
+
+  recommendation = recommend_scaled(u8(rng.between(6, 32)), sample)
+  expect recommendation.format == best_reported(recommendation, sample)
+}
+
+test "at 32 bits, ordinary values keep five digits beside one that has underflowed" {
+  var rng = random.new(each(0..12))
+  ordinary = List.filled_by(rng.between(1, 20), _ => rng.normal().ldexp(rng.between(-60, 60)))
+  underflowed = (1.0 + rng.float()).ldexp(rng.between(-1074, -1024))
+  format = recommend_scaled(32, ordinary + [underflowed]).format
+  for x in ordinary {
+    expect (format.from_float(x).to_float() / x - 1.0).abs() < 1.0e-5
+  }
 }
