@@ -213,6 +213,18 @@ pub spec fn is_reachable(x: F64) -> Bool {
   two_to(-1022) <= float_value(x).abs() <= two_to(1022)
 }
 
+// A check on that definition.
+pub proof fn numbers_are_reachable(x: Number) {
+  require not x.is_zero(), not x.is_error()
+  claim is_reachable(x.to_float())
+
+  special_numbers(x.format)
+  patterns_sort_as_values(x.format.smallest(), x.abs())
+  patterns_sort_as_values(x.abs(), x.format.largest())
+  two_to_rises(-1022, x.format.min_scale())
+  two_to_rises(x.format.max_scale(), 1022)
+}
+
 // Whether a format's worst error on a sample's reachable values is at most another's. It is if
 // there are none.
 pub spec fn Format.is_as_good_on_reachable(self, other: Format, sample: [F64]) -> Bool {
@@ -220,7 +232,9 @@ pub spec fn Format.is_as_good_on_reachable(self, other: Format, sample: [F64]) -
 
   every x in sample {
     if is_reachable(x) {
-      any bad in sample { is_reachable(bad) and @error_on(x).is_at_most(other.error_on(bad)) }
+      any bad in sample {
+        is_reachable(bad) and @error_on(x).is_at_most(other.error_on(bad))
+      }
     }
   }
 }

@@ -3,8 +3,9 @@
 part of tapered
 
 // Recommends the format of this width that has the smallest worst relative error on the sample,
-// of every setting and every scale. Each measurement is of a setting's best scale, and a tie
-// between settings goes to the fewest exponent bits.
+// of every setting and every scale. Each measurement is of a setting's best scale. A tie between
+// settings goes to the smallest worst error on the reachable values, whose sizes are from 2^-1022
+// to 2^1022, and then to the fewest exponent bits.
 pub fn recommend_scaled(width: Width, sample: [F64]) -> Recommendation fails SampleError {
   claim never panics except ["deep recursion"]
   claim fails == (sample.is_empty() or sample.any(x => not x.is_finite()))
@@ -27,10 +28,12 @@ pub fn recommend_scaled(width: Width, sample: [F64]) -> Recommendation fails Sam
     result.format == result.measurements[chosen].format
       and every bits, measured in result.measurements {
         best = result.measurements[chosen].error(sample)
-        best.is_at_most(measured.error(sample)) and if measured.error(sample).is_at_most(best) {
-          result.format.is_as_good_on_reachable(measured.format, sample)
-            and (bits >= chosen or not measured.format.is_as_good_on_reachable(result.format, sample))
-        }
+        best.is_at_most(measured.error(sample))
+          and if measured.error(sample).is_at_most(best) {
+            result.format.is_as_good_on_reachable(measured.format, sample)
+              and (bits >= chosen
+                or not measured.format.is_as_good_on_reachable(result.format, sample))
+          }
       }
   }
 
@@ -38,7 +41,8 @@ pub fn recommend_scaled(width: Width, sample: [F64]) -> Recommendation fails Sam
   claim if succeeds and every x in sample { x == 0.0 or is_reachable(x) } {
     chosen = Int(result.format.exponent_bits)
     every bits in 0..chosen {
-      not result.measurements[bits].error(sample).is_at_most(result.measurements[chosen].error(sample))
+      not result.measurements[bits].error(sample)
+        .is_at_most(result.measurements[chosen].error(sample))
     }
   }
 
@@ -75,7 +79,7 @@ pub fn recommend_scaled(width: Width, sample: [F64]) -> Recommendation fails Sam
     errors.push(error)
   }
 
-  best = find_smallest(errors)
+  best = choose_setting(measurements, errors, sample)
   prove every other: Format {
     if other.width == width {
       any bad in sample {
@@ -95,6 +99,83 @@ pub fn recommend_scaled(width: Width, sample: [F64]) -> Recommendation fails Sam
   }
 
   Recommendation { format: measurements[best].format, measurements }
+}
+
+// Returns the position of the measurement to recommend, given each one's exact worst error.
+//
+// A value beyond every format's range can give several settings the same worst error, however they
+// treat the other values. So those settings are measured again without it.
+fn choose_setting(measurements: [Measurement], errors: [RelativeError], sample: [F64]) -> Size {
+  proved require not sample.is_empty(), every x in sample { x.is_finite() }
+  proved require not errors.is_empty(), errors.size == measurements.size
+  proved require every i, measured in measurements {
+    measured.format.is_worst_at(sample, measured.worst_at)
+      and errors[i].value().equals(measured.error(sample))
+  }
+
+  // These are the claims of `recommend_scaled` on which setting it picks.
+  claim result < errors.size
+  claim every error in errors { errors[result].value().is_at_most(error.value()) }
+  claim every i, measured in measurements {
+    if errors[i].value().is_at_most(errors[result].value()) {
+      measurements[result].format.wins_tie(measured.format, i < result, sample)
+    }
+  }
+
+  claim if every x in sample { x == 0.0 or is_reachable(x) } {
+    every i in 0..result { not errors[i].value().is_at_most(errors[result].value()) }
+  }
+
+  first = find_smallest(errors)
+  if not sample.any(is_beyond_reach) {
+    prove every measured in measurements {
+      measurements[first].format.is_as_good_on_reachable(measured.format, sample)
+    } by {
+      least_worst_is_as_good(measurements[first], measured, sample)
+    }
+
+    return first
+  }
+
+  // A zero has no error, so it stands in for a value that's left out.
+  reachable = sample.map(x => if is_beyond_reach(x) { 0.0 } else { x })
+  prove is_reachable_part(reachable, sample)
+  var best = first, best_error = measurements[first].format.worst_error(reachable).0
+  for at in first + 1..errors.size {
+    // The best so far is one of the tied settings, and wins against each one before `at`.
+    invariant first <= best < at and errors[best].value().is_at_most(errors[first].value())
+    invariant measurements[best].format.has_worst_error(best_error.value(), reachable)
+    invariant every i in first..at {
+      if errors[i].value().is_at_most(errors[first].value()) {
+        measurements[best].format.wins_tie(measurements[i].format, i < best, sample)
+      }
+    }
+
+    if errors[first].is_below(errors[at]) { continue }
+
+    format = measurements[at].format
+    (error, _) = format.worst_error(reachable)
+    proof reachable_errors_compare(
+      measurements[best].format,
+      best_error.value(),
+      format,
+      error.value(),
+      reachable,
+      sample,
+    )
+    if error.is_below(best_error) { (best, best_error) = (at, error) }
+  }
+
+  best
+}
+
+// Whether a value is outside the range of every format. A zero isn't.
+fn is_beyond_reach(x: F64) -> Bool {
+  proved require x.is_finite()
+  claim result == (x != 0.0 and not is_reachable(x))
+
+  proof reachable_by_size(x)
+  x != 0.0 and (x.abs() < F64.smallest_normal() or x.abs() > 1.0 / F64.smallest_normal())
 }
 
 // Returns the sum of the least and the greatest scale of the nonzero values. The middle itself may

@@ -18,7 +18,7 @@ import big { Integer, Nat }
 part accumulator, arithmetic, encoding, meaning, order, reading, recommendation, scaling
 part proofs/arithmetic, proofs/decimals, proofs/decoding, proofs/errors, proofs/floats
 part proofs/midpoints, proofs/numerals, proofs/powers, proofs/register, proofs/roots
-part proofs/rounding, proofs/scales, proofs/sticky
+part proofs/rounding, proofs/scales, proofs/sticky, proofs/ties
 
 pub const max_exponent_bits = 5
 

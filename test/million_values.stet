@@ -60,6 +60,16 @@ fn check_scaled_recommendation(floats: [F64]) {
   }
 }
 
+// A long decay ends in values that have underflowed, on which all the settings tie.
+fn check_underflowed_recommendation() {
+  decay = List.filled_by(count, i => (-720.0 * F64(i) / F64(count)).exp())
+  recommendation = tapered.recommend_scaled(32, decay)
+  check_recommendation(recommendation, decay)
+  if recommendation.format != (Format { width: 32, exponent_bits: 5, scale: -62 }) {
+    panic("{recommendation.format} loses most of the decay")
+  }
+}
+
 fn check_reading_back(format: Format, floats: [F64]) {
   for x in floats {
     number = format.from_float(x)
@@ -87,6 +97,7 @@ fn main() {
   check_mixed_dot(floats)
   check_recommendation(tapered.recommend(32, floats), floats)
   check_scaled_recommendation(floats.map(x => x.ldexp(200)))
+  check_underflowed_recommendation()
   check_reading_back(Format { width: 32, exponent_bits: 2 }, floats)
   check_reading_back(
     Format { width: 32, exponent_bits: 5, scale: -62 },
