@@ -142,9 +142,12 @@ fn choose_setting(measurements: [Measurement], errors: [RelativeError], sample: 
   prove is_reachable_part(reachable, sample)
   var best = first, best_error = measurements[first].format.worst_error(reachable).0
   for at in first + 1..errors.size {
-    // The best so far is one of the tied settings, and wins against each one before `at`.
     invariant first <= best < at and errors[best].value().is_at_most(errors[first].value())
+
+    // Unlike `errors`, this error is of the reachable values alone.
     invariant measurements[best].format.has_worst_error(best_error.value(), reachable)
+
+    // The best so far wins against each tied setting before `at`.
     invariant every i in first..at {
       if errors[i].value().is_at_most(errors[first].value()) {
         measurements[best].format.wins_tie(measurements[i].format, i < best, sample)

@@ -6,7 +6,7 @@ proof fn reachable_by_size(x: F64) {
   require x.is_finite()
   claim is_reachable(x) == (F64.smallest_normal() <= x.abs() <= 1.0 / F64.smallest_normal())
 
-  float_has_sign(x)
+  // The float comparisons only depend on the exponent, except just above 2^1022.
   if x != 0.0 {
     log = floor_log2(x)
     floor_log2_is_right(x)
