@@ -91,7 +91,9 @@ A result is the number nearest to the exact answer, and a tie goes to the even p
 | `Accumulator.new(format)`, `add(x)`, `add_product(x, y)`, `round()`, `clear()` | The same, a term at a time. `round` leaves the sum exact. It has room for 2^100 terms of any size. |
 | `format.mixed_dot(xs, ys)` | A dot product of numbers of any formats, even within one list, that's rounded once into `format`. |
 | `recommend(width, sample)` | Returns the best `format` with a scale of 0, and `measurements`, which has each setting's `worst_error` and the position `worst_at` of a value with that error. It fails if the sample is empty or has a value that isn't finite. |
-| `recommend_scaled(width, sample)` | The same, of every allowed scale. Each measurement is of its setting's best scale. Of scales that tie, that's the nearest to the sample's middle, and then the higher. The middle is the mean of the least and the greatest floor(log2 \|x\|) over the nonzero values, or 0 if there are none. |
+| `recommend_scaled(width, sample)` | The same, of every allowed scale. Each measurement is of its setting's best scale. Of scales that tie, that's the nearest to the sample's middle, and then the higher. The middle is the mean of the least and the greatest floor(log2 \|x\|) over the nonzero values, or 0 if there are none. Of the measured formats that tie for the smallest worst error, it recommends the one with the smallest worst error on the reachable values alone, which counts as 0 if there are none. |
+
+A value is **reachable** if its size is from 2^-1022 to 2^1022, inclusive. No format has a nonzero number outside that range. Both recommendations compare errors exactly, and give any tie that remains to the fewest exponent bits.
 
 Formats that differ only in scale are different formats. A number's own arithmetic, `dot` and an accumulator panic on another format, and both dot products panic on lists of different sizes. A width, an exponent setting or a scale that's out of range panics as it's put in a `Format` or passed to a recommendation, so check one that comes from input with `Format.of`. To change a number's format, write `other_format.from_float(x.to_float())`, which rounds once.
 
@@ -113,7 +115,8 @@ These hold for every format, at every allowed scale, and for every input.
 - **Rounding.** `from_float`, `add`, `sub`, `mul`, `div` and `sqrt` give the number that's nearest to the exact answer, except that a nonzero answer never becomes zero. They keep its sign, and a tie goes to the even pattern. They give the error value in just the cases above. All of that also holds for a result in a named format, from operands of any formats.
 - **Reading.** `from_text` refuses just the texts described above, and gives the error value for just those words. It rounds a decimal's exact value once, by the same rule. So a decimal within one part in 2^32 of a number reads as that number. The error value reads back from what it prints as, but for other numbers that's only tested.
 - **Sums.** An accumulator holds the exact sum of what it has been given since it was made or cleared. `round` rounds that sum once, by the same rule, and `dot` and `mixed_dot` do the same with the exact sum of their products. They give the error value only if a term had it, and always then. `dot` gives no answer if any number has another format.
-- **Recommending.** No format of the given width has a smaller worst relative error on the sample than the one from `recommend_scaled`, and none with a scale of 0 has a smaller one than that from `recommend`. The best may still be poor, or stop short of the sample's largest values, so look at its `worst_error`. A tie goes to the fewest exponent bits. Both calls fail for just the samples named above.
+- **Recommending.** No format of the given width has a smaller worst relative error on the sample than the one from `recommend_scaled`, and none with a scale of 0 has a smaller one than that from `recommend`. The best may still be poor, or stop short of the sample's largest values, so look at its `worst_error`. Both calls fail for just the samples named above.
+- **Ties between settings.** No measured format that ties with the one from `recommend_scaled` has a smaller worst error on the reachable values. A tie on those too goes to the fewest exponent bits. So does every tie in `recommend`, and every tie on a sample whose values are all reachable or zero. Every format's nonzero numbers are reachable.
 - **Measuring.** Each measurement's `worst_at` is the position of a value with that format's largest |rounded - value| / |value|. `worst_error` comes from that exact fraction, but its rounding to an F64 is only tested. `recommend_scaled` measures each setting at its best scale, with ties broken as above.
 - **Panics.** No text makes `from_text` panic, and nothing else panics except in these cases:
   - A width, an exponent setting or a scale that's out of range is put in a `Format`, or such a width is passed to a recommendation. `Format.of` returns none instead.
@@ -122,7 +125,7 @@ These hold for every format, at every allowed scale, and for every input.
   - An accumulator's sum passes 2^100 times the largest number or product that its format can give it. Neither dot product can get that far.
 
 The proofs stop here:
-- They take "value", "nearest", "error", "middle" and what a text says from meaning.stet, which states this page's rules and IEEE 754's layout of an F64. Read that file to judge them. The lemmas in proofs/ needn't be read.
+- They take "value", "nearest", "error", "middle", "reachable" and what a text says from meaning.stet, which states this page's rules and IEEE 754's layout of an F64. Read that file to judge them. The lemmas in proofs/ needn't be read.
 - They rely on the claims of Stet's `big` package. They don't cover running out of memory, or of stack in `big`, and they say nothing about time, except that the search for a scale ends.
 
 ## What's only tested
