@@ -7,8 +7,11 @@ Add it to a program with `stet add PATH/TO/tapered numerics/tapered`, and then:
 import numerics/tapered
 
 fn main() {
-  // Pick the 16-bit format that suits these values.
-  format = tapered.recommend(16, [0.0042, 0.37, 1.5, 18.25, 940.0]).format
+  // Pick the 16-bit format that suits these values, and check that it's good enough.
+  recommendation = tapered.recommend(16, [0.0042, 0.37, 1.5, 18.25, 940.0])
+  format = recommendation.format
+  worst_error = recommendation.measurements[format.exponent_bits].worst_error
+  if worst_error > 0.001 { panic("some value would be more than 0.1% off") }
   Console.print("{format.exponent_bits}")  // 2
 
   big = format.from_float(940.0)
@@ -31,7 +34,10 @@ import numerics/tapered { Format }
 
 fn main() {
   // Pick the 16-bit format, of any scale, that suits these pressures.
-  pressure = tapered.recommend_scaled(16, [90_000.0, 101_325.0, 110_000.0]).format
+  recommendation = tapered.recommend_scaled(16, [90_000.0, 101_325.0, 110_000.0])
+  pressure = recommendation.format
+  worst_error = recommendation.measurements[pressure.exponent_bits].worst_error
+  if worst_error > 0.001 { panic("some pressure would be more than 0.1% off") }
   Console.print("{pressure.exponent_bits} {pressure.scale}")  // 0 16
 
   p = pressure.from_float(101_325.0)
@@ -43,6 +49,22 @@ fn main() {
   Console.print("{p.mul(q)}")  // 1073741824
   Console.print("{squared.mul(p, q)}")  // 9119465472
 }
+```
+
+## When the best format loses values
+A recommendation is the best of its width, which may still be useless. **A worst error near 1 or above means that some values are lost,** so always look at it.
+
+One tiny value can outweigh all the others. Losing a large value never counts as more than 100%, while rounding a tiny one up can count as far more. At 16 bits, [1e-300, 0.01, 0.5, 0.9] gets 5 exponent bits and a scale of -548, where the last three all become 7.9e-31. So **set values that are too small to matter to zero first.** A zero has no error.
+
+```stet
+sample = [1.0e-300, 0.01, 0.5, 0.9]
+spoiled = tapered.recommend_scaled(16, sample)
+Console.print("{spoiled.measurements[spoiled.format.exponent_bits].worst_error}")  // 1
+
+cleaned = tapered.recommend_scaled(16, sample.map(x => if x.abs() < 1.0e-12 { 0.0 } else { x }))
+measured = cleaned.measurements[cleaned.format.exponent_bits]
+Console.print("{cleaned.format.exponent_bits} {cleaned.format.scale}")  // 1 -5
+Console.print("{measured.worst_error.to_fixed(7)} at {measured.worst_at}")  // 0.0001085 at 3
 ```
 
 ## Reading text
@@ -104,6 +126,17 @@ hundred = Format { width: 16, exponent_bits: 1 }.from_float(100.0)
 one = Format { width: 16, exponent_bits: 1, scale: 4 }.one()
 Console.print("{hundred < one}")  // true
 Console.print("{hundred.to_float() < one.to_float()}")  // false
+```
+
+**The error value is below every number of its format.** So the maximum of a column drops its errors, and the error value passes a test such as `x < limit`. Test for it first, with `is_error`.
+
+```stet
+format = Format { width: 16, exponent_bits: 1 }
+limit = format.from_float(100.0)
+x = format.one().div(format.zero())
+Console.print("{max(x, format.one())}")  // 1
+Console.print("{x < limit}")  // true
+Console.print("{not x.is_error() and x < limit}")  // false
 ```
 
 On one core of a modest server, an operation takes 20 to 30 ns, a term of a long dot product about 15 ns, reading a printed number near 1 about 200 ns, and `recommend` about 100 ns for each value. `recommend_scaled` takes up to about 10 ms on a few values, and 0.2 to 1.2 s on a million, depending on their spread. bench/main.stet times the calls on a million values.
