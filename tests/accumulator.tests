@@ -51,6 +51,23 @@ test "an error lasts until the accumulator is cleared" {
   expect sum.round() == format.one()
 }
 
+test "a copy of an accumulator has its own sum and its own error" {
+  format = format_of(16, 1)
+  large = format.from_float(4096.0)
+  var original = Accumulator.new(format)
+  original.add_product(large, large)
+  original.add(format.from_float(0.25))
+
+  var duplicate = copy original
+  expect original.round().to_float() == 16_777_216.0
+
+  duplicate.add_product(large.neg(), large)
+  expect duplicate.round().to_float() == 0.25 and original.round().to_float() == 16_777_216.0
+
+  duplicate.add(format.error())
+  expect duplicate.round().is_error() and original.round().to_float() == 16_777_216.0
+}
+
 test "a term of any size decides a tie" (seed: Int) {
   var rng = random.new(seed)
   for format in formats_up_to(32) {

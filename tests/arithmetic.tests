@@ -28,6 +28,13 @@ test "arithmetic in a scaled format is on the scaled values" {
   expect format_of(8, 1, 3).from_float(192.0).sqrt().to_float() == 14.0
 }
 
+test "in a format that's far from 1, multiplying by one changes a number" {
+  format = format_of(16, 0, 16)
+  p = format.from_float(101_328.0)
+  expect format.one().to_float() == 4.0
+  expect p.mul(format.one()).to_float() == 405_248.0 and p.div(p).to_float() == 4.0
+}
+
 test "the error value comes from having no real answer, and spreads" {
   for format in scaled_formats_up_to(32) {
     error = format.error()

@@ -106,6 +106,16 @@ test "answers that barely miss the finest midpoint round the right way" {
   }
 }
 
+test "pressures times volumes are rounded once, into the named format" {
+  pressures = [101_325.0, 90_000.0].map(x => format_of(16, 0, 16).from_float(x))
+  volumes = [0.0224, 0.0252].map(x => format_of(12, 1, -6).from_float(x))
+  expect pressures.map(x => x.to_float()) == [101_328.0, 90_000.0]
+  expect volumes.map(x => x.to_float()) == [0.02239990234375, 0.02520751953125]
+  expect format_of(32, 0, 12).mixed_dot(pressures, volumes).to_float() == 4538.4140625
+  expect format_of(16, 0, 12).mixed_dot(pressures, volumes).to_float() == 4538.5
+  expect format_of(16, 0, 16).mixed_dot(pressures, volumes).to_float() == 4540.0
+}
+
 test "the smallest product of any format decides a tie beside the largest" {
   format = format_of(8, 0)
   huge = format_of(32, 5, 62).largest()

@@ -75,6 +75,11 @@ test "a number prints as its value" {
   expect "{number_of(format, -0b0_10_0_1000)} {format.zero()} {format.error()}" == "-1.5 0 error"
 }
 
+test "a format prints all three of its fields" {
+  expect "{format_of(16, 1)}" == "Format \{ width: 16, exponent_bits: 1, scale: 0 }"
+  expect "{format_of(8, 0, -3)}" == "Format \{ width: 8, exponent_bits: 0, scale: -3 }"
+}
+
 test "a printed number reads back as its exact value" (seed: Int) {
   var rng = random.new(seed)
   for format in random_formats(edit rng) {
@@ -106,6 +111,14 @@ test "patterns of every format have the model's values, and sort as those do" (s
     expect (a.bits() < b.bits()) == (a.to_float() < b.to_float())
     expect (a < b) == (a.bits() < b.bits())
   }
+}
+
+test "the error value sorts first, so a maximum drops it and it's below any limit" {
+  format = format_of(16, 1)
+  numbers = [format.from_float(2.5), format.error(), format.from_float(-1.0), format.zero()]
+  expect numbers.sorted().map(x => "{x}") == ["error", "-1", "0", "2.5"]
+  expect numbers.max() == format.from_float(2.5) and numbers.min() == format.error()
+  expect format.error() < format.from_float(100.0)
 }
 
 test "numbers of different formats compare by format, whatever their values" {

@@ -1,5 +1,5 @@
 import random
-import tapered { Width, recommend }
+import tapered { Width, recommend, recommend_scaled }
 import ./model { Error, error_of, format_of, random_number }
 
 fn recommended(width: Width, sample: [F64]) -> Int { recommend(width, sample).format.exponent_bits }
@@ -32,6 +32,36 @@ test "errors that are equal as floats are still told apart" {
   tiny = recommend(6, [F64.from_bits(1)])
   expect tiny.measurements[0].worst_error == F64.infinity()
   expect tiny.format.exponent_bits == 5
+}
+
+test "the recommended format may stop short of the sample's largest value" {
+  sample = [0.001, 1.0, 1.0e30]
+  unscaled = recommend(8, sample)
+  expect unscaled.format == format_of(8, 4)
+  expect unscaled.format.largest().to_float() == (1.0).ldexp(96)
+  expect unscaled.measurements[4].worst_error.to_fixed(4) == "0.9208"
+  expect unscaled.measurements[4].worst_at == 2
+
+  scaled = recommend_scaled(8, sample)
+  (best, tied) = (scaled.measurements[4], scaled.measurements[5])
+  expect scaled.format == format_of(8, 4, 36)
+  expect best.worst_error.to_fixed(4) == "0.2677" and best.worst_at == 2
+  expect tied.format == format_of(8, 5, 44)
+  expect error_of(tied.format, sample[tied.worst_at]).compare(error_of(best.format, 1.0e30)) == 0
+}
+
+test "both recommendations name the first of several bad values" {
+  sample = [1.0, F64.infinity(), 2.0, F64.nan()]
+  expect recommend(8, sample) fails :not_finite(1)
+  expect recommend_scaled(8, sample) fails :not_finite(1)
+}
+
+test "both recommendations name the first of several copies of the worst value" {
+  sample = [1.0, 1.1, -1.1, 1.1]
+  recommendation = each(recommend(8, sample), recommend_scaled(8, sample))
+  measured = recommendation.measurements[0]
+  expect recommendation.format == format_of(8, 0)
+  expect measured.worst_error.to_fixed(6) == "0.005682" and measured.worst_at == 1
 }
 
 test "a sample has to have values, and they have to be finite" {

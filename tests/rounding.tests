@@ -48,6 +48,12 @@ test "both zeros are zero, and NaN and the infinities are the error value" {
   expect format.from_float(each(F64.nan(), F64.infinity(), -F64.infinity())).is_error()
 }
 
+test "a number changes format by way of its float, and so does the error value" {
+  (from, to) = (format_of(16, 0, 16), format_of(16, 1))
+  expect to.from_float(from.from_float(101_328.0).to_float()).to_float() == 102_400.0
+  expect to.from_float(from.error().to_float()) == to.error()
+}
+
 // Tries a number, the midpoint above it, and the floats on either side of each.
 fn check_floats_near(number: Number) {
   format = number.format

@@ -86,6 +86,14 @@ test "a value above every format's range doesn't spoil the format either" {
   expect (error - 1.4e-9).abs() < 0.05e-9
 }
 
+test "values beyond both ends of every range leave the others to decide" {
+  recommendation = recommend_scaled(32, [1.0e-310, 1.0, 1.7e308])
+  expect recommendation.format == format_of(32, 5, -62) and recommendation.measurements.size == 6
+  for measured in recommendation.measurements {
+    expect measured.worst_error.to_fixed(3) == "221.507" and measured.worst_at == 0
+  }
+}
+
 test "the reachable values only decide among the settings that tie" {
   recommendation = recommend_scaled(16, [2.0e-308, 1.0e-280])
   tied = recommendation.measurements.filter(each => each.worst_error.to_fixed(4) == "0.1125")
