@@ -79,37 +79,18 @@ pub fn recommend(width: Width, sample: [F64]) -> Recommendation fails SampleErro
   }
 
   check_sample(sample)
-  var measurements = List<Measurement>(), errors = List<RelativeError>()
-  for exponent_bits in 0..max_exponent_bits + 1 {
-    // Each setting so far has its measurement and its exact error, at its own position.
-    invariant measurements.size == exponent_bits and errors.size == exponent_bits
-    invariant every bits in 0..exponent_bits {
-      measurements[bits].is_of(width, bits, sample)
-        and measurements[bits].format.scale == 0
-        and errors[bits].value().equals(measurements[bits].error(sample))
-    }
+  settings = List.filled_by(max_exponent_bits + 1, bits => {
+    Format { width, exponent_bits: u8(bits) }.measure(sample)
+  })
 
-    format = Format { width, exponent_bits: u8(exponent_bits) }
-    (error, worst_at) = format.worst_error(sample)
-    worst_error = error.to_float()
-    measurements.push(Measurement { format, worst_error, worst_at })
-    errors.push(error)
-  }
-
-  best = find_smallest(errors)
+  best = best_of(settings)
   prove every other: Format {
-    if other.width == width and other.scale == 0 {
-      any bad in sample {
-        every x in sample {
-          measurements[best].format.error_on(x).is_at_most(other.error_on(bad))
-        }
-      }
-    }
+    if other.width == width and other.scale == 0 { best.format.is_as_good(other, sample) }
   } by {
-    least_worst_is_best(measurements[best], measurements[other.exponent_bits], sample)
+    least_worst_is_best(best, settings[other.exponent_bits], other, sample)
   }
 
-  Recommendation { format: measurements[best].format, measurements }
+  Recommendation { format: best.format, measurements: report(settings) }
 }
 
 fn check_sample(sample: [F64]) fails SampleError {
@@ -117,32 +98,64 @@ fn check_sample(sample: [F64]) fails SampleError {
   if sample.find_where(x => not x.is_finite()) is some(at) { fail :not_finite(at) }
 }
 
-fn find_smallest(errors: [RelativeError]) -> Size {
-  require not errors.is_empty()
-  claim result < errors.size
-  claim every error in errors { errors[result].value().is_at_most(error.value()) }
-  claim every i in 0..result { not errors[i].value().is_at_most(errors[result].value()) }
+// Returns the one with the smallest worst error, and then with the fewest exponent bits.
+fn best_of(candidates: [ExactMeasurement]) -> read ExactMeasurement {
+  proved require not candidates.is_empty()
+  claim any each in candidates { identical(each, result) }
+  claim every other in candidates { result.ranks_first(other) }
 
   var best = 0
-  for at, error in errors {
-    // No error so far is below the best one, and each one before it is above it.
-    invariant every i in 0..at { errors[best].value().is_at_most(errors[i].value()) }
-      and every i in 0..best { not errors[i].value().is_at_most(errors[best].value()) }
+  for at in 1..candidates.size {
+    invariant best < at and every i in 0..at { candidates[best].ranks_first(candidates[i]) }
 
-    if error.is_below(errors[best]) { best = at }
+    order = candidates[at].worst_error.compare(candidates[best].worst_error)
+    has_fewer_bits = candidates[at].format.exponent_bits < candidates[best].format.exponent_bits
+    if order < 0 or (order == 0 and has_fewer_bits) { best = at }
   }
 
-  best
+  candidates[best]
 }
 
-// Returns the largest error in the sample, and the position of a value that has it.
+// A `Measurement` whose error hasn't been rounded, so that it can be compared with another's.
+type ExactMeasurement { format: Format, worst_error: RelativeError, worst_at: Size }
+
+spec fn ExactMeasurement.error(self) -> Fraction { @worst_error.value() }
+
+// Whether this is a true measurement of its format on a sample.
+spec fn ExactMeasurement.is_of(self, sample: [F64]) -> Bool {
+  @format.is_worst_at(sample, @worst_at) and @error().equals(@format.error_on(sample[@worst_at]))
+}
+
+// Whether it has less error than another, or as much with no more exponent bits.
+spec fn ExactMeasurement.ranks_first(self, other: ExactMeasurement) -> Bool {
+  @error().is_at_most(other.error())
+    and (@format.exponent_bits <= other.format.exponent_bits
+      or not other.error().is_at_most(@error()))
+}
+
+// Rounds each error to an F64.
+fn report(settings: [ExactMeasurement]) -> List<Measurement> {
+  claim result.size == settings.size
+  claim every i, each in settings {
+    result[i].format == each.format
+      and result[i].worst_at == each.worst_at
+      and each.error().is_reported_as(result[i].worst_error)
+  }
+
+  settings.map(each => Measurement {
+    format: each.format,
+    worst_error: each.worst_error.to_float(),
+    worst_at: each.worst_at,
+  })
+}
+
+// Finds the largest error in the sample, and the position of a value that has it.
 //
 // That belongs to the highest or the lowest ratio of a rounded value to the original. Ratios are
 // cheap to compare, so only those two need big numbers.
-simd fn Format.worst_error(self, sample: [F64]) -> (RelativeError, Size) {
+simd fn Format.measure(self, sample: [F64]) -> ExactMeasurement {
   proved require not sample.is_empty(), every x in sample { x.is_finite() }
-  claim @is_worst_at(sample, result.1)
-  claim result.0.value().equals(@error_on(sample[result.1]))
+  claim result.format == self and result.is_of(sample)
 
   var highest = no_change, highest_at = 0, lowest = no_change, lowest_at = 0
 
@@ -190,12 +203,12 @@ simd fn Format.worst_error(self, sample: [F64]) -> (RelativeError, Size) {
 
   over = highest.error()
   under = lowest.error()
-  if over.is_below(under) {
+  if over.compare(under) < 0 {
     proof cover_is_worst(self, sample, lowest, highest, under.value(), over.value(), lowest_at)
-    (under, lowest_at)
+    ExactMeasurement { format: self, worst_error: under, worst_at: lowest_at }
   } else {
     proof cover_is_worst(self, sample, highest, lowest, over.value(), under.value(), highest_at)
-    (over, highest_at)
+    ExactMeasurement { format: self, worst_error: over, worst_at: highest_at }
   }
 }
 
@@ -257,10 +270,12 @@ spec fn RelativeError.value(self) -> Fraction {
   Fraction { numerator: @difference.value(), denominator: @original.value() }
 }
 
-fn RelativeError.is_below(self, other: RelativeError) -> Bool {
-  claim result == not other.value().is_at_most(@value())
+// Returns -1, 0 or 1 if this error is less than the other, equal to it or greater.
+fn RelativeError.compare(self, other: RelativeError) -> Int {
+  claim (result <= 0) == @value().is_at_most(other.value())
+  claim (result >= 0) == other.value().is_at_most(@value())
 
-  @difference.mul(other.original).compare(other.difference.mul(@original)) < 0
+  @difference.mul(other.original).compare(other.difference.mul(@original))
 }
 
 // The error of a value that's far below the smallest number can be too large for an F64.

@@ -60,116 +60,72 @@ pub fn recommend_scaled(width: Width, sample: [F64]) -> Recommendation fails Sam
 
   check_sample(sample)
   twice_middle = twice_middle_of(sample)
-  var measurements = List<Measurement>(), errors = List<RelativeError>()
-  for exponent_bits in 0..max_exponent_bits + 1 {
-    // Each setting so far has its measurement and its exact error, at its own position.
-    invariant measurements.size == exponent_bits and errors.size == exponent_bits
-    invariant every bits in 0..exponent_bits {
-      measurements[bits].is_of(width, bits, sample)
-        and measurements[bits].format.has_best_scale(
-          measurements[bits].error(sample),
-          sample,
-          twice_middle,
-        )
-        and errors[bits].value().equals(measurements[bits].error(sample))
-    }
+  settings = List.filled_by(max_exponent_bits + 1, bits => {
+    find_best_scale(width, u8(bits), sample, twice_middle)
+  })
 
-    (format, error, worst_at) = find_best_scale(width, u8(exponent_bits), sample, twice_middle)
-    measurements.push(Measurement { format, worst_error: error.to_float(), worst_at })
-    errors.push(error)
-  }
-
-  best = choose_setting(measurements, errors, sample)
+  format = choose_setting(settings, sample)
   prove every other: Format {
-    if other.width == width {
-      any bad in sample {
-        every x in sample {
-          measurements[best].format.error_on(x).is_at_most(other.error_on(bad))
-        }
-      }
-    }
+    if other.width == width { format.is_as_good(other, sample) }
   } by {
-    best_scale_is_best(
-      measurements[best],
-      measurements[other.exponent_bits],
+    rival = settings[other.exponent_bits]
+    prove rival.format.outdoes(
+      rival.format.error_on(sample[rival.worst_at]),
       other,
       sample,
       twice_middle,
     )
+    least_worst_is_best(settings[format.exponent_bits], rival, other, sample)
   }
 
-  Recommendation { format: measurements[best].format, measurements }
+  Recommendation { format, measurements: report(settings) }
 }
 
-// Returns the position of the measurement to recommend, given each one's exact worst error.
+// Returns the format to recommend, given each setting's measurement.
 //
 // A value beyond every format's range can give several settings the same worst error, however they
 // treat the other values. So those settings are measured again without it.
-fn choose_setting(measurements: [Measurement], errors: [RelativeError], sample: [F64]) -> Size {
+fn choose_setting(settings: [ExactMeasurement], sample: [F64]) -> Format {
   proved require not sample.is_empty(), every x in sample { x.is_finite() }
-  proved require not errors.is_empty(), errors.size == measurements.size
-  proved require every i, measured in measurements {
-    measured.format.is_worst_at(sample, measured.worst_at)
-      and errors[i].value().equals(measured.error(sample))
+  proved require settings.size == max_exponent_bits + 1
+  proved require every bits, each in settings {
+    each.format.exponent_bits == bits and each.is_of(sample)
   }
 
-  // These are the claims of `recommend_scaled` on which setting it picks.
-  claim result < errors.size
-  claim every error in errors { errors[result].value().is_at_most(error.value()) }
-  claim every i, measured in measurements {
-    if errors[i].value().is_at_most(errors[result].value()) {
-      measurements[result].format.wins_tie(measured.format, i < result, sample)
-    }
+  spec chosen = settings[result.exponent_bits]
+  claim result == chosen.format
+  claim every other in settings {
+    chosen.error().is_at_most(other.error())
+      and if other.error().is_at_most(chosen.error()) { result.wins_tie(other.format, sample) }
   }
 
   claim if every x in sample { x == 0.0 or is_reachable(x) } {
-    every i in 0..result { not errors[i].value().is_at_most(errors[result].value()) }
+    every other in settings { chosen.ranks_first(other) }
   }
 
-  first = find_smallest(errors)
+  best = best_of(settings)
   if not sample.any(is_beyond_reach) {
-    prove every measured in measurements {
-      measurements[first].format.is_as_good_on_reachable(measured.format, sample)
-    } by {
-      least_worst_is_as_good(measurements[first], measured, sample)
+    prove every other in settings { best.format.is_as_good_on_reachable(other.format, sample) } by {
+      least_worst_is_as_good(best, other, sample)
     }
 
-    return first
+    return best.format
   }
 
   // A zero has no error, so it stands in for a value that's left out.
   reachable = sample.map(x => if is_beyond_reach(x) { 0.0 } else { x })
-  prove is_reachable_part(reachable, sample)
-  var best = first, best_error = measurements[first].format.worst_error(reachable).0
-  for at in first + 1..errors.size {
-    invariant first <= best < at and errors[best].value().is_at_most(errors[first].value())
-
-    // Unlike `errors`, this error is of the reachable values alone.
-    invariant measurements[best].format.has_worst_error(best_error.value(), reachable)
-
-    // The best so far wins against each tied setting before `at`.
-    invariant every i in first..at {
-      if errors[i].value().is_at_most(errors[first].value()) {
-        measurements[best].format.wins_tie(measurements[i].format, i < best, sample)
-      }
-    }
-
-    if errors[first].is_below(errors[at]) { continue }
-
-    format = measurements[at].format
-    (error, _) = format.worst_error(reachable)
-    proof reachable_errors_compare(
-      measurements[best].format,
-      best_error.value(),
-      format,
-      error.value(),
-      reachable,
-      sample,
-    )
-    if error.is_below(best_error) { (best, best_error) = (at, error) }
+  tied = settings.filter(each => each.worst_error.compare(best.worst_error) == 0)
+  remeasured = tied.map(each => each.format.measure(reachable))
+  winner = best_of(remeasured)
+  prove any each in settings {
+    each.format == winner.format and each.error().equals(best.error())
   }
 
-  best
+  prove every i, other in tied { winner.format.wins_tie(other.format, sample) } by {
+    reachable_errors_compare(winner, remeasured[i], reachable, sample)
+  }
+
+  winner.format
 }
 
 // Whether a value is outside the range of every format. A zero isn't.
@@ -195,7 +151,7 @@ fn twice_middle_of(sample: [F64]) -> Int {
   (scales.min() else 0) + (scales.max() else 0)
 }
 
-// Returns a setting's best format, its worst error, and the position of a value that has it.
+// Returns the measurement of a setting at its best scale.
 //
 // A setting has up to 2,037 scales, which is too many to measure on a large sample. So they're only
 // compared on a few hard values, and just the winner is measured on them all. If it does no worse
@@ -207,14 +163,12 @@ fn find_best_scale(
   exponent_bits: ExponentBits,
   sample: [F64],
   twice_middle: Int,
-) -> (Format, RelativeError, Size) {
+) -> ExactMeasurement {
   proved require not sample.is_empty(), every x in sample { x.is_finite() }
   proved require twice_middle.abs() <= 8192
-  claim result.0.width == width and result.0.exponent_bits == exponent_bits
   claim terminates
-  claim result.0.is_worst_at(sample, result.2)
-  claim result.1.value().equals(result.0.error_on(sample[result.2]))
-  claim result.0.has_best_scale(result.0.error_on(sample[result.2]), sample, twice_middle)
+  claim result.format.width == width and result.format.exponent_bits == exponent_bits
+  claim result.is_of(sample) and result.has_best_scale(sample, twice_middle)
 
   var hard: List<F64> = [sample[0]]
   spec var has_joined = List.filled(sample.size, false)
@@ -231,59 +185,47 @@ fn find_best_scale(
 
     decreases has_joined.count(has => not has)
 
-    (format, hard_error) = try_every_scale(width, exponent_bits, hard, twice_middle)
-    (error, worst_at) = format.worst_error(sample)
-    if not hard_error.is_below(error) { return (format, error, worst_at) }
+    on_hard = try_every_scale(width, exponent_bits, hard, twice_middle)
+    on_all = on_hard.format.measure(sample)
+    if on_all.worst_error.compare(on_hard.worst_error) <= 0 { return on_all }
 
-    spec has_joined = has_joined.with_item_at(worst_at, true)
-    hard.push(sample[worst_at])
+    spec has_joined = has_joined.with_item_at(on_all.worst_at, true)
+    hard.push(sample[on_all.worst_at])
   }
 }
 
-// Returns the format whose worst error on a few values is the smallest, and that error.
+// Returns the same as `find_best_scale`, by measuring every scale. It only suits a few values.
 fn try_every_scale(
   width: Width,
   exponent_bits: ExponentBits,
   values: [F64],
   twice_middle: Int,
-) -> (Format, RelativeError) {
+) -> ExactMeasurement {
   proved require not values.is_empty(), every x in values { x.is_finite() }
   proved require twice_middle.abs() <= 8192
-  claim result.0.width == width and result.0.exponent_bits == exponent_bits
-  claim result.0.stays_within(result.1.value(), values)
-  claim result.0.has_best_scale(result.1.value(), values, twice_middle)
+  claim result.format.width == width and result.format.exponent_bits == exponent_bits
+  claim result.is_of(values) and result.has_best_scale(values, twice_middle)
 
   limit = scale_limit(width, exponent_bits)
-  var best = Format { width, exponent_bits, scale: i16(-limit) }
-  (first_error, first_at) = best.worst_error(values)
-  var best_error = first_error
-  proof search_starts(best, best_error.value(), first_at, values, twice_middle)
+  var best = Format { width, exponent_bits, scale: i16(-limit) }.measure(values)
+  proof search_starts(best, values, twice_middle)
   for scale in 1 - limit..limit + 1 {
     // The best so far outdoes every lower scale.
-    invariant best.width == width
-      and best.exponent_bits == exponent_bits
-      and best.scale < scale
-      and best.stays_within(best_error.value(), values)
-      and best.is_best_below(scale, best_error.value(), values, twice_middle)
+    invariant best.format.width == width
+      and best.format.exponent_bits == exponent_bits
+      and best.format.scale < scale
+      and best.is_of(values)
+      and best.is_best_below(scale, values, twice_middle)
 
-    format = Format { width, exponent_bits, scale: i16(scale) }
-    (error, worst_at) = format.worst_error(values)
+    next = Format { width, exponent_bits, scale: i16(scale) }.measure(values)
+    order = next.worst_error.compare(best.worst_error)
 
     // Scales come in rising order, so the higher of two that are as near wins a tie.
-    wins_tie = (2 * scale - twice_middle).abs() <= (2 * Int(best.scale) - twice_middle).abs()
-    is_better = if wins_tie { not best_error.is_below(error) } else { error.is_below(best_error) }
-    proof search_goes_on(
-      best,
-      best_error.value(),
-      format,
-      error.value(),
-      worst_at,
-      values,
-      twice_middle,
-      is_better,
-    )
-    if is_better { (best, best_error) = (format, error) }
+    wins_tie = (2 * scale - twice_middle).abs() <= (2 * Int(best.format.scale) - twice_middle).abs()
+    is_better = order < 0 or (order == 0 and wins_tie)
+    proof search_goes_on(best, next, values, twice_middle, is_better)
+    if is_better { best = next }
   }
 
-  (best, best_error)
+  best
 }

@@ -282,12 +282,21 @@ proof fn misses_compare(a: Ratio, b: Ratio) {
   miss_is_error(b)
 }
 
-proof fn least_worst_is_best(best: Measurement, other: Measurement, sample: [F64]) {
-  require best.format.is_worst_at(sample, best.worst_at), other.worst_at < sample.size
-  require best.error(sample).is_at_most(other.error(sample))
-  claim any bad in sample {
-    every x in sample {
-      best.format.error_on(x).is_at_most(other.format.error_on(bad))
-    }
+// Whether another format rounds some value at least as badly as this one rounds any.
+spec fn Format.is_as_good(self, other: Format, sample: [F64]) -> Bool {
+  any bad in sample {
+    every x in sample { @error_on(x).is_at_most(other.error_on(bad)) }
   }
+}
+
+// `rival` is the measurement of the other format's setting, which is that format or outdoes it.
+proof fn least_worst_is_best(
+  best: ExactMeasurement,
+  rival: ExactMeasurement,
+  other: Format,
+  sample: [F64],
+) {
+  require best.is_of(sample), best.error().is_at_most(rival.error())
+  require any bad in sample { rival.error().is_at_most(other.error_on(bad)) }
+  claim best.format.is_as_good(other, sample)
 }

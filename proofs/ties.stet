@@ -24,14 +24,11 @@ proof fn reachable_by_size(x: F64) {
   }
 }
 
-// Whether a format is as good as another on the reachable values, or better if it has to be.
-spec fn Format.wins_tie(self, other: Format, must_be_better: Bool, sample: [F64]) -> Bool {
+// Whether a format is better than another on the reachable values, or as good with no more exponent
+// bits.
+spec fn Format.wins_tie(self, other: Format, sample: [F64]) -> Bool {
   @is_as_good_on_reachable(other, sample)
-    and not (must_be_better and other.is_as_good_on_reachable(self, sample))
-}
-
-spec fn Format.has_worst_error(self, worst: Fraction, values: [F64]) -> Bool {
-  @stays_within(worst, values) and any x in values { worst.is_at_most(@error_on(x)) }
+    and (@exponent_bits <= other.exponent_bits or not other.is_as_good_on_reachable(self, sample))
 }
 
 // Whether the values are a sample's, with a zero in place of each one that isn't reachable.
@@ -42,46 +39,44 @@ spec fn is_reachable_part(values: [F64], sample: [F64]) -> Bool {
 }
 
 proof fn reachable_errors_compare(
-  a: Format,
-  a_error: Fraction,
-  b: Format,
-  b_error: Fraction,
+  a: ExactMeasurement,
+  b: ExactMeasurement,
   values: [F64],
   sample: [F64],
 ) {
-  require is_reachable_part(values, sample)
-  require a.has_worst_error(a_error, values), b.has_worst_error(b_error, values)
-  claim a.is_as_good_on_reachable(b, sample) == a_error.is_at_most(b_error)
-  claim b.is_as_good_on_reachable(a, sample) == b_error.is_at_most(a_error)
+  require is_reachable_part(values, sample), a.is_of(values), b.is_of(values), a.ranks_first(b)
+  claim a.format.wins_tie(b.format, sample)
 
-  as_good_means_at_most(a, a_error, b, b_error, values, sample)
-  as_good_means_at_most(b, b_error, a, a_error, values, sample)
+  as_good_means_at_most(a, b, values, sample)
+  as_good_means_at_most(b, a, values, sample)
 }
 
 proof fn as_good_means_at_most(
-  a: Format,
-  a_error: Fraction,
-  b: Format,
-  b_error: Fraction,
+  a: ExactMeasurement,
+  b: ExactMeasurement,
   values: [F64],
   sample: [F64],
 ) {
-  require is_reachable_part(values, sample)
-  require a.has_worst_error(a_error, values), b.has_worst_error(b_error, values)
-  claim if a.is_as_good_on_reachable(b, sample) { a_error.is_at_most(b_error) }
-  claim if a_error.is_at_most(b_error) { a.is_as_good_on_reachable(b, sample) }
+  require is_reachable_part(values, sample), a.is_of(values), b.is_of(values)
 
-  if a.is_as_good_on_reachable(b, sample) {
-    prove every i, x in values { a.error_on(x).is_at_most(b_error) } by {
-      if x == 0.0 { zero_has_no_error(a, x, b_error) } else { prove is_reachable(sample[i]) }
+  spec is_as_good = a.format.is_as_good_on_reachable(b.format, sample)
+  claim if is_as_good { a.error().is_at_most(b.error()) }
+  claim if a.error().is_at_most(b.error()) { is_as_good }
+
+  if is_as_good {
+    prove every i, x in values { a.format.error_on(x).is_at_most(b.error()) } by {
+      if x == 0.0 {
+        zero_has_no_error(a.format, x, b.error())
+      } else {
+        prove is_reachable(sample[i])
+      }
     }
   }
 }
 
-proof fn least_worst_is_as_good(best: Measurement, other: Measurement, sample: [F64]) {
+proof fn least_worst_is_as_good(best: ExactMeasurement, other: ExactMeasurement, sample: [F64]) {
   require every x in sample { x == 0.0 or is_reachable(x) }
-  require best.format.is_worst_at(sample, best.worst_at), other.worst_at < sample.size
-  require best.error(sample).is_at_most(other.error(sample))
+  require best.is_of(sample), other.is_of(sample), best.error().is_at_most(other.error())
   claim best.format.is_as_good_on_reachable(other.format, sample)
 
   bad = sample[other.worst_at]
@@ -91,17 +86,5 @@ proof fn least_worst_is_as_good(best: Measurement, other: Measurement, sample: [
     }
   } by {
     zero_has_no_error(other.format, bad, other.format.error_on(x))
-  }
-}
-
-proof fn as_good_is_reflexive(a: Format, sample: [F64]) {
-  about a.is_as_good_on_reachable(a, sample)
-  claim a.is_as_good_on_reachable(a, sample)
-}
-
-proof fn as_good_is_transitive(a: Format, b: Format, c: Format, sample: [F64]) {
-  about a.is_as_good_on_reachable(b, sample), b.is_as_good_on_reachable(c, sample)
-  claim if a.is_as_good_on_reachable(b, sample) and b.is_as_good_on_reachable(c, sample) {
-    a.is_as_good_on_reachable(c, sample)
   }
 }
