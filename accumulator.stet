@@ -16,13 +16,13 @@ const max_term: i128 = 1 << 91
 // With these above the largest term's slot, the top digit has room for more than 2^100 terms.
 const spare_slots = 5
 
-// The scales of the terms that a register takes. A term is a product of two magnitudes, and its
-// scale is the sum of theirs.
-type Span { lowest: TermScale, highest: TermScale } where lowest <= highest
-type TermScale = Int where -2 * max_normal_scale <= it <= 2 * max_normal_scale
+// The binades of the terms that a register takes. A term is a product of two magnitudes, and its
+// binade is the sum of theirs.
+type Span { lowest: TermBinade, highest: TermBinade } where lowest <= highest
+type TermBinade = Int where -2 * max_normal_binade <= it <= 2 * max_normal_binade
 
 // This takes the product of any two numbers.
-const widest_span = Span { lowest: -2 * max_normal_scale, highest: 2 * max_normal_scale }
+const widest_span = Span { lowest: -2 * max_normal_binade, highest: 2 * max_normal_binade }
 
 // A plain number goes in as its product with this.
 const exact_one = Format { width: 6, exponent_bits: 0 }.one()
@@ -64,7 +64,10 @@ spec fn Format.largest_term(self) -> Int { @largest().value() * max(@largest().v
 
 // In a range that's all on one side of 1, some plain numbers are beyond every product.
 fn Format.span(self) -> Span {
-  Span { lowest: @min_scale() + min(@min_scale(), 0), highest: @max_scale() + max(@max_scale(), 0) }
+  Span {
+    lowest: @lowest_binade() + min(@lowest_binade(), 0),
+    highest: @highest_binade() + max(@highest_binade(), 0),
+  }
 }
 
 // Whether a product has a slot to go in, or doesn't need one.
@@ -73,7 +76,7 @@ spec fn Span.takes(self, x: Number, y: Number) -> Bool {
     or y.is_error()
     or x.is_zero()
     or y.is_zero()
-    or @lowest <= x.magnitude().scale + y.magnitude().scale <= @highest
+    or @lowest <= x.magnitude().binade + y.magnitude().binade <= @highest
 }
 
 spec fn Span.capacity(self) -> Int { (1 << 100) * (two_to(@highest) * two_to(0)) }
@@ -182,7 +185,7 @@ inline fn deposit(edit slots: [i128], span: Span, x: Number, y: Number) {
   b = y.magnitude()
   product = a.significand * b.significand
   signed = if (x.word ^ y.word) < 0 { -product } else { product }
-  position = a.scale + b.scale - span.lowest
+  position = a.binade + b.binade - span.lowest
   term = i128(signed) * (1 << (position & (digit_bits - 1)))
   proof product_goes_in_slot(span, x, y, term)
   slots[position >> digit_shift] += term
@@ -226,7 +229,7 @@ pub fn Accumulator.round(self) -> Number {
   end = min(last + digits_per_slot, @slots.size)
   var digits = copy @slots[first..end]
   exponent = @span.register_exponent() + first * digit_bits
-  proof span_has_total(@slots, first, end, @span.register_exponent())
+  proof nonzero_slots_have_total(@slots, first, end, @span.register_exponent())
   is_negative = take_sign(edit digits, proof_only(exponent))
 
   top = digits.find_last_where(digit => digit != 0) else {

@@ -105,9 +105,9 @@ pub inline fn Format.add(self, x: Number, y: Number) -> Number {
 
   // A shift of 62 already leaves nothing but the sticky bit.
   guard_bits = wide_point - point - 1
-  aligned = shift_sticky(small.significand << guard_bits, min(large.scale - small.scale, 62))
+  aligned = shift_sticky(small.significand << guard_bits, min(large.binade - small.binade, 62))
   units = (large.significand << guard_bits) + if is_difference { -aligned } else { aligned }
-  exponent = large.scale - point - guard_bits
+  exponent = large.binade - point - guard_bits
   proof sum_stands(large, small, is_difference, units)
   proof units_are_rounded(self, is_negative, units, exponent, x.value() + y.value(), 1)
   @round(is_negative, Unrounded.of(units, exponent))
@@ -159,7 +159,7 @@ pub inline fn Format.mul(self, x: Number, y: Number) -> Number {
   b = y.magnitude()
   is_negative = (x.word ^ y.word) < 0
   units = a.significand * b.significand
-  exponent = a.scale + b.scale - 2 * point
+  exponent = a.binade + b.binade - 2 * point
   proof magnitudes_multiply(x, y)
   proof units_are_rounded(self, is_negative, units, exponent, x.value() * y.value(), two_to(0))
   @round(is_negative, Unrounded.of(units, exponent))
@@ -191,7 +191,7 @@ pub inline fn Format.div(self, x: Number, divisor: Number) -> Number {
   dividend = a.significand << 33
   units = 2 * (dividend / b.significand) + Int(dividend % b.significand != 0)
   is_negative = (x.word ^ divisor.word) < 0
-  exponent = a.scale - b.scale - 34
+  exponent = a.binade - b.binade - 34
   proof {
     quotient_has_sign(x, divisor)
     quotient_stands(a, b, units)
@@ -217,9 +217,9 @@ pub inline fn Format.sqrt(self, x: Number) -> Number {
   // above a power of two. An inexact root is about 2^-30 above one or further, and so it's on the
   // same side of them as its sticky bit, at 2^-31.
   square = x.magnitude()
-  radicand = square.significand << (31 + (square.scale & 1))
+  radicand = square.significand << (31 + (square.binade & 1))
   root = radicand.isqrt()
   units = 2 * root + Int(root * root != radicand)
   proof root_is_rounded(self, x, root, units)
-  @round(false, Unrounded.of(units, (square.scale >> 1) - 31))
+  @round(false, Unrounded.of(units, (square.binade >> 1) - 31))
 }

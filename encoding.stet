@@ -1,5 +1,8 @@
 // Converts between bit patterns and magnitudes. A word is a pattern at the top of an i32, with
 // zeros below it, so reading one takes the same steps at every width.
+//
+// A value's binade is floor(log2 |x|), so binade n holds the sizes from 2^n up to 2^(n + 1). A
+// scale always belongs to a format, and is the binade at the middle of its range.
 
 part of tapered
 
@@ -14,15 +17,15 @@ const wide_point = 64 - max_exponent_bits
 const float_point = 52
 const float_bias = 1023
 
-// The smallest normal F64 is 2^-max_normal_scale, and its reciprocal is an F64 too.
-const max_normal_scale = float_bias - 1
+// The smallest normal F64 is 2^-max_normal_binade, and its reciprocal is an F64 too.
+const max_normal_binade = float_bias - 1
 
-// The absolute value of a nonzero number, which is significand * 2^(scale - point).
-type Magnitude { scale: Scale, significand: Significand }
+// The absolute value of a nonzero number, which is significand * 2^(binade - point).
+type Magnitude { binade: Binade, significand: Significand }
 type Significand = Int where 1 << point <= it < 2 << point
 
-// This is more than any product needs, and spares sums of scales their overflow checks.
-type Scale = Int where -4096 <= it <= 4096
+// This is more than any product needs, and spares sums of binades their overflow checks.
+type Binade = Int where -4096 <= it <= 4096
 
 inline fn Number.magnitude(self) -> Magnitude {
   require not @is_zero(), not @is_error()
@@ -34,10 +37,10 @@ inline fn Format.magnitude_of(self, word: u32) -> Magnitude {
   require 0 < word < 1 << 31
 
   unscaled = decode(word, @exponent_bits)
-  Magnitude { ..unscaled, scale: unscaled.scale + @scale }
+  Magnitude { ..unscaled, binade: unscaled.binade + @scale }
 }
 
-// The magnitude's scale and fraction as one fixed-point number. Ranks sort as magnitudes do,
+// The magnitude's binade and fraction as one fixed-point number. Ranks sort as magnitudes do,
 // whatever their formats.
 inline fn Number.rank(self) -> Int {
   require not @is_zero(), not @is_error()
@@ -46,7 +49,7 @@ inline fn Number.rank(self) -> Int {
 }
 
 inline fn Magnitude.at_rank(rank: Int) -> Magnitude {
-  Magnitude { scale: rank >> point, significand: (1 << point) + (rank & ((1 << point) - 1)) }
+  Magnitude { binade: rank >> point, significand: (1 << point) + (rank & ((1 << point) - 1)) }
 }
 
 // Reads a word as if its format's scale were 0.
@@ -72,21 +75,21 @@ inline fn level(word: u32) -> Int {
 }
 
 inline fn Magnitude.to_float(self) -> F64 {
-  proved require @scale.abs() < float_bias
+  proved require @binade.abs() < float_bias
   claim result.is_finite() and result > 0.0 and float_value(result) == @value()
 
   fraction = (@significand - (1 << point)) << (float_point - point)
-  bits = u64(((@scale + float_bias) << float_point) + fraction)
-  proof float_has_fields(bits, @scale + float_bias, fraction)
-  proof two_to_shifts(@scale - float_point, float_point - point)
+  bits = u64(((@binade + float_bias) << float_point) + fraction)
+  proof float_has_fields(bits, @binade + float_bias, fraction)
+  proof two_to_shifts(@binade - float_point, float_point - point)
   F64.from_bits(bits)
 }
 
-// A magnitude that hasn't been rounded, which is (1 + fraction / 2^wide_point) * 2^scale. One that
+// A magnitude that hasn't been rounded, which is (1 + fraction / 2^wide_point) * 2^binade. One that
 // isn't exact ends with a sticky bit, which is a 1 in place of the bits that were lost. It rounds
 // as the exact one would if it has as many intact bits as the nearest midpoints, which is at
 // most 32.
-type Unrounded { scale: Scale, fraction: WideFraction }
+type Unrounded { binade: Binade, fraction: WideFraction }
 type WideFraction = Int where 0 <= it < 1 << wide_point
 
 // Normalizes units * 2^exponent.
@@ -95,7 +98,7 @@ inline fn Unrounded.of(units: Int, exponent: Int) -> Unrounded {
 
   zeros = units.leading_zeros()
   fraction = ((units <<% zeros) >> (63 - wide_point)) & ((1 << wide_point) - 1)
-  Unrounded { scale: exponent + 63 - zeros, fraction }
+  Unrounded { binade: exponent + 63 - zeros, fraction }
 }
 
 inline fn Unrounded.significand(self) -> Int { (1 << wide_point) + @fraction }
@@ -105,25 +108,28 @@ inline fn float_magnitude(x: F64) -> Unrounded {
   claim result.value() == float_value(x).abs()
 
   proof float_has_sign(x)
-  biased_scale = Int((x.bits() >> float_point) & 0x7ff)
+  biased_exponent = Int((x.bits() >> float_point) & 0x7ff)
   fraction = Int(x.bits() & ((1 << float_point) - 1))
-  is_subnormal = biased_scale == 0
+  is_subnormal = biased_exponent == 0
   if is_subnormal {
     proof units_keep_their_value(fraction, 1 - float_bias - float_point)
     return Unrounded.of(fraction, 1 - float_bias - float_point)
   }
 
-  proof two_to_shifts(biased_scale - float_bias - wide_point, wide_point - float_point)
-  Unrounded { scale: biased_scale - float_bias, fraction: fraction << (wide_point - float_point) }
+  proof two_to_shifts(biased_exponent - float_bias - wide_point, wide_point - float_point)
+  Unrounded {
+    binade: biased_exponent - float_bias,
+    fraction: fraction << (wide_point - float_point),
+  }
 }
 
-// How many scales the range has on either side of the format's own.
-inline fn Format.reach(self) -> Int { (Int(@width) - 2) << Int(@exponent_bits) }
+// How far the range goes on either side of the format's scale.
+inline fn Format.binades_each_side(self) -> Int { (Int(@width) - 2) << Int(@exponent_bits) }
 
-// The smallest number is 2^min_scale, and the largest is 2^max_scale.
-inline fn Format.min_scale(self) -> Int { @scale - @reach() }
+// The smallest number is 2^lowest_binade, and the largest is 2^highest_binade.
+inline fn Format.lowest_binade(self) -> Int { @scale - @binades_each_side() }
 
-inline fn Format.max_scale(self) -> Int { @scale + @reach() }
+inline fn Format.highest_binade(self) -> Int { @scale + @binades_each_side() }
 
 // All rounding happens here.
 inline fn Format.round(self, is_negative: Bool, exact: Unrounded) -> Number {
@@ -141,7 +147,7 @@ inline fn Format.encode(self, exact: Unrounded) -> i32 {
   claim @is_between_midpoints(result, exact.place())
 
   exponent_bits = Int(@exponent_bits)
-  run = @run_of(exact.scale)
+  run = @run_of(exact.binade)
   extra_run = max(run, -run - 1)      // The length of the run, less 1
   room = Int(@width) - 3 - extra_run  // The bits that are left after the run and its closing bit
   if room < 0 {
@@ -149,7 +155,7 @@ inline fn Format.encode(self, exact: Unrounded) -> i32 {
     return if run < 0 { @smallest().word } else { @largest().word }
   }
 
-  tail = Unrounded { ..exact, scale: exact.scale - @scale }.tail(exponent_bits)
+  tail = Unrounded { ..exact, binade: exact.binade - @scale }.tail(exponent_bits)
   below = @truncate(run, extra_run, tail)
   lost = tail <<% room
   midpoint = midpoints[max(exponent_bits - room, 0)]
@@ -158,14 +164,14 @@ inline fn Format.encode(self, exact: Unrounded) -> i32 {
   @word_of(below + Int(goes_up))
 }
 
-// What the run stands for in the numbers that have this scale.
-inline fn Format.run_of(self, scale: Scale) -> Int { (scale - @scale) >> Int(@exponent_bits) }
+// What the run stands for in the numbers of this binade.
+inline fn Format.run_of(self, binade: Binade) -> Int { (binade - @scale) >> Int(@exponent_bits) }
 
 // Returns what follows the run, which is the exponent and then the fraction, at the top of a u64.
 inline fn Unrounded.tail(self, exponent_bits: Int) -> u64 {
   require 0 <= exponent_bits <= max_exponent_bits
 
-  u64.wrap((@scale <<% wide_point) | @fraction) <<% (max_exponent_bits - exponent_bits)
+  u64.wrap((@binade <<% wide_point) | @fraction) <<% (max_exponent_bits - exponent_bits)
 }
 
 // Returns the pattern that has this run, and as much of the tail as fits.
@@ -186,7 +192,7 @@ inline fn Format.truncate(self, run: Int, extra_run: Int, tail: u64) -> Int {
 
 // What the lost bits of a tail are when its value is halfway between two numbers, for each count of
 // exponent bits among them. With none, that's a single 1. With n, the numbers are powers of two
-// that are 2^n scales apart, so the midpoint is in the last of those scales, with a fraction of
+// that are 2^n binades apart, so the midpoint is in the last of those binades, with a fraction of
 // 2^-(2^n).
 const midpoints: [u64; max_exponent_bits + 1] = [
   0b1 << 63,

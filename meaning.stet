@@ -87,8 +87,8 @@ spec data Fields { run: Int, exponent: Int, fraction: Int, fraction_bits: Int }
 
 // 2^(scale + run * 2^exponent_bits + exponent) * 1.fraction
 spec fn Fields.value(self, format: Format) -> Int {
-  scale = format.scale + @run * (1 << Int(format.exponent_bits)) + @exponent
-  ((1 << @fraction_bits) + @fraction) * two_to(scale - @fraction_bits)
+  binade = format.scale + @run * (1 << Int(format.exponent_bits)) + @exponent
+  ((1 << @fraction_bits) + @fraction) * two_to(binade - @fraction_bits)
 }
 
 spec fn Format.fields(self, pattern: Int) -> Fields {
@@ -147,12 +147,12 @@ pub proof fn scaled_example(x: Number) {
 pub spec fn float_value(x: F64) -> Int {
   opaque
 
-  biased_scale = low_bits(Int(x.bits() >> 52), 11)
+  biased_exponent = low_bits(Int(x.bits() >> 52), 11)
   fraction = Int(x.bits() % (1 << 52))
-  size = if biased_scale == 0 {
+  size = if biased_exponent == 0 {
     fraction * two_to(-1074)
   } else {
-    ((1 << 52) + fraction) * two_to(biased_scale - 1075)
+    ((1 << 52) + fraction) * two_to(biased_exponent - 1075)
   }
 
   if x < 0.0 { -size } else { size }
@@ -221,8 +221,8 @@ pub proof fn numbers_are_reachable(x: Number) {
   special_numbers(x.format)
   patterns_sort_as_values(x.format.smallest(), x.abs())
   patterns_sort_as_values(x.abs(), x.format.largest())
-  two_to_rises(-1022, x.format.min_scale())
-  two_to_rises(x.format.max_scale(), 1022)
+  two_to_rises(-1022, x.format.lowest_binade())
+  two_to_rises(x.format.highest_binade(), 1022)
 }
 
 // Whether a format's worst error on a sample's reachable values is at most another's. It is if
@@ -243,9 +243,9 @@ pub spec fn Format.is_as_good_on_reachable(self, other: Format, sample: [F64]) -
 pub spec fn floor_log2(x: F64) -> Int {
   opaque
 
-  biased_scale = low_bits(Int(x.bits() >> 52), 11)
+  biased_exponent = low_bits(Int(x.bits() >> 52), 11)
   fraction = Int(x.bits() % (1 << 52))
-  if biased_scale == 0 { fraction.bit_width() - 1075 } else { biased_scale - 1023 }
+  if biased_exponent == 0 { fraction.bit_width() - 1075 } else { biased_exponent - 1023 }
 }
 
 // A check on that definition.
@@ -253,7 +253,7 @@ pub proof fn floor_log2_is_right(x: F64) {
   require x.is_finite(), x != 0.0
   claim two_to(floor_log2(x)) <= float_value(x).abs() < two_to(floor_log2(x) + 1)
 
-  scale_is_floor_log2(x)
+  binade_is_floor_log2(x)
   two_to_shifts(floor_log2(x) - wide_point, wide_point)
   two_to_shifts(floor_log2(x), 1)
 }
@@ -268,6 +268,8 @@ pub spec fn doubled_middle(sample: [F64]) -> Int {
 }
 
 // Whether a scale is nearer to the middle than another, or as near and no lower.
+// Here and below, `twice_middle` is a sample's `doubled_middle`. Callers can use that label, so it
+// keeps its name.
 pub spec fn is_preferred(scale: Int, other: Int, twice_middle: Int) -> Bool {
   distance = (2 * scale - twice_middle).abs()
   other_distance = (2 * other - twice_middle).abs()

@@ -34,20 +34,21 @@ pub proof fn tests_follow_values(x: Number) {
 }
 
 pub proof fn special_numbers(format: Format) {
-  spec reach = (format.width - 2) * (1 << Int(format.exponent_bits))
+  spec each_side = (format.width - 2) * (1 << Int(format.exponent_bits))
   spec all = [format.zero(), format.one(), format.smallest(), format.largest(), format.error()]
   claim every x in all { x.format == format }
   claim format.error().is_error() and format.zero().is_zero()
   claim format.one().is_rounding_of(two_to(0), 1)
   claim if format.scale == 0 { format.one().value() == two_to(0) }
-  claim format.smallest().bits() == 1 and format.smallest().value() == two_to(format.scale - reach)
+  claim format.smallest().bits() == 1
+    and format.smallest().value() == two_to(format.scale - each_side)
   claim format.largest().bits() == (1 << (format.width - 1)) - 1
-    and format.largest().value() == two_to(format.scale + reach)
+    and format.largest().value() == two_to(format.scale + each_side)
 
   extremes_decode(format)
   one_is_exact(format)
-  power_has_value(format.smallest(), format.min_scale())
-  power_has_value(format.largest(), format.max_scale())
+  power_has_value(format.smallest(), format.lowest_binade())
+  power_has_value(format.largest(), format.highest_binade())
 }
 
 proof fn larger_word_is_larger(format: Format, low: u32, high: u32) {
@@ -57,11 +58,11 @@ proof fn larger_word_is_larger(format: Format, low: u32, high: u32) {
   a = format.magnitude_of(low)
   b = format.magnitude_of(high)
   decoding_keeps_order(low, high, format.exponent_bits)
-  scale_outweighs_significand(a, b)
+  binade_outweighs_significand(a, b)
 }
 
 spec fn Magnitude.precedes(self, other: Magnitude) -> Bool {
-  @scale < other.scale or (@scale == other.scale and @significand < other.significand)
+  @binade < other.binade or (@binade == other.binade and @significand < other.significand)
 }
 
 proof fn decoding_keeps_order(low: u32, high: u32, exponent_bits: ExponentBits) {
@@ -93,9 +94,9 @@ proof fn level_follows_layout(word: u32) {
   claim (word >= 3 << 29) == (level(word) >= 1 << point) by bits
 }
 
-proof fn scale_outweighs_significand(a: Magnitude, b: Magnitude) {
+proof fn binade_outweighs_significand(a: Magnitude, b: Magnitude) {
   require a.precedes(b)
   claim a.value() < b.value()
 
-  two_to_shifts(a.scale - point, b.scale - a.scale)
+  two_to_shifts(a.binade - point, b.binade - a.binade)
 }

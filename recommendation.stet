@@ -216,12 +216,12 @@ simd fn Format.measure(self, sample: [F64]) -> ExactMeasurement {
 type Ratio { rounded: Magnitude, original: Unrounded }
 
 const no_change = Ratio {
-  rounded: Magnitude { scale: 0, significand: 1 << point },
-  original: Unrounded { scale: 0, fraction: 0 },
+  rounded: Magnitude { binade: 0, significand: 1 << point },
+  original: Unrounded { binade: 0, fraction: 0 },
 }
 
 // A ratio is within a factor of 2 of 2^gap.
-inline fn Ratio.gap(self) -> Int { @rounded.scale - @original.scale }
+inline fn Ratio.gap(self) -> Int { @rounded.binade - @original.binade }
 
 inline fn Ratio.is_above(self, other: Ratio) -> Bool {
   claim result == not other.is_at_least(self)
@@ -234,7 +234,7 @@ inline fn Ratio.is_above(self, other: Ratio) -> Bool {
   left << shift > right << 2
 }
 
-// Whether rounding stayed in the original's scale, or went up to the next.
+// Whether rounding stayed in the original's binade, or went up to the next.
 inline fn Ratio.is_near(self) -> Bool { 0 <= @gap() <= 1 }
 
 // How far a near ratio's rounded value is from the original, in the original's last bit.

@@ -59,9 +59,9 @@ pub fn recommend_scaled(width: Width, sample: [F64]) -> Recommendation fails Sam
   }
 
   check_sample(sample)
-  twice_middle = twice_middle_of(sample)
+  doubled_middle = find_doubled_middle(sample)
   settings = List.filled_by(max_exponent_bits + 1, bits => {
-    find_best_scale(width, u8(bits), sample, twice_middle)
+    find_best_scale(width, u8(bits), sample, doubled_middle)
   })
 
   format = choose_setting(settings, sample)
@@ -73,7 +73,7 @@ pub fn recommend_scaled(width: Width, sample: [F64]) -> Recommendation fails Sam
       rival.format.error_on(sample[rival.worst_at]),
       other,
       sample,
-      twice_middle,
+      doubled_middle,
     )
     least_worst_is_best(settings[format.exponent_bits], rival, other, sample)
   }
@@ -96,7 +96,9 @@ fn choose_setting(settings: [ExactMeasurement], sample: [F64]) -> Format {
   claim result == chosen.format
   claim every other in settings {
     chosen.error().is_at_most(other.error())
-      and if other.error().is_at_most(chosen.error()) { result.wins_tie(other.format, sample) }
+      and if other.error().is_at_most(chosen.error()) {
+        result.wins_setting_tie(other.format, sample)
+      }
   }
 
   claim if every x in sample { x == 0.0 or is_reachable(x) } {
@@ -104,7 +106,7 @@ fn choose_setting(settings: [ExactMeasurement], sample: [F64]) -> Format {
   }
 
   best = best_of(settings)
-  if not sample.any(is_beyond_reach) {
+  if not sample.any(is_beyond_every_range) {
     prove every other in settings { best.format.is_as_good_on_reachable(other.format, sample) } by {
       least_worst_is_as_good(best, other, sample)
     }
@@ -113,7 +115,7 @@ fn choose_setting(settings: [ExactMeasurement], sample: [F64]) -> Format {
   }
 
   // A zero has no error, so it stands in for a value that's left out.
-  reachable = sample.map(x => if is_beyond_reach(x) { 0.0 } else { x })
+  reachable = sample.map(x => if is_beyond_every_range(x) { 0.0 } else { x })
   tied = settings.filter(each => each.worst_error.compare(best.worst_error) == 0)
   remeasured = tied.map(each => each.format.measure(reachable))
   winner = best_of(remeasured)
@@ -121,7 +123,7 @@ fn choose_setting(settings: [ExactMeasurement], sample: [F64]) -> Format {
     each.format == winner.format and each.error().equals(best.error())
   }
 
-  prove every i, other in tied { winner.format.wins_tie(other.format, sample) } by {
+  prove every i, other in tied { winner.format.wins_setting_tie(other.format, sample) } by {
     reachable_errors_compare(winner, remeasured[i], reachable, sample)
   }
 
@@ -129,7 +131,7 @@ fn choose_setting(settings: [ExactMeasurement], sample: [F64]) -> Format {
 }
 
 // Whether a value is outside the range of every format. A zero isn't.
-fn is_beyond_reach(x: F64) -> Bool {
+fn is_beyond_every_range(x: F64) -> Bool {
   proved require x.is_finite()
   claim result == (x != 0.0 and not is_reachable(x))
 
@@ -137,18 +139,18 @@ fn is_beyond_reach(x: F64) -> Bool {
   x != 0.0 and (x.abs() < F64.smallest_normal() or x.abs() > 1.0 / F64.smallest_normal())
 }
 
-// Returns the sum of the least and the greatest scale of the nonzero values. The middle itself may
+// Returns the sum of the least and the greatest binade of the nonzero values. The middle itself may
 // not be a whole number.
-fn twice_middle_of(sample: [F64]) -> Int {
+fn find_doubled_middle(sample: [F64]) -> Int {
   proved require every x in sample { x.is_finite() }
   claim result == doubled_middle(sample) and result.abs() <= 8192
 
-  prove every x in sample { x == 0.0 or float_magnitude(x).scale == floor_log2(x) } by {
-    if x != 0.0 { scale_is_floor_log2(x) }
+  prove every x in sample { x == 0.0 or float_magnitude(x).binade == floor_log2(x) } by {
+    if x != 0.0 { binade_is_floor_log2(x) }
   }
 
-  scales = sample.filter(x => x != 0.0).map(x => float_magnitude(x).scale)
-  (scales.min() else 0) + (scales.max() else 0)
+  binades = sample.filter(x => x != 0.0).map(x => float_magnitude(x).binade)
+  (binades.min() else 0) + (binades.max() else 0)
 }
 
 // Returns the measurement of a setting at its best scale.
@@ -162,13 +164,13 @@ fn find_best_scale(
   width: Width,
   exponent_bits: ExponentBits,
   sample: [F64],
-  twice_middle: Int,
+  doubled_middle: Int,
 ) -> ExactMeasurement {
   proved require not sample.is_empty(), every x in sample { x.is_finite() }
-  proved require twice_middle.abs() <= 8192
+  proved require doubled_middle.abs() <= 8192
   claim terminates
   claim result.format.width == width and result.format.exponent_bits == exponent_bits
-  claim result.is_of(sample) and result.has_best_scale(sample, twice_middle)
+  claim result.is_of(sample) and result.has_best_scale(sample, doubled_middle)
 
   var hard: List<F64> = [sample[0]]
   spec var has_joined = List.filled(sample.size, false)
@@ -185,7 +187,7 @@ fn find_best_scale(
 
     decreases has_joined.count(has => not has)
 
-    on_hard = try_every_scale(width, exponent_bits, hard, twice_middle)
+    on_hard = try_every_scale(width, exponent_bits, hard, doubled_middle)
     on_all = on_hard.format.measure(sample)
     if on_all.worst_error.compare(on_hard.worst_error) <= 0 { return on_all }
 
@@ -199,31 +201,32 @@ fn try_every_scale(
   width: Width,
   exponent_bits: ExponentBits,
   values: [F64],
-  twice_middle: Int,
+  doubled_middle: Int,
 ) -> ExactMeasurement {
   proved require not values.is_empty(), every x in values { x.is_finite() }
-  proved require twice_middle.abs() <= 8192
+  proved require doubled_middle.abs() <= 8192
   claim result.format.width == width and result.format.exponent_bits == exponent_bits
-  claim result.is_of(values) and result.has_best_scale(values, twice_middle)
+  claim result.is_of(values) and result.has_best_scale(values, doubled_middle)
 
   limit = scale_limit(width, exponent_bits)
   var best = Format { width, exponent_bits, scale: i16(-limit) }.measure(values)
-  proof search_starts(best, values, twice_middle)
+  proof search_starts(best, values, doubled_middle)
   for scale in 1 - limit..limit + 1 {
     // The best so far outdoes every lower scale.
     invariant best.format.width == width
       and best.format.exponent_bits == exponent_bits
       and best.format.scale < scale
       and best.is_of(values)
-      and best.is_best_below(scale, values, twice_middle)
+      and best.is_best_below(scale, values, doubled_middle)
 
     next = Format { width, exponent_bits, scale: i16(scale) }.measure(values)
     order = next.worst_error.compare(best.worst_error)
 
     // Scales come in rising order, so the higher of two that are as near wins a tie.
-    wins_tie = (2 * scale - twice_middle).abs() <= (2 * Int(best.format.scale) - twice_middle).abs()
-    is_better = order < 0 or (order == 0 and wins_tie)
-    proof search_goes_on(best, next, values, twice_middle, is_better)
+    is_as_near =
+      (2 * scale - doubled_middle).abs() <= (2 * Int(best.format.scale) - doubled_middle).abs()
+    is_better = order < 0 or (order == 0 and is_as_near)
+    proof search_goes_on(best, next, values, doubled_middle, is_better)
     if is_better { best = next }
   }
 

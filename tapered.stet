@@ -28,7 +28,7 @@ pub type Width = u8 where 6 <= it <= 32
 pub type ExponentBits = u8 where it <= max_exponent_bits
 
 // A format allows fewer scales than this, by its width and its exponent bits.
-pub type FormatScale = i16 where -max_normal_scale <= it <= max_normal_scale
+pub type FormatScale = i16 where -max_normal_binade <= it <= max_normal_binade
 
 // A format is most precise near 2^scale. Its scale has to leave every number exactly an F64.
 pub data Format { width: Width, exponent_bits: ExponentBits, scale: FormatScale = 0 }
@@ -77,7 +77,7 @@ pub fn Format.of(width: Int, exponent_bits: Int, scale: Int = 0) -> Format? {
 
 // The largest scale that's allowed. The smallest is its negative.
 fn scale_limit(width: Width, exponent_bits: ExponentBits) -> Int {
-  max_normal_scale - ((Int(width) - 2) << Int(exponent_bits))
+  max_normal_binade - ((Int(width) - 2) << Int(exponent_bits))
 }
 
 fn Format.unused_bits(self) -> Int { 32 - Int(@width) }
@@ -183,7 +183,7 @@ pub fn Number.to_float(self) -> F64 {
   if @is_zero() { return 0.0 }
   if @is_error() { return F64.nan() }
 
-  proof decoded_scale_fits(@format, @word.abs())
+  proof decoded_binade_fits(@format, @word.abs())
   size = @magnitude().to_float()
   proof sign_is_copied(size, @word)
   size.copysign(F64(@word))

@@ -52,8 +52,8 @@ test "2^100 of the largest term fit at any scale, even if that's a plain number"
 test "a slot that's as full as it can get rounds correctly" {
   format = Format { width: 32, exponent_bits: 2 }
   y = format.from_float(each(1.9375, -1.9375))
-  for scale in 0..digit_bits {
-    x = format.from_float((1.9375).ldexp(scale))
+  for binade in 0..digit_bits {
+    x = format.from_float((1.9375).ldexp(binade))
     var sum = Accumulator.new(format)
     sum.add_product(x, y)
     for edit slot in sum.slots { slot *= terms_between_carries - 1 }

@@ -147,10 +147,10 @@ proof fn range_is_within_orders(format: Format) {
   special_numbers(format)
   bits = 3 * max_order
   tens_have_bounds(max_order)
-  two_to_rises(format.max_scale(), bits)
+  two_to_rises(format.highest_binade(), bits)
   two_to_shifts(0, bits)
-  two_to_rises(0, format.min_scale() + bits)
-  two_to_shifts(format.min_scale(), bits)
+  two_to_rises(0, format.lowest_binade() + bits)
+  two_to_shifts(format.lowest_binade(), bits)
 }
 
 proof fn largest_takes_all_above(format: Format, numerator: Int, denominator: Int) {
@@ -333,5 +333,5 @@ proof fn numbers_are_apart(x: Number, y: Number) {
 proof fn magnitudes_are_apart(a: Magnitude, b: Magnitude) {
   claim if a.precedes(b) { (b.value() - a.value()) * (1 << 30) > a.value() }
 
-  if a.precedes(b) { two_to_shifts(a.scale - point, b.scale - a.scale) }
+  if a.precedes(b) { two_to_shifts(a.binade - point, b.binade - a.binade) }
 }

@@ -5,7 +5,7 @@ part of tapered
 spec fn Magnitude.value(self) -> Int {
   claim result > 0
 
-  @significand * two_to(@scale - point)
+  @significand * two_to(@binade - point)
 }
 
 proof fn value_is_decoded(x: Number) {
@@ -42,7 +42,7 @@ proof fn decoding_reads_fields(format: Format, word: u32, pattern: Int) {
   decoded = format.magnitude_of(word)
   run_is_measured(format, word, pattern, Int(format.width) - 1)
   fields_match(format, word, pattern)
-  two_to_shifts(decoded.scale - point, point - fields.fraction_bits)
+  two_to_shifts(decoded.binade - point, point - fields.fraction_bits)
 }
 
 spec fn run_of_word(word: u32) -> Int {
@@ -77,29 +77,29 @@ proof fn fields_match(format: Format, word: u32, pattern: Int) {
   spec fields = format.fields(pattern)
   spec decoded = decode(word, format.exponent_bits)
   claim fields.fraction_bits <= point
-  claim decoded.scale == fields.run * (1 << Int(format.exponent_bits)) + fields.exponent by bits
+  claim decoded.binade == fields.run * (1 << Int(format.exponent_bits)) + fields.exponent by bits
   claim decoded.significand
     == ((1 << fields.fraction_bits) + fields.fraction) << (point - fields.fraction_bits) by bits
 }
 
-proof fn decoded_scale_fits(format: Format, word: u32) {
+proof fn decoded_binade_fits(format: Format, word: u32) {
   require 0 < word < 1 << 31, format.holds(i32(word))
 
   spec decoded = decode(word, format.exponent_bits)
-  claim decoded.scale.abs() <= format.reach() by bits
-  claim format.magnitude_of(word).scale.abs() <= max_normal_scale
+  claim decoded.binade.abs() <= format.binades_each_side() by bits
+  claim format.magnitude_of(word).binade.abs() <= max_normal_binade
 }
 
 proof fn extremes_decode(format: Format) {
   spec low = format.smallest()
   spec high = format.largest()
   claim low.word > 0 and high.word > 0
-  claim low.magnitude().scale == format.min_scale()
+  claim low.magnitude().binade == format.lowest_binade()
       and low.magnitude().significand == 1 << point by {
     cases format.width
   }
 
-  claim high.magnitude().scale == format.max_scale()
+  claim high.magnitude().binade == format.highest_binade()
       and high.magnitude().significand == 1 << point by {
     cases format.width
   }
@@ -117,10 +117,10 @@ proof fn one_is_exact(format: Format) {
   }
 }
 
-proof fn power_has_value(x: Number, scale: Int) {
-  require x.word > 0, x.magnitude().scale == scale, x.magnitude().significand == 1 << point
-  claim x.value() == two_to(scale)
+proof fn power_has_value(x: Number, binade: Int) {
+  require x.word > 0, x.magnitude().binade == binade, x.magnitude().significand == 1 << point
+  claim x.value() == two_to(binade)
 
   value_is_decoded(x)
-  two_to_shifts(scale - point, point)
+  two_to_shifts(binade - point, point)
 }

@@ -59,7 +59,7 @@ proof fn ratio_has_error(format: Format, x: F64, ratio: Ratio) {
   value_is_decoded(rounded)
 }
 
-// One side of a comparison of two ratios, without its scale. The lemmas below only apply if it's
+// One side of a comparison of two ratios, without its binades. The lemmas below only apply if it's
 // opaque.
 spec fn cross(a: Ratio, b: Ratio) -> Int {
   opaque
@@ -75,10 +75,10 @@ proof fn cross_products_compare(a: Ratio, b: Ratio, shift: Int) {
 
   left = cross(a, b)
   right = cross(b, a)
-  rounded_base = min(a.rounded.scale, b.rounded.scale)
-  original_base = min(a.original.scale, b.original.scale)
-  up = (a.rounded.scale - rounded_base) + (b.original.scale - original_base)
-  down = (b.rounded.scale - rounded_base) + (a.original.scale - original_base)
+  rounded_base = min(a.rounded.binade, b.rounded.binade)
+  original_base = min(a.original.binade, b.original.binade)
+  up = (a.rounded.binade - rounded_base) + (b.original.binade - original_base)
+  down = (b.rounded.binade - rounded_base) + (a.original.binade - original_base)
   powers_compare(up, down, shift)
   wide_gap_decides(left, right, 1 << up, 1 << down, 1 << shift)
   cross_product(a, b, rounded_base, original_base, up)
@@ -86,8 +86,8 @@ proof fn cross_products_compare(a: Ratio, b: Ratio, shift: Int) {
 }
 
 proof fn cross_product(a: Ratio, b: Ratio, rounded_base: Int, original_base: Int, shift: Int) {
-  spec rounded_shift = a.rounded.scale - rounded_base
-  spec original_shift = b.original.scale - original_base
+  spec rounded_shift = a.rounded.binade - rounded_base
+  spec original_shift = b.original.binade - original_base
 
   require rounded_base >= -4096, original_base >= -4096, rounded_shift >= 0, original_shift >= 0
   require shift == rounded_shift + original_shift
@@ -251,7 +251,7 @@ proof fn aligning_keeps_error(ratio: Ratio, rounded: Int, original: Int) {
     denominator: original,
   }.equals(ratio.exact_error())
 
-  base = min(ratio.rounded.scale - point, ratio.original.scale - wide_point)
+  base = min(ratio.rounded.binade - point, ratio.original.binade - wide_point)
   big_power_is_shift(max(gap, 0))
   two_to_shifts(base, max(gap, 0))
   two_to_shifts(base, max(-gap, 0))
@@ -269,7 +269,7 @@ proof fn miss_is_error(ratio: Ratio) {
   claim ratio.near_error().equals(ratio.exact_error())
 
   shift = wide_point - point + ratio.gap()
-  two_to_shifts(ratio.original.scale - wide_point, shift)
+  two_to_shifts(ratio.original.binade - wide_point, shift)
 }
 
 proof fn misses_compare(a: Ratio, b: Ratio) {

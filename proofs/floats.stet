@@ -2,12 +2,14 @@
 
 part of tapered
 
-proof fn float_has_fields(bits: u64, biased_scale: Int, fraction: Int) {
-  require 0 < biased_scale < 0x7ff, 0 <= fraction < 1 << 52, bits == (biased_scale << 52) + fraction
+proof fn float_has_fields(bits: u64, biased_exponent: Int, fraction: Int) {
+  require 0 < biased_exponent < 0x7ff,
+    0 <= fraction < 1 << 52,
+    bits == (biased_exponent << 52) + fraction
 
   spec x = F64.from_bits(bits)
   claim x.is_finite() and x > 0.0
-  claim float_value(x) == ((1 << 52) + fraction) * two_to(biased_scale - 1075)
+  claim float_value(x) == ((1 << 52) + fraction) * two_to(biased_exponent - 1075)
 }
 
 proof fn sign_is_copied(size: F64, word: i32) {

@@ -1,11 +1,11 @@
 // The proof that `encode` puts a magnitude between the midpoints on either side of its result.
 //
-// It works with a magnitude's place, which is its scale and its fraction read as one fixed-point
+// It works with a magnitude's place, which is its binade and its fraction read as one fixed-point
 // number. Places are in the same order as values, and rounding only has to cut bits off them.
 
 part of tapered
 
-spec fn Unrounded.place(self) -> Int { (@scale << wide_point) + @fraction }
+spec fn Unrounded.place(self) -> Int { (@binade << wide_point) + @fraction }
 
 spec fn Format.place(self, word: Int) -> Int {
   require 0 < word < 1 << 31
@@ -37,14 +37,14 @@ spec fn Format.gap_bits(self, word: Int) -> Int {
   wide_point + Int(@exponent_bits) - @room(level(u32(word)) >> point)
 }
 
-// How far a midpoint's place is above the lower number's. Within a scale, that's half of the gap.
+// How far a midpoint's place is above the lower number's. Within a binade, that's half of the gap.
 spec fn midpoint_offset(gap_bits: Int) -> Int {
   require 30 <= gap_bits <= 64
   claim 0 < result < 1 << gap_bits
 
   if gap_bits <= wide_point { return 1 << (gap_bits - 1) }
-  scales = 1 << (gap_bits - wide_point)
-  ((scales - 1) << wide_point) + (1 << (wide_point - scales))
+  binades = 1 << (gap_bits - wide_point)
+  ((binades - 1) << wide_point) + (1 << (wide_point - binades))
 }
 
 // The place of the value that's halfway from a word's to the next one's.
@@ -146,14 +146,14 @@ proof fn next_place(format: Format, word: Int) {
   claim low_bits(format.place(word) - format.origin(), format.gap_bits(word)) == 0
 
   next_level(format, u32(word))
-  level_is_scaled(
+  level_is_shifted(
     level(u32(word)),
     point - format.room(level(u32(word)) >> point),
     Int(format.exponent_bits) + wide_point - point,
   )
 }
 
-proof fn level_is_scaled(level: Int, cut: Int, shift: Int) {
+proof fn level_is_shifted(level: Int, cut: Int, shift: Int) {
   require level.abs() < 1 << 35, 0 <= cut <= point, 30 <= shift <= 35, low_bits(level, cut) == 0
   claim low_bits(level * (1 << shift), cut + shift) == 0 by { cases shift }
   claim (1 << cut) * (1 << shift) == 1 << (cut + shift)
@@ -161,7 +161,7 @@ proof fn level_is_scaled(level: Int, cut: Int, shift: Int) {
 
 // A place that's out of range is beyond the first or the last midpoint.
 proof fn ends_are_nearest(format: Format, exact: Unrounded) {
-  spec run = format.run_of(exact.scale)
+  spec run = format.run_of(exact.binade)
 
   require max(run, -run - 1) > Int(format.width) - 3
 
@@ -192,7 +192,7 @@ proof fn tail_is_split(exact: Unrounded, exponent_bits: Int, room: Int, tail: u6
     tail == exact.tail(exponent_bits)
 
   spec gap_bits = wide_point + exponent_bits - room
-  spec run = exact.scale >> exponent_bits
+  spec run = exact.binade >> exponent_bits
   spec kept = kept_level(run, tail, room) * (1 << (exponent_bits + wide_point - point))
   claim 0 <= exact.place() - kept < 1 << gap_bits
   claim tail <<% room == (exact.place() - kept) * (1 << (64 - gap_bits))
@@ -242,11 +242,11 @@ proof fn nearer_neighbor(format: Format, below: Int, place: Int, word: Int) {
 }
 
 proof fn rounding_up_is_right(format: Format, exact: Unrounded, below: Int, goes_up: Bool) {
-  require format.min_scale() <= exact.scale <= format.max_scale()
+  require format.lowest_binade() <= exact.binade <= format.highest_binade()
 
   spec exponent_bits = Int(format.exponent_bits)
-  spec unscaled = Unrounded { ..exact, scale: exact.scale - format.scale }
-  spec run = format.run_of(exact.scale)
+  spec unscaled = Unrounded { ..exact, binade: exact.binade - format.scale }
+  spec run = format.run_of(exact.binade)
   spec room = format.room(run)
   spec tail = unscaled.tail(exponent_bits)
 

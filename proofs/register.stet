@@ -41,7 +41,7 @@ proof fn product_goes_in_slot(span: Span, x: Number, y: Number, term: Int) {
   require span.takes(x, y), not x.is_zero(), not x.is_error(), not y.is_zero(), not y.is_error()
 
   spec product = x.magnitude().significand * y.magnitude().significand
-  spec position = x.magnitude().scale + y.magnitude().scale - span.lowest
+  spec position = x.magnitude().binade + y.magnitude().binade - span.lowest
 
   require term
     == (if (x.word ^ y.word) < 0 { -product } else { product })
@@ -56,7 +56,7 @@ proof fn product_goes_in_slot(span: Span, x: Number, y: Number, term: Int) {
     span.register_exponent() + digit_bits * (position >> digit_shift),
     position & (digit_bits - 1),
   )
-  prove two_to(x.magnitude().scale + y.magnitude().scale - 2 * point)
+  prove two_to(x.magnitude().binade + y.magnitude().binade - 2 * point)
     == (1 << (position & (digit_bits - 1))) * unit
 }
 
@@ -81,7 +81,7 @@ proof fn carrying_keeps_total(
   two_to_shifts(exponent + digit_bits * (at - 1), digit_bits)
 }
 
-proof fn span_has_total(slots: [i128], first: Int, end: Int, exponent: Int) {
+proof fn nonzero_slots_have_total(slots: [i128], first: Int, end: Int, exponent: Int) {
   require 0 <= first <= end <= slots.size
   require every i in 0..first { slots[i] == 0 }, every i in end..slots.size { slots[i] == 0 }
   claim total(slots, slots.size, exponent)
@@ -232,7 +232,7 @@ proof fn span_takes_terms(x: Number, y: Number) {
 
   if not x.is_zero() and not x.is_error() { operand_is_decoded(x) }
   if not y.is_zero() and not y.is_error() { operand_is_decoded(y) }
-  prove exact_one.magnitude().scale == 0
+  prove exact_one.magnitude().binade == 0
 }
 
 proof fn exact_one_is_one() {
@@ -245,7 +245,7 @@ proof fn span_has_capacity(span: Span, format: Format) {
   require format.span().highest <= span.highest
   claim format.capacity() <= span.capacity()
 
-  top = format.max_scale()
+  top = format.highest_binade()
   special_numbers(format)
   prove format.largest().value() == two_to(top)
   two_to_rises(min(top, 0), max(top, 0))
@@ -261,16 +261,16 @@ proof fn widest_span_takes_all(x: Number, y: Number) {
   if not x.is_zero() and not x.is_error() { operand_is_decoded(x) }
   if not y.is_zero() and not y.is_error() { operand_is_decoded(y) }
   value_is_a_float(x)
-  two_to_multiplies(max_normal_scale, max_normal_scale)
-  product_is_within(x.value(), y.value(), two_to(max_normal_scale))
+  two_to_multiplies(max_normal_binade, max_normal_binade)
+  product_is_within(x.value(), y.value(), two_to(max_normal_binade))
 }
 
 proof fn value_is_a_float(x: Number) {
-  claim x.value().abs() <= two_to(max_normal_scale)
+  claim x.value().abs() <= two_to(max_normal_binade)
 
   value_is_bounded(x)
   special_numbers(x.format)
-  two_to_rises(x.format.max_scale(), max_normal_scale)
+  two_to_rises(x.format.highest_binade(), max_normal_binade)
 }
 
 proof fn product_is_within(a: Int, b: Int, limit: Int) {

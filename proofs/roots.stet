@@ -6,13 +6,13 @@ proof fn root_is_rounded(format: Format, x: Number, root: Int, units: Int) {
   require x.word > 0
 
   spec square = x.magnitude()
-  spec radicand = square.significand << (31 + (square.scale & 1))
-  spec exponent = (square.scale >> 1) - 31
+  spec radicand = square.significand << (31 + (square.binade & 1))
+  spec exponent = (square.binade >> 1) - 31
 
   require root >= 0, root * root <= radicand < (root + 1) * (root + 1)
   require units == 2 * root + Int(root * root != radicand)
 
-  claim 1 << 31 <= units < 1 << 32 and exponent.abs() <= max_normal_scale
+  claim 1 << 31 <= units < 1 << 32 and exponent.abs() <= max_normal_binade
   claim format.round(false, Unrounded.of(units, exponent)).is_root_of(x.value())
 
   unit = two_to(exponent)
@@ -39,33 +39,33 @@ proof fn root_is_rounded(format: Format, x: Number, root: Int, units: Int) {
 }
 
 // No midpoint is from 2^-31 up to 2^-30 above a power of two, so all of that rounds alike.
-proof fn nearly_a_power_is_taken(x: Number, scale: Scale) {
+proof fn nearly_a_power_is_taken(x: Number, binade: Binade) {
   require x.word > 0
-  require x.format.is_between_midpoints(x.word, Unrounded { scale, fraction: 1 << 28 }.place())
+  require x.format.is_between_midpoints(x.word, Unrounded { binade, fraction: 1 << 28 }.place())
 
-  spec fine = two_to(scale - 33)
+  spec fine = two_to(binade - 33)
   claim x.takes(((1 << 33) + 6) * fine, ((1 << 33) + 8) * fine)
 
   format = x.format
   word = Int(x.word)
-  exact = Unrounded { scale, fraction: 7 << 26 }
+  exact = Unrounded { binade, fraction: 7 << 26 }
   if format.has_next(word) { midpoint_is_short(format, word) }
   odd_units_are_clear(format, exact, (1 << 33) + 7, 26)
   rounding_takes(x, exact, 1 << 26)
-  two_to_shifts(scale - wide_point, 26)
+  two_to_shifts(binade - wide_point, 26)
 }
 
 proof fn radicand_is_square(square: Magnitude) {
-  require square.scale.abs() <= max_normal_scale
+  require square.binade.abs() <= max_normal_binade
 
-  spec radicand = square.significand << (31 + (square.scale & 1))
-  spec unit = two_to((square.scale >> 1) - 31)
+  spec radicand = square.significand << (31 + (square.binade & 1))
+  spec unit = two_to((square.binade >> 1) - 31)
   claim square.value() * two_to(0) == 4 * radicand * (unit * unit)
 
-  exponent = (square.scale >> 1) - 31
+  exponent = (square.binade >> 1) - 31
   two_to_multiplies(exponent, exponent)
-  two_to_shifts(2 * exponent, 33 + (square.scale & 1))
-  prove square.scale - point == 2 * exponent + 33 + (square.scale & 1)
+  two_to_shifts(2 * exponent, 33 + (square.binade & 1))
+  prove square.binade - point == 2 * exponent + 33 + (square.binade & 1)
 }
 
 proof fn squares_scale(low: Int, square: Int, high: Int, unit: Int) {

@@ -5,7 +5,7 @@ part of tapered
 spec fn Unrounded.value(self) -> Int {
   claim result > 0
 
-  @significand() * two_to(@scale - wide_point)
+  @significand() * two_to(@binade - wide_point)
 }
 
 spec fn value_at(place: Int) -> Int {
@@ -15,11 +15,11 @@ spec fn value_at(place: Int) -> Int {
     * two_to(place.floor_div(1 << wide_point) - wide_point)
 }
 
-proof fn value_in_scale(scale: Int, fraction: Int) {
-  require scale >= -4096, 0 <= fraction <= 1 << wide_point
+proof fn value_in_binade(binade: Int, fraction: Int) {
+  require binade >= -4096, 0 <= fraction <= 1 << wide_point
 
-  spec place = scale * (1 << wide_point) + fraction
-  claim value_at(place) == ((1 << wide_point) + fraction) * two_to(scale - wide_point)
+  spec place = binade * (1 << wide_point) + fraction
+  claim value_at(place) == ((1 << wide_point) + fraction) * two_to(binade - wide_point)
 }
 
 proof fn places_sort_as_values(a: Int, b: Int) {
@@ -51,7 +51,7 @@ proof fn word_is_at_its_place(format: Format, word: Int) {
 
   decoded = format.magnitude_of(u32(word))
 
-  two_to_shifts(decoded.scale - wide_point, 30)
+  two_to_shifts(decoded.binade - wide_point, 30)
 }
 
 proof fn midpoint_is_halfway(format: Format, word: Int) {
@@ -65,9 +65,9 @@ proof fn midpoint_is_halfway(format: Format, word: Int) {
   word_is_at_its_place(format, word + format.step())
   origin_is_aligned(format.place(word), format.scale, format.gap_bits(word))
   if format.gap_bits(word) <= wide_point {
-    halfway_in_scale(format.place(word), format.gap_bits(word))
+    halfway_in_binade(format.place(word), format.gap_bits(word))
   } else {
-    halfway_across_scales(format.place(word), format.gap_bits(word))
+    halfway_across_binades(format.place(word), format.gap_bits(word))
   }
 }
 
@@ -76,32 +76,32 @@ proof fn origin_is_aligned(place: Int, scale: FormatScale, gap_bits: Int) {
   claim low_bits(place, min(gap_bits, wide_point)) == 0
 }
 
-proof fn halfway_in_scale(place: Int, gap_bits: Int) {
+proof fn halfway_in_binade(place: Int, gap_bits: Int) {
   require place >= -4096 * (1 << wide_point),
     30 <= gap_bits <= wide_point,
     low_bits(place, gap_bits) == 0
   claim 2 * value_at(place + midpoint_offset(gap_bits))
     == value_at(place) + value_at(place + (1 << gap_bits))
 
-  scale = place >> wide_point
-  fraction = place - scale * (1 << wide_point)
+  binade = place >> wide_point
+  fraction = place - binade * (1 << wide_point)
   half = midpoint_offset(gap_bits)
   prove 1 << gap_bits == 2 * half and fraction + 2 * half <= 1 << wide_point by { cases gap_bits }
-  value_in_scale(scale, fraction + 2 * half)
+  value_in_binade(binade, fraction + 2 * half)
 }
 
-proof fn halfway_across_scales(place: Int, gap_bits: Int) {
+proof fn halfway_across_binades(place: Int, gap_bits: Int) {
   require place >= -4096 * (1 << wide_point),
     wide_point < gap_bits <= 64,
     low_bits(place, wide_point) == 0
   claim 2 * value_at(place + midpoint_offset(gap_bits))
     == value_at(place) + value_at(place + (1 << gap_bits))
 
-  scale = place >> wide_point
-  scales = 1 << (gap_bits - wide_point)
-  prove place == scale * (1 << wide_point)
-  value_in_scale(scale, 0)
-  two_to_shifts(scale - wide_point, scales - 1)
+  binade = place >> wide_point
+  binades = 1 << (gap_bits - wide_point)
+  prove place == binade * (1 << wide_point)
+  value_in_binade(binade, 0)
+  two_to_shifts(binade - wide_point, binades - 1)
 }
 
 // Whether all that's strictly between two values rounds to this number's magnitude. If they're the
@@ -134,14 +134,14 @@ proof fn rounding_takes(x: Number, exact: Unrounded, slack: Int) {
   require x.format.is_clear(exact.place(), slack)
   require 0 <= slack <= exact.fraction <= (1 << wide_point) - slack
 
-  spec unit = two_to(exact.scale - wide_point)
+  spec unit = two_to(exact.binade - wide_point)
   claim x.takes((exact.significand() - slack) * unit, (exact.significand() + slack) * unit)
 
   format = x.format
   word = Int(x.word).abs()
   below = word - format.step()
-  value_in_scale(exact.scale, exact.fraction - slack)
-  value_in_scale(exact.scale, exact.fraction + slack)
+  value_in_binade(exact.binade, exact.fraction - slack)
+  value_in_binade(exact.binade, exact.fraction + slack)
   places_sort_as_values(exact.place() - slack, exact.place() + slack)
   if format.has_next(word) {
     midpoint_is_halfway(format, word)
@@ -293,7 +293,7 @@ proof fn units_keep_their_value(units: Int, exponent: Int) {
 
   spec exact = Unrounded.of(units, exponent)
   spec shift = units.leading_zeros() - (63 - wide_point)
-  claim 0 <= shift <= wide_point and exact.scale - wide_point == exponent - shift
+  claim 0 <= shift <= wide_point and exact.binade - wide_point == exponent - shift
   claim exact.significand() == units * (1 << shift)
   claim exact.value() == units * two_to(exponent)
 

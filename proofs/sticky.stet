@@ -26,12 +26,12 @@ proof fn units_are_taken(
   )
 
   exact = Unrounded.of(units, exponent)
-  shift = exponent - (exact.scale - wide_point)
+  shift = exponent - (exact.binade - wide_point)
   units_keep_their_value(units, exponent)
   if is_inexact {
     odd_units_are_clear(format, exact, units, shift)
     rounding_takes(x, exact, 1 << shift)
-    two_to_shifts(exact.scale - wide_point, shift)
+    two_to_shifts(exact.binade - wide_point, shift)
   } else {
     rounding_takes(x, exact, 0)
   }

@@ -26,7 +26,7 @@ proof fn reachable_by_size(x: F64) {
 
 // Whether a format is better than another on the reachable values, or as good with no more exponent
 // bits.
-spec fn Format.wins_tie(self, other: Format, sample: [F64]) -> Bool {
+spec fn Format.wins_setting_tie(self, other: Format, sample: [F64]) -> Bool {
   @is_as_good_on_reachable(other, sample)
     and (@exponent_bits <= other.exponent_bits or not other.is_as_good_on_reachable(self, sample))
 }
@@ -45,7 +45,7 @@ proof fn reachable_errors_compare(
   sample: [F64],
 ) {
   require is_reachable_part(values, sample), a.is_of(values), b.is_of(values), a.ranks_first(b)
-  claim a.format.wins_tie(b.format, sample)
+  claim a.format.wins_setting_tie(b.format, sample)
 
   as_good_means_at_most(a, b, values, sample)
   as_good_means_at_most(b, a, values, sample)

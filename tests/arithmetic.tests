@@ -111,8 +111,8 @@ test "answers that barely miss a midpoint round the right way" {
       for a in near {
         check_root(a)
         for b in near { check_pair(a, b) }
-        for scale in -34..-22 {
-          half_step = format.from_float((1.0).ldexp(scale))
+        for binade in -34..-22 {
+          half_step = format.from_float((1.0).ldexp(binade))
           for step in -1..=1 {
             if format.from_bits(half_step.bits() + step) is some(b) { check_pair(a, b) }
           }

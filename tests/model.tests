@@ -50,20 +50,20 @@ fn pattern_value(format: Format, pattern: Int) -> Exact {
 
   digits = pattern.to_radix(2, Int(format.width) - 1)
   run_length = digits.bytes.find_where(digit => digit != digits[0]) else digits.size
-  var scale = if digits[0] == '1' { run_length - 1 } else { -run_length }
+  var exponent = if digits[0] == '1' { run_length - 1 } else { -run_length }
   var at = run_length + 1, significand = 1
   for _ in 0..Int(format.exponent_bits) {
-    scale = 2 * scale + Int(digits.get(at) == '1')
+    exponent = 2 * exponent + Int(digits.get(at) == '1')
     at += 1
   }
 
   while at < digits.size {
     significand = 2 * significand + Int(digits[at] == '1')
-    scale -= 1
+    exponent -= 1
     at += 1
   }
 
-  Exact.of(significand, scale + format.scale)
+  Exact.of(significand, exponent + format.scale)
 }
 
 // Whether a number is the right rounding of an answer. The answer is given by how it compares with

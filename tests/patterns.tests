@@ -59,9 +59,9 @@ test "a pattern has to fit the width" {
 
 test "the special numbers of every format" {
   for format in scaled_formats_up_to(32) {
-    reach = (Int(format.width) - 2) * 2.pow(format.exponent_bits)
-    expect format.largest().to_float() == (1.0).ldexp(format.scale + reach)
-    expect format.smallest().to_float() == (1.0).ldexp(format.scale - reach)
+    each_side = (Int(format.width) - 2) * 2.pow(format.exponent_bits)
+    expect format.largest().to_float() == (1.0).ldexp(format.scale + each_side)
+    expect format.smallest().to_float() == (1.0).ldexp(format.scale - each_side)
     expect format.zero().is_zero() and format.zero().to_float().bits() == 0
     expect is_rounding_of(format.one(), Exact.of(1))
     expect format.scale != 0 or format.one().to_float() == 1.0

@@ -133,11 +133,11 @@ fn worst_error(format: Format, sample: [F64]) -> Error {
 // Measures every scale on every value, with the scales in the order that breaks ties.
 fn best_format(width: Int, exponent_bits: Int, sample: [F64]) -> Format {
   logs = sample.filter(x => x != 0.0).map(x => x.frexp().1 - 1).sorted()
-  twice_middle = if logs.is_empty() { 0 } else { logs[0] + logs[logs.size - 1] }
+  doubled_middle = if logs.is_empty() { 0 } else { logs[0] + logs[logs.size - 1] }
   limit = largest_scale(width, exponent_bits)
   formats = List
     .filled_by(2 * limit + 1, i => i - limit)
-    .sorted_by(scale => ((2 * scale - twice_middle).abs(), -scale))
+    .sorted_by(scale => ((2 * scale - doubled_middle).abs(), -scale))
     .map(scale => format_of(width, exponent_bits, scale))
 
   errors = formats.map(format => worst_error(format, sample))
