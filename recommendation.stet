@@ -1,7 +1,4 @@
-// Measures each exponent setting on a sample, and picks the best.
-//
-// Errors are compared exactly. As floats, those of values far above a format's range would all be
-// 1, and those far below it infinite, so that a worse setting could tie with a better one.
+// Recommends a format for a sample. Both calls measure each exponent setting, and then choose.
 
 part of tapered
 
@@ -93,6 +90,85 @@ pub fn recommend(width: Width, sample: [F64]) -> Recommendation fails SampleErro
   Recommendation { format: best.format, measurements: report(settings) }
 }
 
+// Recommends the format of this width that has the smallest worst relative error on the sample,
+// of every setting and every scale. Each measurement is of a setting's best scale. A tie between
+// settings goes to the smallest worst error on the reachable values, whose sizes are from 2^-1022
+// to 2^1022, and then to the fewest exponent bits.
+pub fn recommend_scaled(width: Width, sample: [F64]) -> Recommendation fails SampleError {
+  claim never panics except ["deep recursion"]
+  claim fails == (sample.is_empty() or sample.any(x => not x.is_finite()))
+  claim if fails :empty { sample.is_empty() }
+  claim if fails :not_finite(at) { at < sample.size and not sample[at].is_finite() }
+
+  // Each setting's measurement is a true one, of its best scale.
+  claim if succeeds {
+    result.measurements.size == max_exponent_bits + 1
+      and every bits, measured in result.measurements {
+        measured.is_of(width, bits, sample)
+          and measured.format.has_best_scale(measured.error(sample), sample, doubled_middle(sample))
+      }
+  }
+
+  // It's one of the measured formats, and none has a smaller worst error. None that ties with it
+  // does better on the reachable values, and one with fewer exponent bits does worse.
+  claim if succeeds {
+    chosen = Int(result.format.exponent_bits)
+    result.format == result.measurements[chosen].format
+      and every bits, measured in result.measurements {
+        best = result.measurements[chosen].error(sample)
+        best.is_at_most(measured.error(sample))
+          and if measured.error(sample).is_at_most(best) {
+            result.format.is_as_good_on_reachable(measured.format, sample)
+              and (bits >= chosen
+                or not measured.format.is_as_good_on_reachable(result.format, sample))
+          }
+      }
+  }
+
+  // If every value is reachable or zero, a tie just goes to the fewest exponent bits.
+  claim if succeeds and every x in sample { x == 0.0 or is_reachable(x) } {
+    chosen = Int(result.format.exponent_bits)
+    every bits in 0..chosen {
+      not result.measurements[bits].error(sample)
+        .is_at_most(result.measurements[chosen].error(sample))
+    }
+  }
+
+  // Whatever was measured, any format of this width rounds some value at least as badly as the
+  // recommended one rounds any.
+  claim if succeeds {
+    every other: Format {
+      if other.width == width {
+        any bad in sample {
+          every x in sample { result.format.error_on(x).is_at_most(other.error_on(bad)) }
+        }
+      }
+    }
+  }
+
+  check_sample(sample)
+  doubled_middle = find_doubled_middle(sample)
+  settings = List.filled_by(max_exponent_bits + 1, bits => {
+    find_best_scale(width, u8(bits), sample, doubled_middle)
+  })
+
+  format = choose_setting(settings, sample)
+  prove every other: Format {
+    if other.width == width { format.is_as_good(other, sample) }
+  } by {
+    rival = settings[other.exponent_bits]
+    prove rival.format.outdoes(
+      rival.format.error_on(sample[rival.worst_at]),
+      other,
+      sample,
+      doubled_middle,
+    )
+    least_worst_is_best(settings[format.exponent_bits], rival, other, sample)
+  }
+
+  Recommendation { format, measurements: report(settings) }
+}
+
 fn check_sample(sample: [F64]) fails SampleError {
   if sample.is_empty() { fail :empty }
   if sample.find_where(x => not x.is_finite()) is some(at) { fail :not_finite(at) }
@@ -116,21 +192,69 @@ fn best_of(candidates: [ExactMeasurement]) -> read ExactMeasurement {
   candidates[best]
 }
 
-// A `Measurement` whose error hasn't been rounded, so that it can be compared with another's.
-type ExactMeasurement { format: Format, worst_error: RelativeError, worst_at: Size }
-
-spec fn ExactMeasurement.error(self) -> Fraction { @worst_error.value() }
-
-// Whether this is a true measurement of its format on a sample.
-spec fn ExactMeasurement.is_of(self, sample: [F64]) -> Bool {
-  @format.is_worst_at(sample, @worst_at) and @error().equals(@format.error_on(sample[@worst_at]))
-}
-
 // Whether it has less error than another, or as much with no more exponent bits.
 spec fn ExactMeasurement.ranks_first(self, other: ExactMeasurement) -> Bool {
   @error().is_at_most(other.error())
     and (@format.exponent_bits <= other.format.exponent_bits
       or not other.error().is_at_most(@error()))
+}
+
+// Returns the format to recommend, given each setting's measurement.
+//
+// A value beyond every format's range can give several settings the same worst error, however they
+// treat the other values. So those settings are measured again without it.
+fn choose_setting(settings: [ExactMeasurement], sample: [F64]) -> Format {
+  proved require not sample.is_empty(), every x in sample { x.is_finite() }
+  proved require settings.size == max_exponent_bits + 1
+  proved require every bits, each in settings {
+    each.format.exponent_bits == bits and each.is_of(sample)
+  }
+
+  spec chosen = settings[result.exponent_bits]
+  claim result == chosen.format
+  claim every other in settings {
+    chosen.error().is_at_most(other.error())
+      and if other.error().is_at_most(chosen.error()) {
+        result.wins_setting_tie(other.format, sample)
+      }
+  }
+
+  claim if every x in sample { x == 0.0 or is_reachable(x) } {
+    every other in settings { chosen.ranks_first(other) }
+  }
+
+  best = best_of(settings)
+  if not sample.any(is_beyond_every_range) {
+    prove every other in settings { best.format.is_as_good_on_reachable(other.format, sample) } by {
+      least_worst_is_as_good(best, other, sample)
+    }
+
+    return best.format
+  }
+
+  // A zero has no error, so it stands in for a value that's left out.
+  reachable = sample.map(x => if is_beyond_every_range(x) { 0.0 } else { x })
+  tied = settings.filter(each => each.worst_error.compare(best.worst_error) == 0)
+  remeasured = tied.map(each => each.format.measure(reachable))
+  winner = best_of(remeasured)
+  prove any each in settings {
+    each.format == winner.format and each.error().equals(best.error())
+  }
+
+  prove every i, other in tied { winner.format.wins_setting_tie(other.format, sample) } by {
+    reachable_errors_compare(winner, remeasured[i], reachable, sample)
+  }
+
+  winner.format
+}
+
+// Whether a value is outside the range of every format. A zero isn't.
+fn is_beyond_every_range(x: F64) -> Bool {
+  proved require x.is_finite()
+  claim result == (x != 0.0 and not is_reachable(x))
+
+  proof reachable_by_size(x)
+  x != 0.0 and (x.abs() < F64.smallest_normal() or x.abs() > 1.0 / F64.smallest_normal())
 }
 
 // Rounds each error to an F64.
@@ -147,140 +271,4 @@ fn report(settings: [ExactMeasurement]) -> List<Measurement> {
     worst_error: each.worst_error.to_float(),
     worst_at: each.worst_at,
   })
-}
-
-// Finds the largest error in the sample, and the position of a value that has it.
-//
-// That belongs to the highest or the lowest ratio of a rounded value to the original. Ratios are
-// cheap to compare, so only those two need big numbers.
-simd fn Format.measure(self, sample: [F64]) -> ExactMeasurement {
-  proved require not sample.is_empty(), every x in sample { x.is_finite() }
-  claim result.format == self and result.is_of(sample)
-
-  var highest = no_change, highest_at = 0, lowest = no_change, lowest_at = 0
-
-  // This is the worst of the ratios that are near 1.
-  var worst_near = no_change
-  proof no_change_is_least(@error_on(sample[0]))
-  for at, x in sample {
-    invariant highest.is_at_least(no_change) and no_change.is_at_least(lowest)
-    invariant highest.exact_error().is_at_most(@error_on(sample[highest_at]))
-    invariant lowest.exact_error().is_at_most(@error_on(sample[lowest_at]))
-    invariant worst_near.is_near() and is_covered(worst_near.exact_error(), lowest, highest)
-
-    // No value so far has more error than both of the two ratios.
-    invariant every i in 0..at { is_covered(@error_on(sample[i]), lowest, highest) }
-
-    if x == 0.0 {
-      proof zero_has_no_error(self, x, highest.exact_error())
-      continue
-    }
-
-    original = float_magnitude(x)
-    ratio = Ratio { rounded: @magnitude_of(u32(@encode(original))), original }
-    proof ratio_has_error(self, x, ratio)
-
-    // Two cheap tests rule out nearly every value.
-    if lowest.gap() + 1 < ratio.gap() < highest.gap() - 1 {
-      proof gaps_decide(lowest, ratio, highest)
-      continue
-    }
-
-    if ratio.is_near() {
-      if ratio.is_closer(worst_near) {
-        proof less_is_covered(ratio.exact_error(), worst_near.exact_error(), lowest, highest)
-        continue
-      }
-    }
-
-    spec (old_lowest, old_highest) = (lowest, highest)
-    if ratio.is_above(highest) { (highest, highest_at) = (ratio, at) }
-    if lowest.is_above(ratio) { (lowest, lowest_at) = (ratio, at) }
-    proof widening_covers(old_lowest, old_highest, ratio, lowest, highest)
-    proof cover_widens(worst_near.exact_error(), old_lowest, old_highest, lowest, highest)
-    if ratio.is_near() { worst_near = ratio }
-  }
-
-  over = highest.error()
-  under = lowest.error()
-  if over.compare(under) < 0 {
-    proof cover_is_worst(self, sample, lowest, highest, under.value(), over.value(), lowest_at)
-    ExactMeasurement { format: self, worst_error: under, worst_at: lowest_at }
-  } else {
-    proof cover_is_worst(self, sample, highest, lowest, over.value(), under.value(), highest_at)
-    ExactMeasurement { format: self, worst_error: over, worst_at: highest_at }
-  }
-}
-
-// The exact quotient rounded / original.
-type Ratio { rounded: Magnitude, original: Unrounded }
-
-const no_change = Ratio {
-  rounded: Magnitude { binade: 0, significand: 1 << point },
-  original: Unrounded { binade: 0, fraction: 0 },
-}
-
-// A ratio is within a factor of 2 of 2^gap.
-inline fn Ratio.gap(self) -> Int { @rounded.binade - @original.binade }
-
-inline fn Ratio.is_above(self, other: Ratio) -> Bool {
-  claim result == not other.is_at_least(self)
-
-  // Neither product can be four times the other, so a larger gap decides as a gap of 2 does.
-  shift = 2 + (@gap() - other.gap()).clamp(-2, 2)
-  left = i128(@rounded.significand) * other.original.significand()
-  right = i128(other.rounded.significand) * @original.significand()
-  proof cross_products_compare(self, other, shift)
-  left << shift > right << 2
-}
-
-// Whether rounding stayed in the original's binade, or went up to the next.
-inline fn Ratio.is_near(self) -> Bool { 0 <= @gap() <= 1 }
-
-// How far a near ratio's rounded value is from the original, in the original's last bit.
-inline fn Ratio.miss(self) -> Int {
-  require @is_near()
-
-  ((@rounded.significand << (wide_point - point + @gap())) - @original.significand()).abs()
-}
-
-// Whether one near ratio has a smaller error than another.
-inline fn Ratio.is_closer(self, other: Ratio) -> Bool {
-  require @is_near(), other.is_near()
-  claim if result { @exact_error().is_at_most(other.exact_error()) }
-
-  proof misses_compare(self, other)
-  i128(@miss()) * other.original.significand() < i128(other.miss()) * @original.significand()
-}
-
-fn Ratio.error(self) -> RelativeError {
-  claim result.value().equals(@exact_error())
-
-  gap = @gap() + wide_point - point
-  rounded = Nat.from_u64(u64(@rounded.significand)).shl(max(gap, 0))
-  original = Nat.from_u64(u64(@original.significand())).shl(max(-gap, 0))
-  proof aligning_keeps_error(self, rounded.value(), original.value())
-  RelativeError { difference: rounded.to_integer().sub(original.to_integer()).magnitude, original }
-}
-
-// The exact quotient difference / original.
-type RelativeError { difference: Nat, original: Nat } where not original.is_zero()
-
-spec fn RelativeError.value(self) -> Fraction {
-  Fraction { numerator: @difference.value(), denominator: @original.value() }
-}
-
-// Returns -1, 0 or 1 if this error is less than the other, equal to it or greater.
-fn RelativeError.compare(self, other: RelativeError) -> Int {
-  claim (result <= 0) == @value().is_at_most(other.value())
-  claim (result >= 0) == other.value().is_at_most(@value())
-
-  @difference.mul(other.original).compare(other.difference.mul(@original))
-}
-
-// The error of a value that's far below the smallest number can be too large for an F64.
-fn RelativeError.to_float(self) -> F64 {
-  claim @value().is_reported_as(result)
-
-  @difference.to_integer().divide_to_float(@original.to_integer()) else F64.infinity()
 }

@@ -15,10 +15,11 @@ must only panic explicitly
 
 import big { Integer, Nat }
 
-part accumulator, arithmetic, encoding, meaning, order, reading, recommendation, scaling
-part proofs/arithmetic, proofs/decimals, proofs/decoding, proofs/errors, proofs/floats
-part proofs/midpoints, proofs/numerals, proofs/powers, proofs/register, proofs/roots
-part proofs/rounding, proofs/scales, proofs/sticky, proofs/ties
+part accumulator, arithmetic, encoding, meaning, measuring, order, reading, recommendation
+part scale_search
+part proofs/arithmetic, proofs/choice, proofs/decimals, proofs/decoding, proofs/errors
+part proofs/floats, proofs/midpoints, proofs/numerals, proofs/powers, proofs/register
+part proofs/roots, proofs/rounding, proofs/scales, proofs/sticky
 
 pub const max_exponent_bits = 5
 

@@ -1,4 +1,4 @@
-// The proof that a setting's measured error is its worst relative error on the sample.
+// The proof that a format's measured error is its worst relative error on the sample.
 
 part of tapered
 
@@ -280,23 +280,4 @@ proof fn misses_compare(a: Ratio, b: Ratio) {
 
   miss_is_error(a)
   miss_is_error(b)
-}
-
-// Whether another format rounds some value at least as badly as this one rounds any.
-spec fn Format.is_as_good(self, other: Format, sample: [F64]) -> Bool {
-  any bad in sample {
-    every x in sample { @error_on(x).is_at_most(other.error_on(bad)) }
-  }
-}
-
-// `rival` is the measurement of the other format's setting, which is that format or outdoes it.
-proof fn least_worst_is_best(
-  best: ExactMeasurement,
-  rival: ExactMeasurement,
-  other: Format,
-  sample: [F64],
-) {
-  require best.is_of(sample), best.error().is_at_most(rival.error())
-  require any bad in sample { rival.error().is_at_most(other.error_on(bad)) }
-  claim best.format.is_as_good(other, sample)
 }

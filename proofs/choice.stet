@@ -1,6 +1,26 @@
-// The proof that a tie between settings goes to the one that's best on the reachable values.
+// The proof that the chosen format is the best, and that a tie between settings goes to the one
+// that's best on the reachable values.
 
 part of tapered
+
+// Whether another format rounds some value at least as badly as this one rounds any.
+spec fn Format.is_as_good(self, other: Format, sample: [F64]) -> Bool {
+  any bad in sample {
+    every x in sample { @error_on(x).is_at_most(other.error_on(bad)) }
+  }
+}
+
+// `rival` is what was measured for the other format's setting, and is no worse than that format.
+proof fn least_worst_is_best(
+  best: ExactMeasurement,
+  rival: ExactMeasurement,
+  other: Format,
+  sample: [F64],
+) {
+  require best.is_of(sample), best.error().is_at_most(rival.error())
+  require any bad in sample { rival.error().is_at_most(other.error_on(bad)) }
+  claim best.format.is_as_good(other, sample)
+}
 
 proof fn reachable_by_size(x: F64) {
   require x.is_finite()
