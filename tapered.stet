@@ -15,11 +15,10 @@ must only panic explicitly
 
 import big { Integer, Nat }
 
-part accumulator, arithmetic, encoding, meaning, measuring, order, reading, recommendation
-part scale_search
+part accumulator, arithmetic, encoding, meaning, measuring, reading, recommendation, scale_search
 part proofs/arithmetic, proofs/choice, proofs/decimals, proofs/decoding, proofs/errors
-part proofs/floats, proofs/midpoints, proofs/numerals, proofs/powers, proofs/register
-part proofs/roots, proofs/rounding, proofs/scales, proofs/sticky
+part proofs/floats, proofs/midpoints, proofs/numerals, proofs/order, proofs/powers
+part proofs/register, proofs/roots, proofs/rounding, proofs/scales, proofs/sticky
 
 pub const max_exponent_bits = 5
 
@@ -129,6 +128,25 @@ pub fn Format.largest(self) -> Number {
   Number { format: self, word: @word_of(@largest_bits()) }
 }
 
+// The patterns and values of those five numbers.
+pub proof fn special_numbers(format: Format) {
+  spec each_side = (format.width - 2) * (1 << Int(format.exponent_bits))
+  spec all = [format.zero(), format.one(), format.smallest(), format.largest(), format.error()]
+  claim every x in all { x.format == format }
+  claim format.error().is_error() and format.zero().is_zero()
+  claim format.one().is_rounding_of(two_to(0), 1)
+  claim if format.scale == 0 { format.one().value() == two_to(0) }
+  claim format.smallest().bits() == 1
+    and format.smallest().value() == two_to(format.scale - each_side)
+  claim format.largest().bits() == (1 << (format.width - 1)) - 1
+    and format.largest().value() == two_to(format.scale + each_side)
+
+  extremes_decode(format)
+  one_is_exact(format)
+  power_has_value(format.smallest(), format.lowest_binade())
+  power_has_value(format.largest(), format.highest_binade())
+}
+
 // Takes a pattern as a signed integer, and returns none if it doesn't fit in the format's width.
 pub fn Format.from_bits(self, bits: Int) -> Number? {
   claim never panics
@@ -167,6 +185,37 @@ pub fn Number.is_negative(self) -> Bool {
 
 // It's -1, 0 or 1 for any number but the error value.
 pub spec fn Number.sign(self) -> Int { Int(@word).sign() }
+
+// The tests on a number agree with its pattern and its value.
+pub proof fn tests_follow_values(x: Number) {
+  claim x.is_error() == (x.bits() == -(1 << (x.format.width - 1)))
+  claim x.is_zero() == (not x.is_error() and x.value() == 0)
+  claim x.is_negative() == (not x.is_error() and x.value() < 0)
+  claim x.is_error() or x.sign() == x.value().sign()
+}
+
+// Within one format, patterns sort as signed integers in the same order as their values.
+pub proof fn patterns_sort_as_values(a: Number, b: Number) {
+  require a.format == b.format, not a.is_error(), not b.is_error()
+  claim (a.bits() < b.bits()) == (a.value() < b.value())
+  claim (a.bits() == b.bits()) == (a.value() == b.value())
+  claim (a < b) == (a.value() < b.value())
+  claim (a == b) == (a.value() == b.value())
+
+  prove (a.bits() < b.bits()) == (a.word < b.word) and (a.bits() == b.bits()) == (a.word == b.word)
+
+  value_is_decoded(a)
+  value_is_decoded(b)
+  x = a.word.abs()
+  y = b.word.abs()
+  if 0 < x < y { larger_word_is_larger(a.format, x, y) }
+  if 0 < y < x { larger_word_is_larger(a.format, y, x) }
+}
+
+pub proof fn error_sorts_first(x: Number) {
+  require not x.is_error()
+  claim x.format.error().bits() < x.bits() and x.format.error() < x
+}
 
 // Returns the exact value, or NaN for the error value.
 pub fn Number.to_float(self) -> F64 {
