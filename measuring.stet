@@ -17,22 +17,26 @@ spec fn ExactMeasurement.is_of(self, sample: [F64]) -> Bool {
 
 // Finds the largest error in the sample, and the position of a value that has it.
 //
-// That belongs to the highest or the lowest ratio of a rounded value to the original. Ratios are
-// cheap to compare, so only those two need big numbers.
+// An error is how far the ratio of a rounded value to the original is from 1, so the largest
+// belongs to the highest or the lowest ratio. Ratios are cheap to compare, so only those two need
+// big numbers. Two cheaper tests skip nearly every value, by showing that one of the two has at
+// least its error. That stays true, since they only ever move further from 1.
 simd fn Format.measure(self, sample: [F64]) -> ExactMeasurement {
   proved require not sample.is_empty(), every x in sample { x.is_finite() }
   claim result.format == self and result.is_of(sample)
 
   var highest = no_change, highest_at = 0, lowest = no_change, lowest_at = 0
 
-  // This is the worst of the ratios that are near 1.
-  var worst_near = no_change
+  // Of the ratios with a small gap that weren't skipped, this has the most error. It has been
+  // compared with the highest and the lowest, so one of those has at least as much.
+  var worst_small_gap = no_change
   proof no_change_is_least(@error_on(sample[0]))
   for at, x in sample {
     invariant highest.is_at_least(no_change) and no_change.is_at_least(lowest)
     invariant highest.exact_error().is_at_most(@error_on(sample[highest_at]))
     invariant lowest.exact_error().is_at_most(@error_on(sample[lowest_at]))
-    invariant worst_near.is_near() and is_covered(worst_near.exact_error(), lowest, highest)
+    invariant worst_small_gap.has_small_gap()
+      and is_covered(worst_small_gap.exact_error(), lowest, highest)
 
     // No value so far has more error than both of the two ratios.
     invariant every i in 0..at { is_covered(@error_on(sample[i]), lowest, highest) }
@@ -46,15 +50,18 @@ simd fn Format.measure(self, sample: [F64]) -> ExactMeasurement {
     ratio = Ratio { rounded: @magnitude_of(u32(@encode(original))), original }
     proof ratio_has_error(self, x, ratio)
 
-    // Two cheap tests rule out nearly every value.
+    // Gaps that are 2 or more apart put their ratios in order, so this one is between the two. That
+    // skips most values if some are far out of range.
     if lowest.gap() + 1 < ratio.gap() < highest.gap() - 1 {
       proof gaps_decide(lowest, ratio, highest)
       continue
     }
 
-    if ratio.is_near() {
-      if ratio.is_closer(worst_near) {
-        proof less_is_covered(ratio.exact_error(), worst_near.exact_error(), lowest, highest)
+    // With less error than `worst_small_gap`, it has less than one of the two. That skips most
+    // values that are in range.
+    if ratio.has_small_gap() {
+      if ratio.is_closer(worst_small_gap) {
+        proof less_is_covered(ratio.exact_error(), worst_small_gap.exact_error(), lowest, highest)
         continue
       }
     }
@@ -63,8 +70,8 @@ simd fn Format.measure(self, sample: [F64]) -> ExactMeasurement {
     if ratio.is_above(highest) { (highest, highest_at) = (ratio, at) }
     if lowest.is_above(ratio) { (lowest, lowest_at) = (ratio, at) }
     proof widening_covers(old_lowest, old_highest, ratio, lowest, highest)
-    proof cover_widens(worst_near.exact_error(), old_lowest, old_highest, lowest, highest)
-    if ratio.is_near() { worst_near = ratio }
+    proof cover_widens(worst_small_gap.exact_error(), old_lowest, old_highest, lowest, highest)
+    if ratio.has_small_gap() { worst_small_gap = ratio }
   }
 
   over = highest.error()
@@ -100,19 +107,20 @@ inline fn Ratio.is_above(self, other: Ratio) -> Bool {
   left << shift > right << 2
 }
 
-// Whether rounding stayed in the original's binade, or went up to the next.
-inline fn Ratio.is_near(self) -> Bool { 0 <= @gap() <= 1 }
+// Whether rounding stayed in the original's binade, or went up to the next. The ratio may still be
+// nearly 4, but its miss fits in an Int.
+inline fn Ratio.has_small_gap(self) -> Bool { 0 <= @gap() <= 1 }
 
-// How far a near ratio's rounded value is from the original, in the original's last bit.
+// How far the rounded value is from the original, in the original's last bit.
 inline fn Ratio.miss(self) -> Int {
-  require @is_near()
+  require @has_small_gap()
 
   ((@rounded.significand << (wide_point - point + @gap())) - @original.significand()).abs()
 }
 
-// Whether one near ratio has a smaller error than another.
+// Whether one ratio with a small gap has a smaller error than another.
 inline fn Ratio.is_closer(self, other: Ratio) -> Bool {
-  require @is_near(), other.is_near()
+  require @has_small_gap(), other.has_small_gap()
   claim if result { @exact_error().is_at_most(other.exact_error()) }
 
   proof misses_compare(self, other)

@@ -258,22 +258,22 @@ proof fn aligning_keeps_error(ratio: Ratio, rounded: Int, original: Int) {
   error_in_units(ratio, rounded, original, two_to(base))
 }
 
-spec fn Ratio.near_error(self) -> Fraction {
-  require @is_near()
+spec fn Ratio.miss_error(self) -> Fraction {
+  require @has_small_gap()
 
   Fraction { numerator: @miss(), denominator: @original.significand() }
 }
 
 proof fn miss_is_error(ratio: Ratio) {
-  require ratio.is_near()
-  claim ratio.near_error().equals(ratio.exact_error())
+  require ratio.has_small_gap()
+  claim ratio.miss_error().equals(ratio.exact_error())
 
   shift = wide_point - point + ratio.gap()
   two_to_shifts(ratio.original.binade - wide_point, shift)
 }
 
 proof fn misses_compare(a: Ratio, b: Ratio) {
-  require a.is_near(), b.is_near()
+  require a.has_small_gap(), b.has_small_gap()
   claim if a.miss() * b.original.significand() <= b.miss() * a.original.significand() {
     a.exact_error().is_at_most(b.exact_error())
   }
