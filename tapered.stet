@@ -15,7 +15,8 @@ must only panic explicitly
 
 import big { Integer, Nat }
 
-part accumulator, arithmetic, encoding, meaning, measuring, reading, recommendation, scale_search
+part accumulator, arithmetic, dot, encoding, meaning, measuring, reading, recommendation
+part register, scale_search
 part proofs/arithmetic, proofs/choice, proofs/decimals, proofs/decoding, proofs/errors
 part proofs/floats, proofs/midpoints, proofs/numerals, proofs/order, proofs/powers
 part proofs/register, proofs/roots, proofs/rounding, proofs/scales, proofs/sticky

@@ -5,9 +5,11 @@ import tasks
 test "carrying partway through a long sum doesn't change it" {
   format = Format { width: 32, exponent_bits: each(0, 5) }
   xs = [-3.0, 1.0e8, 0.001, -1.0e8, 3.0].map(x => format.from_float(x))
-  var sum = Accumulator { ..Accumulator.new(format), terms_since_carry: terms_between_carries - 3 }
+  var sum = Accumulator.new(format)
+  sum.register.terms_since_carry = terms_between_carries - 3
   for x in xs[..3] { sum.add(x) }
-  expect sum.terms_since_carry == 0 and sum.slots.all(slot => 0 <= slot <= digit_mask)
+  expect sum.register.terms_since_carry == 0
+    and sum.register.slots.all(slot => 0 <= slot <= digit_mask)
 
   for x in xs[3..] { sum.add(x) }
   expect sum.round() == xs[2]
@@ -22,12 +24,12 @@ test "2^100 of the largest product fit" {
     var sum = Accumulator.new(format)
     sum.add_product(huge, format.largest())
     for _ in 0..100 {
-      for edit slot in sum.slots { slot *= 2 }
-      carry(edit sum.slots, proof_only(0))
+      for edit slot in sum.register.slots { slot *= 2 }
+      carry(edit sum.register.slots, proof_only(0))
     }
 
     expect sum.round() == huge
-    expect sum.slots[sum.slots.size - 1].abs() <= digit_mask
+    expect sum.register.slots[sum.register.slots.size - 1].abs() <= digit_mask
   }
 }
 
@@ -40,12 +42,12 @@ test "2^100 of the largest term fit at any scale, even if that's a plain number"
     sum.add(format.largest())
     sum.add_product(format.largest(), format.largest())
     for _ in 0..100 {
-      for edit slot in sum.slots { slot *= 2 }
-      carry(edit sum.slots, proof_only(0))
+      for edit slot in sum.register.slots { slot *= 2 }
+      carry(edit sum.register.slots, proof_only(0))
     }
 
     expect sum.round() == format.largest()
-    expect sum.slots[sum.slots.size - 1].abs() <= digit_mask
+    expect sum.register.slots[sum.register.slots.size - 1].abs() <= digit_mask
   }
 }
 
@@ -56,7 +58,7 @@ test "a slot that's as full as it can get rounds correctly" {
     x = format.from_float((1.9375).ldexp(binade))
     var sum = Accumulator.new(format)
     sum.add_product(x, y)
-    for edit slot in sum.slots { slot *= terms_between_carries - 1 }
+    for edit slot in sum.register.slots { slot *= terms_between_carries - 1 }
     total = x.to_float() * y.to_float() * F64(terms_between_carries - 1)
     expect sum.round() == format.from_float(total)
   }
@@ -67,12 +69,9 @@ test "a sum that outgrows the top digit panics at the next carry" {
   format = Format { width: 16, exponent_bits: 1 }
   sign: i128 = each(1, -1)
   expect tasks.isolated(() => {
-    var sum = Accumulator {
-      ..Accumulator.new(format),
-      terms_since_carry: terms_between_carries - 1,
-    }
-
-    sum.slots[sum.slots.size - 1] = sign * (2 << digit_bits)
+    var sum = Accumulator.new(format)
+    sum.register.terms_since_carry = terms_between_carries - 1
+    sum.register.slots[sum.register.slots.size - 1] = sign * (2 << digit_bits)
     sum.add(format.one())
   }) fails tasks.StopReport { .. }
 }

@@ -1,4 +1,4 @@
-// The proof that the accumulator's slots hold its exact sum.
+// The proof that the register's slots hold its exact sum.
 
 part of tapered
 
@@ -241,17 +241,14 @@ proof fn exact_one_is_one() {
   power_has_value(exact_one, 0)
 }
 
-proof fn span_has_capacity(span: Span, format: Format) {
-  require format.span().highest <= span.highest
-  claim format.capacity() <= span.capacity()
+proof fn span_has_capacity(format: Format) {
+  claim format.capacity() <= format.span().capacity()
 
   top = format.highest_binade()
   special_numbers(format)
   prove format.largest().value() == two_to(top)
   two_to_rises(min(top, 0), max(top, 0))
   two_to_multiplies(top, max(top, 0))
-  two_to_rises(format.span().highest, span.highest)
-  scaling_keeps_order(two_to(format.span().highest), two_to(span.highest), two_to(0))
 }
 
 proof fn widest_span_takes_all(x: Number, y: Number) {
