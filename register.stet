@@ -41,6 +41,9 @@ spec fn Span.takes(self, x: Number, y: Number) -> Bool {
     or @lowest <= x.magnitude().binade + y.magnitude().binade <= @highest
 }
 
+// No product that it takes is larger, since each significand is below 2.
+spec fn Span.term_limit(self) -> Int { 4 * (two_to(@highest) * two_to(0)) }
+
 spec fn Span.capacity(self) -> Int { (1 << 100) * (two_to(@highest) * two_to(0)) }
 
 fn Span.slot_count(self) -> Size { (@highest - @lowest) / digit_bits + 1 + spare_slots }
@@ -143,7 +146,8 @@ inline fn deposit(edit slots: [i128], span: Span, x: Number, y: Number) {
   product = a.significand * b.significand
   signed = if (x.word ^ y.word) < 0 { -product } else { product }
   position = a.binade + b.binade - span.lowest
-  term = i128(signed) * (1 << (position & (digit_bits - 1)))
+  weight = 1 << (position & (digit_bits - 1))  // As an Int, this takes one multiplication.
+  term = i128(signed) * weight
   proof product_goes_in_slot(span, x, y, term)
   slots[position >> digit_shift] += term
   proof one_slot_changes(

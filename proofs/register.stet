@@ -202,29 +202,6 @@ proof fn full_is_over_capacity(span: Span, slots: [i128]) {
   prove size > (1 << 100) * two_to(span.highest)
 }
 
-proof fn product_is_bounded(x: Number, y: Number) {
-  require x.format == y.format
-
-  spec largest = x.format.largest().value()
-  claim largest > 0 and (x.value() * y.value()).abs() <= largest * largest
-
-  value_is_bounded(x)
-  product_is_within(x.value(), y.value(), largest)
-}
-
-proof fn value_is_bounded(x: Number) {
-  claim 0 < x.format.largest().value() and x.value().abs() <= x.format.largest().value()
-
-  largest = x.format.largest()
-  value_is_decoded(x)
-  value_is_decoded(largest)
-  prove largest.word > 0 and (x.is_error() or x.word.abs() <= largest.word)
-
-  if not x.is_zero() and not x.is_error() {
-    words_sort_as_values(x.format, x.word.abs(), largest.word)
-  }
-}
-
 // A format's own span takes its products and its plain numbers.
 proof fn span_takes_terms(x: Number, y: Number) {
   require y.format == x.format or y == exact_one
@@ -253,31 +230,28 @@ proof fn span_has_capacity(format: Format) {
 
 proof fn widest_span_takes_all(x: Number, y: Number) {
   claim widest_span.takes(x, y)
-  claim (x.value() * y.value()).abs() <= two_to(widest_span.highest) * two_to(0)
 
   if not x.is_zero() and not x.is_error() { operand_is_decoded(x) }
   if not y.is_zero() and not y.is_error() { operand_is_decoded(y) }
-  value_is_a_float(x)
-  two_to_multiplies(max_normal_binade, max_normal_binade)
-  product_is_within(x.value(), y.value(), two_to(max_normal_binade))
 }
 
-proof fn value_is_a_float(x: Number) {
-  claim x.value().abs() <= two_to(max_normal_binade)
+proof fn term_is_within_limit(span: Span, x: Number, y: Number) {
+  require span.takes(x, y)
+  claim (x.value() * y.value()).abs() <= span.term_limit()
 
-  value_is_bounded(x)
-  special_numbers(x.format)
-  two_to_rises(x.format.highest_binade(), max_normal_binade)
-}
-
-proof fn product_is_within(a: Int, b: Int, limit: Int) {
-  require a.abs() <= limit, b.abs() <= limit
-  claim (a * b).abs() <= limit * limit
-}
-
-proof fn products_fit(format: Format) {
-  spec largest = format.largest().value()
-  claim (1 << 100) * (largest * largest) <= format.capacity()
-
-  scaling_keeps_order(largest, max(largest, two_to(0)), largest)
+  value_is_decoded(x)
+  value_is_decoded(y)
+  if x.value() != 0 and y.value() != 0 {
+    (a, b) = (x.magnitude(), y.magnitude())
+    exponent = a.binade + b.binade - 2 * point
+    magnitudes_multiply(x, y)
+    two_to_shifts(exponent, 2 * point)
+    two_to_rises(a.binade + b.binade, span.highest)
+    scaling_keeps_order(
+      a.significand * b.significand,
+      4 << (2 * point),
+      two_to(exponent) * two_to(0),
+    )
+    scaling_keeps_order(two_to(a.binade + b.binade), two_to(span.highest), two_to(0))
+  }
 }
