@@ -92,6 +92,9 @@ inline fn Magnitude.to_float(self) -> F64 {
 type Unrounded { binade: Binade, fraction: WideFraction }
 type WideFraction = Int where 0 <= it < 1 << wide_point
 
+// Normalizing adds up to `wide_point` to an exponent, so this round limit keeps it a `Binade`.
+const max_units_exponent = 4000
+
 // Normalizes units * 2^exponent.
 inline fn Unrounded.of(units: Int, exponent: Int) -> Unrounded {
   require 0 < units < 2 << wide_point

@@ -6,15 +6,25 @@ part of tapered
 // negative, so a product goes into a single slot, and carries can wait.
 const digit_shift = 5
 const digit_bits = 1 << digit_shift
-const digits_per_slot = 4
 const digit_mask: i128 = (1 << digit_bits) - 1
 
-// A term adds no more than `max_term` to a slot, so this many can't overflow one.
+// A slot is an i128, which is as wide as four digits. So carrying can spread one over the three
+// slots above it, and a run of slots that's carried has to end with that many small ones.
+const digits_per_slot = 128 / digit_bits
+const carry_slots = digits_per_slot - 1
+
+// A term adds no more than `max_term` to a slot, so this many keep it within `max_slot`. That
+// leaves an i128 room for what's carried into it.
 const terms_between_carries = 1 << 32
 const max_term: i128 = 1 << 91
+const max_slot: i128 = 1 << 124
 
 // With these above the largest term's slot, the top digit has room for more than 2^100 terms.
 const spare_slots = 5
+
+// The widest register's digits count in units from 2^-2102 to 2^2122. The proofs only need a round
+// limit on those exponents, with room to spare below `max_units_exponent`.
+const max_digit_exponent = 3000
 
 // The binades of the terms that a register takes. A term is a product of two magnitudes, and its
 // binade is the sum of theirs.
@@ -133,7 +143,7 @@ fn register_is_full() -> never { panic("the sum is too large for the accumulator
 inline fn deposit(edit slots: [i128], span: Span, x: Number, y: Number) {
   proved require span.takes(x, y), not x.is_error(), not y.is_error()
   proved require not x.is_zero(), not y.is_zero(), slots.size == span.slot_count()
-  proved require every slot in slots { max(slot, -slot) <= 1 << 124 }
+  proved require every slot in slots { max(slot, -slot) <= max_slot }
   claim slots.size == old slots.size
   claim span.sum_of(slots) == span.sum_of(old slots) + x.value() * y.value()
   claim every at, slot in slots {
@@ -172,8 +182,9 @@ fn Register.round(self, format: Format) -> Number {
   proof zero_is_exact(format, two_to(0))
   first = @slots.find_where(slot => slot != 0) else return format.zero()
 
+  // The carries need room above the last of them.
   last = @slots.find_last_where(slot => slot != 0) else never
-  end = min(last + digits_per_slot, @slots.size)
+  end = min(last + 1 + carry_slots, @slots.size)
   var digits = copy @slots[first..end]
   exponent = @span.register_exponent() + first * digit_bits
   proof nonzero_slots_have_total(@slots, first, end, @span.register_exponent())
@@ -201,7 +212,7 @@ fn Register.round(self, format: Format) -> Number {
 inline fn take_sign(edit digits: [i128], exponent: ProofOnly<Int>) -> Bool {
   proved require digits.size > 0, exponent >= lowest_exponent
   proved require every at, slot in digits {
-    max(slot, -slot) <= if at < digits.size - 3 { 1 << 124 } else { 1 << 32 }
+    max(slot, -slot) <= if at < digits.size - carry_slots { max_slot } else { 1 << 32 }
   }
 
   spec sum = total(old digits, old digits.size, exponent)
@@ -228,8 +239,8 @@ inline fn take_sign(edit digits: [i128], exponent: ProofOnly<Int>) -> Bool {
 inline fn leading_bits(digits: [i128], top: Size, exponent: Int) -> (Int, Int) {
   proved require top < digits.size, 0 < digits[top] < 1 << 34
   proved require every at in 0..top { 0 <= digits[at] <= digit_mask }
-  proved require -3000 <= exponent, exponent + top * digit_bits <= 3000
-  claim 0 < result.0 < 2 << wide_point and result.1.abs() <= 4000
+  proved require -max_digit_exponent <= exponent, exponent + top * digit_bits <= max_digit_exponent
+  claim 0 < result.0 < 2 << wide_point and result.1.abs() <= max_units_exponent
   claim total(digits, top + 1, exponent) > 0
   claim stands_for(result.0, result.1, total(digits, top + 1, exponent), 1)
 
@@ -267,7 +278,7 @@ inline fn leading_bits(digits: [i128], top: Size, exponent: Int) -> (Int, Int) {
 fn carry(edit slots: [i128], exponent: ProofOnly<Int>) {
   proved require slots.size > 0, exponent >= lowest_exponent
   proved require every at, slot in slots {
-    max(slot, -slot) <= if at < slots.size - 3 { 1 << 124 } else { 1 << 34 }
+    max(slot, -slot) <= if at < slots.size - carry_slots { max_slot } else { 1 << 34 }
   }
 
   claim slots.size == old slots.size

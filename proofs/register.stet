@@ -129,7 +129,7 @@ spec fn window_at(digits: [i128], top: Int) -> Int {
 }
 
 proof fn window_splits_total(digits: [i128], top: Int, exponent: Int) {
-  require 0 <= top < digits.size, exponent >= -3000
+  require 0 <= top < digits.size, exponent >= -max_digit_exponent
   claim total(digits, top + 1, exponent)
     == window_at(digits, top) * two_to(exponent + (top - 2) * digit_bits)
       + total(digits, max(top - 2, 0), exponent)
@@ -175,7 +175,7 @@ proof fn total_is_rounded(
   sum: Int,
 ) {
   require 0 < units < 2 << wide_point,
-    exponent.abs() <= 4000,
+    exponent.abs() <= max_units_exponent,
     size > 0,
     stands_for(units, exponent, size, 1)
   require sum == (if is_negative { -size } else { size }) * two_to(0)

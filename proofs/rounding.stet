@@ -289,7 +289,7 @@ proof fn zero_is_exact(format: Format, denominator: Int) {
 }
 
 proof fn units_keep_their_value(units: Int, exponent: Int) {
-  require 0 < units < 2 << wide_point, exponent.abs() <= 4000
+  require 0 < units < 2 << wide_point, exponent.abs() <= max_units_exponent
 
   spec exact = Unrounded.of(units, exponent)
   spec shift = units.leading_zeros() - (63 - wide_point)

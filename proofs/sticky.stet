@@ -16,7 +16,7 @@ proof fn units_are_taken(
   exponent: Int,
   is_inexact: Bool,
 ) {
-  require 0 < units < 2 << wide_point, exponent.abs() <= 4000
+  require 0 < units < 2 << wide_point, exponent.abs() <= max_units_exponent
   require if is_inexact { can_stick(units) }
 
   spec x = format.round(is_negative, Unrounded.of(units, exponent))
@@ -105,7 +105,7 @@ proof fn units_are_rounded(
   numerator: Int,
   denominator: Int,
 ) {
-  require 0 < units < 2 << wide_point, exponent.abs() <= 4000, denominator > 0
+  require 0 < units < 2 << wide_point, exponent.abs() <= max_units_exponent, denominator > 0
   require is_negative == (numerator < 0), stands_for(units, exponent, numerator, denominator)
 
   spec x = format.round(is_negative, Unrounded.of(units, exponent))
