@@ -1,9 +1,7 @@
 import random
 import tapered { Accumulator, Number }
-import ./model {
-  Exact, format_of, formats_up_to, random_formats, scaled_formats_up_to, is_rounding_of, number_of,
-  random_number, value,
-}
+import ./makers { format_of, formats_up_to, number_of, random_formats, random_number }
+import ./model { Exact, is_rounding_of, value }
 
 test "a dot product keeps what rounding each step would lose" {
   format = format_of(16, 1)

@@ -1,9 +1,10 @@
 import random
 import tapered { Number }
-import ./model {
-  format_of, formats_up_to, random_formats, scaled_formats_up_to, is_rounding_by, is_rounding_of,
-  number_of, random_number, real_numbers, value,
+import ./makers {
+  format_of, formats_up_to, number_of, random_formats, random_number, real_numbers,
+  scaled_formats_up_to,
 }
+import ./model { is_rounding_by, is_rounding_of, value }
 
 test "answers that were worked out by hand" {
   format = format_of(8, 1)

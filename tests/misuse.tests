@@ -1,7 +1,7 @@
 import sim
 import tapered { Accumulator, Format, Number }
 import tasks
-import ./model { format_of }
+import ./makers { format_of }
 
 type Call = add | sub | mul | div | add_product | dot
 

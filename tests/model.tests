@@ -1,7 +1,6 @@
 // A slow, plain statement of the format in exact arithmetic. It shares no code with the package,
 // and only takes a number's format and bits from it, and what a sample's values round to.
 import big { Integer }
-import random { Rng }
 import tapered { Format, Number }
 
 // The value units * 2^exponent.
@@ -37,7 +36,11 @@ pub fn Exact.compare(self, other: Exact) -> Int { @add(other.neg()).sign() }
 
 pub fn largest_pattern(format: Format) -> Int { 2.pow(Int(format.width) - 1) - 1 }
 
-pub fn is_error(number: Number) -> Bool { number.bits() < -largest_pattern(number.format) }
+pub fn largest_scale(width: Int, exponent_bits: Int) -> Int {
+  1022 - (width - 2) * 2.pow(exponent_bits)
+}
+
+pub fn is_error_value(number: Number) -> Bool { number.bits() < -largest_pattern(number.format) }
 
 pub fn value(number: Number) -> Exact { pattern_value(number.format, number.bits()) }
 
@@ -69,7 +72,7 @@ fn pattern_value(format: Format, pattern: Int) -> Exact {
 // Whether a number is the right rounding of an answer. The answer is given by how it compares with
 // any other value, so that it can be a quotient or a root.
 pub fn is_rounding_by(number: Number, compare_answer: fn(Exact) -> Int) -> Bool {
-  if is_error(number) { return false }
+  if is_error_value(number) { return false }
 
   sign = compare_answer(Exact.of(0))
   if sign != number.bits().sign() { return false }
@@ -93,104 +96,27 @@ pub fn is_rounding_of(number: Number, answer: Exact) -> Bool {
   is_rounding_by(number, other => answer.compare(other))
 }
 
-pub fn format_of(width: Int, exponent_bits: Int, scale: Int = 0) -> Format {
-  Format.of(width, exponent_bits, scale) else panic("there's no such format")
-}
-
-pub fn number_of(format: Format, bits: Int) -> Number {
-  format.from_bits(bits) else panic("the pattern doesn't fit")
-}
-
-pub fn formats_up_to(max_width: Int) -> List<Format> {
-  var formats = List<Format>()
-  for width in 6..=max_width {
-    for exponent_bits in 0..=5 { formats.push(format_of(width, exponent_bits)) }
-  }
-
-  formats
-}
-
-pub fn largest_scale(width: Int, exponent_bits: Int) -> Int {
-  1022 - (width - 2) * 2.pow(exponent_bits)
-}
-
-// Each width and setting with no scale, with an odd one, and with the two that are furthest out.
-pub fn scaled_formats_up_to(max_width: Int) -> List<Format> {
-  formats_up_to(max_width).flat_map(format => {
-    limit = largest_scale(format.width, format.exponent_bits)
-    [0, 3, -limit, limit].map(scale => format_of(format.width, format.exponent_bits, scale))
-  })
-}
-
-// Each width and setting with no scale, and with a random one.
-pub fn random_formats(edit rng: Rng) -> List<Format> {
-  var formats = formats_up_to(32)
-  for format in formats_up_to(32) { formats.push(at_random_scale(format, edit rng)) }
-  formats
-}
-
-pub fn random_format(edit rng: Rng) -> Format {
-  at_random_scale(format_of(rng.between(6, 32), rng.between(0, 5)), edit rng)
-}
-
-// It favors the scales that are furthest out, and those that leave 1 in or near the range.
-pub fn at_random_scale(format: Format, edit rng: Rng) -> Format {
-  limit = largest_scale(format.width, format.exponent_bits)
-  size = match rng.below(4) {
-    0 => limit
-    1 => rng.between(0, limit)
-    else => rng.between(0, min(limit, 2 * (1022 - limit)))
-  }
-
-  format_of(format.width, format.exponent_bits, if rng.chance(0.5) { -size } else { size })
-}
-
-// Any width and setting, at the allowed scale that's nearest to this one.
-pub fn random_format_near(scale: Int, edit rng: Rng) -> Format {
-  (width, exponent_bits) = (rng.between(6, 32), rng.between(0, 5))
-  limit = largest_scale(width, exponent_bits)
-  format_of(width, exponent_bits, scale.clamp(-limit, limit))
-}
-
-// Every number but the error value, in the order of their patterns.
-pub fn real_numbers(format: Format) -> List<Number> {
-  largest = largest_pattern(format)
-  List.filled_by(2 * largest + 1, i => number_of(format, i - largest))
-}
-
-// Any number but the error value. Uniform patterns would almost never have a long run or a short
-// fraction, and those are where the edge cases and ties are.
-pub fn random_number(format: Format, edit rng: Rng) -> Number {
-  largest = largest_pattern(format)
-  body_bits = Int(format.width) - 1
-  var bits = rng.below(largest + 1)
-  if rng.chance(0.5) { bits >>= rng.below(body_bits) }
-  if rng.chance(0.5) { bits = largest - bits }
-  if rng.chance(0.3) { bits = bits.round_down(1 << rng.below(body_bits)) }
-  number_of(format, if rng.chance(0.5) { -bits } else { bits })
-}
-
 // The relative error difference / original.
-pub data Error { difference: Exact, original: Exact }
+pub data RelativeError { difference: Exact, original: Exact }
 
-pub fn Error.compare(self, other: Error) -> Int {
+pub fn RelativeError.compare(self, other: RelativeError) -> Int {
   @difference.mul(other.original).compare(other.difference.mul(@original))
 }
 
-pub fn error_of(format: Format, x: F64) -> Error {
+pub fn error_of(format: Format, x: F64) -> RelativeError {
   if x == 0.0 {
-    return Error { difference: Exact.of(0), original: Exact.of(1) }
+    return RelativeError { difference: Exact.of(0), original: Exact.of(1) }
   }
 
   original = Exact.of_float(x)
-  Error {
+  RelativeError {
     difference: value(format.from_float(x)).add(original.neg()).abs(),
     original: original.abs(),
   }
 }
 
 // Whether no other float is nearer to an error. Infinity stands where 2^1024 would be.
-pub fn Error.is_nearest(self, reported: F64) -> Bool {
+pub fn RelativeError.is_nearest(self, reported: F64) -> Bool {
   for step in [-1, 1] {
     neighbor = reported.nextafter(F64(step) * F64.infinity())
     if neighbor == reported { continue }
@@ -201,11 +127,54 @@ pub fn Error.is_nearest(self, reported: F64) -> Bool {
       Exact.of(1, 1024)
     })
 
-    midpoint = Error { difference: ends[0].add(ends[1]), original: Exact.of(2) }
+    midpoint = RelativeError { difference: ends[0].add(ends[1]), original: Exact.of(2) }
     if @compare(midpoint) == step { return false }
   }
 
   true
+}
+
+pub fn worst_error(format: Format, sample: [F64]) -> RelativeError {
+  var worst = error_of(format, 0.0)
+  for x in sample {
+    error = error_of(format, x)
+    if error.compare(worst) > 0 { worst = error }
+  }
+
+  worst
+}
+
+// The formats that have the smallest worst error, in the order that they were given.
+pub fn least_worst(formats: [Format], sample: [F64]) -> List<Format> {
+  var least = worst_error(formats[0], sample), best = List<Format>()
+  for format in formats {
+    error = worst_error(format, sample)
+    order = error.compare(least)
+    if order < 0 { (least, best) = (error, []) }
+    if order <= 0 { best.push(format) }
+  }
+
+  best
+}
+
+// Measures every scale on every value, with the scales in the order that breaks ties.
+pub fn at_best_scale(width: Int, exponent_bits: Int, sample: [F64]) -> Format {
+  logs = sample.filter(x => x != 0.0).map(x => x.frexp().1 - 1).sorted()
+  doubled_middle = if logs.is_empty() { 0 } else { logs[0] + logs[logs.size - 1] }
+  limit = largest_scale(width, exponent_bits)
+  formats = List
+    .filled_by(2 * limit + 1, i => i - limit)
+    .sorted_by(scale => ((2 * scale - doubled_middle).abs(), -scale))
+    .map(scale => Format { width: u8(width), exponent_bits: u8(exponent_bits), scale: i16(scale) })
+
+  least_worst(formats, sample)[0]
+}
+
+// Of the formats that `recommend_scaled` reports, the first that has the smallest worst error on
+// the whole sample, and then on its reachable values.
+pub fn best_reported(formats: [Format], sample: [F64]) -> Format {
+  reachable = sample.filter(x => (1.0).ldexp(-1022) <= x.abs() <= (1.0).ldexp(1022))
+  least_worst(least_worst(formats, sample), reachable)[0]
 }
 
 // What a text says. A decimal is units * 10^exponent.
@@ -258,7 +227,7 @@ fn read_digits(text: Str, edit at: Int, edit number: Integer) -> Int {
 pub fn is_reading_of(answer: Number?, text: Str) -> Bool {
   reading = reading_of(text)
   number = answer else return reading is :refused
-  :decimal(units, exponent) = reading else return reading is :error and is_error(number)
+  :decimal(units, exponent) = reading else return reading is :error and is_error_value(number)
 
   // A power beyond this is too large to work out, and the value is out of range either way.
   limit = text.size + 400

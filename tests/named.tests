@@ -1,10 +1,11 @@
 // Arithmetic in which the caller names the result's format.
 import random
 import tapered { Format, Number }
-import ./model {
-  Exact, format_of, is_rounding_by, is_rounding_of, number_of, random_format, random_format_near,
-  random_number, real_numbers, scaled_formats_up_to, value,
+import ./makers {
+  format_of, number_of, random_format, random_format_near, random_number, real_numbers,
+  scaled_formats_up_to,
 }
+import ./model { Exact, is_rounding_by, is_rounding_of, value }
 
 test "pressures give answers at other scales" {
   pressure = format_of(16, 0, 16)

@@ -1,9 +1,10 @@
 import random
 import tapered { Format }
-import ./model {
-  Exact, is_rounding_of, largest_scale, format_of, formats_up_to, random_formats,
-  scaled_formats_up_to, number_of, random_number, real_numbers, value,
+import ./makers {
+  format_of, formats_up_to, number_of, random_formats, random_number, real_numbers,
+  scaled_formats_up_to,
 }
+import ./model { Exact, is_rounding_of, largest_scale, value }
 
 fn pattern_to_float(width: Int, exponent_bits: Int, bits: Int) -> F64 {
   number_of(format_of(width, exponent_bits), bits).to_float()

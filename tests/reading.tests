@@ -1,10 +1,11 @@
 import big { Integer }
 import random { Rng }
 import tapered { Format, Number }
-import ./model {
-  format_of, is_reading_of, number_of, random_format, random_formats, random_number, real_numbers,
-  scaled_formats_up_to, value,
+import ./makers {
+  format_of, number_of, random_format, random_formats, random_number, real_numbers,
+  scaled_formats_up_to,
 }
+import ./model { is_reading_of, value }
 
 fn parsed(format: Format, text: Str) -> Number {
   format.from_text(text) else panic("\"{text}\" was refused")

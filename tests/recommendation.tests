@@ -1,6 +1,7 @@
 import random
 import tapered { Width, recommend, recommend_scaled }
-import ./model { Error, error_of, format_of, random_number }
+import ./makers { format_of, random_number }
+import ./model { RelativeError, error_of }
 
 fn recommended(width: Width, sample: [F64]) -> Int { recommend(width, sample).format.exponent_bits }
 
@@ -75,7 +76,7 @@ fn check_recommendation(width: Width, sample: [F64]) {
   recommendation = recommend(width, sample)
   expect recommendation.measurements.size == 6
 
-  var worst = List<Error>()
+  var worst = List<RelativeError>()
   for exponent_bits, measured in recommendation.measurements {
     format = format_of(width, exponent_bits)
     x = sample[measured.worst_at]

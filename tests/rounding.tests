@@ -1,9 +1,9 @@
 import random
 import tapered { Number }
-import ./model {
-  Exact, format_of, formats_up_to, random_formats, scaled_formats_up_to, is_rounding_of, number_of,
-  random_number, real_numbers,
+import ./makers {
+  format_of, number_of, random_formats, random_number, real_numbers, scaled_formats_up_to,
 }
+import ./model { Exact, is_rounding_of }
 
 fn rounded(width: Int, exponent_bits: Int, x: F64) -> F64 {
   format_of(width, exponent_bits).from_float(x).to_float()

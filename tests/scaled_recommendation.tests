@@ -1,6 +1,7 @@
 import random { Rng }
 import tapered { Format, Measurement, Recommendation, Width, recommend, recommend_scaled }
-import ./model { Error, error_of, format_of, largest_scale, random_format, random_number }
+import ./makers { format_of, random_format, random_number }
+import ./model { at_best_scale, best_reported, error_of, worst_error }
 
 fn winner(recommendation: Recommendation) -> Measurement {
   recommendation.measurements[recommendation.format.exponent_bits]
@@ -120,61 +121,20 @@ test "it fails on the samples that the unscaled recommendation does" {
   expect recommend_scaled(8, [1.0, each(F64.nan(), F64.infinity())]) fails :not_finite(1)
 }
 
-fn worst_error(format: Format, sample: [F64]) -> Error {
-  var worst = error_of(format, 0.0)
-  for x in sample {
-    error = error_of(format, x)
-    if error.compare(worst) > 0 { worst = error }
-  }
-
-  worst
-}
-
-// Measures every scale on every value, with the scales in the order that breaks ties.
-fn best_format(width: Int, exponent_bits: Int, sample: [F64]) -> Format {
-  logs = sample.filter(x => x != 0.0).map(x => x.frexp().1 - 1).sorted()
-  doubled_middle = if logs.is_empty() { 0 } else { logs[0] + logs[logs.size - 1] }
-  limit = largest_scale(width, exponent_bits)
-  formats = List
-    .filled_by(2 * limit + 1, i => i - limit)
-    .sorted_by(scale => ((2 * scale - doubled_middle).abs(), -scale))
-    .map(scale => format_of(width, exponent_bits, scale))
-
-  errors = formats.map(format => worst_error(format, sample))
-  var best = 0
-  for i, error in errors {
-    if error.compare(errors[best]) < 0 { best = i }
-  }
-
-  formats[best]
-}
-
-// Of the reported formats, the first that has the smallest worst error on the whole sample, and
-// then on its reachable values.
-fn best_reported(recommendation: Recommendation, sample: [F64]) -> Format {
-  reachable = sample.filter(x => (1.0).ldexp(-1022) <= x.abs() <= (1.0).ldexp(1022))
-  var formats = recommendation.measurements.map(measured => measured.format)
-  for values in [sample, reachable] {
-    errors = formats.map(format => worst_error(format, values))
-    formats.retain(format => errors.all(error => worst_error(format, values).compare(error) <= 0))
-  }
-
-  formats[0]
-}
-
 fn check_recommendation(width: Width, sample: [F64]) {
   recommendation = recommend_scaled(width, sample)
   expect recommendation.measurements.size == 6
 
   for exponent_bits, measured in recommendation.measurements {
-    expect measured.format == best_format(width, exponent_bits, sample)
+    expect measured.format == at_best_scale(width, exponent_bits, sample)
 
     error = worst_error(measured.format, sample)
     expect error_of(measured.format, sample[measured.worst_at]).compare(error) == 0
     expect error.is_nearest(measured.worst_error)
   }
 
-  expect recommendation.format == best_reported(recommendation, sample)
+  formats = recommendation.measurements.map(measured => measured.format)
+  expect recommendation.format == best_reported(formats, sample)
 }
 
 test "no format beats the recommended one at the ends of the floats" {
@@ -236,7 +196,8 @@ test "no format that ties with the recommended one does better on the reachable 
   rng.shuffle(edit sample)
 
   recommendation = recommend_scaled(u8(rng.between(6, 32)), sample)
-  expect recommendation.format == best_reported(recommendation, sample)
+  formats = recommendation.measurements.map(measured => measured.format)
+  expect recommendation.format == best_reported(formats, sample)
 }
 
 test "at 32 bits, ordinary values keep five digits beside one that has underflowed" {
