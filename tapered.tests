@@ -15,6 +15,17 @@ test "carrying partway through a long sum doesn't change it" {
   expect sum.round() == xs[2]
 }
 
+fn Accumulator.double_100_times(edit self) {
+  for _ in 0..100 {
+    for edit slot in @register.slots { slot *= 2 }
+    carry(edit @register.slots, proof_only(0))
+  }
+}
+
+fn Accumulator.top_slot_is_a_digit(self) -> Bool {
+  @register.slots[@register.slots.size - 1].abs() <= digit_mask
+}
+
 test "2^100 of the largest product fit" {
   exponent_bits: ExponentBits = each(0, 1, 5)
   is_negative = each(false, true)
@@ -23,13 +34,9 @@ test "2^100 of the largest product fit" {
     huge = if is_negative { format.largest().neg() } else { format.largest() }
     var sum = Accumulator.new(format)
     sum.add_product(huge, format.largest())
-    for _ in 0..100 {
-      for edit slot in sum.register.slots { slot *= 2 }
-      carry(edit sum.register.slots, proof_only(0))
-    }
-
+    sum.double_100_times()
     expect sum.round() == huge
-    expect sum.register.slots[sum.register.slots.size - 1].abs() <= digit_mask
+    expect sum.top_slot_is_a_digit()
   }
 }
 
@@ -41,13 +48,9 @@ test "2^100 of the largest term fit at any scale, even if that's a plain number"
     var sum = Accumulator.new(format)
     sum.add(format.largest())
     sum.add_product(format.largest(), format.largest())
-    for _ in 0..100 {
-      for edit slot in sum.register.slots { slot *= 2 }
-      carry(edit sum.register.slots, proof_only(0))
-    }
-
+    sum.double_100_times()
     expect sum.round() == format.largest()
-    expect sum.register.slots[sum.register.slots.size - 1].abs() <= digit_mask
+    expect sum.top_slot_is_a_digit()
   }
 }
 

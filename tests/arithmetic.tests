@@ -1,10 +1,9 @@
 import random
-import tapered { Number }
+import ./checks { check_pair, check_root }
 import ./makers {
   format_of, formats_up_to, number_of, random_formats, random_number, real_numbers,
   scaled_formats_up_to,
 }
-import ./model { is_rounding_by, is_rounding_of, value }
 
 test "answers that were worked out by hand" {
   format = format_of(8, 1)
@@ -61,32 +60,18 @@ test "a result that's out of range stops at the largest or the smallest number" 
   }
 }
 
-fn check_pair(a: Number, b: Number) {
-  x = value(a)
-  y = value(b)
-  expect is_rounding_of(a.add(b), x.add(y))
-  expect is_rounding_of(a.sub(b), x.add(y.neg()))
-  expect is_rounding_of(a.mul(b), x.mul(y))
-  expect b.is_zero() or is_rounding_by(a.div(b), other => x.compare(other.mul(y)) * y.sign())
-}
-
-fn check_root(number: Number) {
-  square = value(number)
-  expect is_rounding_by(number.sqrt(), other => square.compare(other.mul(other)))
-}
-
 test "every pair of 6-bit and 7-bit numbers gives the nearest answers" {
   for format in scaled_formats_up_to(7) {
     numbers = real_numbers(format)
     for a in numbers {
-      for b in numbers { check_pair(a, b) }
+      for b in numbers { check_pair(format, a, b) }
     }
   }
 }
 
 test "every narrow number has the nearest root" {
   for format in scaled_formats_up_to(12) {
-    for number in real_numbers(format) { check_root(number.abs()) }
+    for number in real_numbers(format) { check_root(format, number) }
   }
 }
 
@@ -94,12 +79,12 @@ test "every format gives the nearest answers" (seed: Int) {
   var rng = random.new(seed)
   for format in random_formats(edit rng) {
     a = random_number(format, edit rng)
-    check_pair(a, random_number(format, edit rng))
-    check_root(a.abs())
+    check_pair(format, a, random_number(format, edit rng))
+    check_root(format, a)
 
     // A difference of close numbers cancels most of their bits.
     close = format.from_bits(a.bits() + rng.between(-4, 4)) else continue
-    if not close.is_error() { check_pair(a, close) }
+    if not close.is_error() { check_pair(format, a, close) }
   }
 }
 
@@ -110,12 +95,12 @@ test "answers that barely miss a midpoint round the right way" {
     for base in [1.0, 1.5, 2.0, 4.0] {
       near = List.filled_by(13, i => number_of(format, format.from_float(base).bits() + i - 6))
       for a in near {
-        check_root(a)
-        for b in near { check_pair(a, b) }
+        check_root(format, a)
+        for b in near { check_pair(format, a, b) }
         for binade in -34..-22 {
           half_step = format.from_float((1.0).ldexp(binade))
           for step in -1..=1 {
-            if format.from_bits(half_step.bits() + step) is some(b) { check_pair(a, b) }
+            if format.from_bits(half_step.bits() + step) is some(b) { check_pair(format, a, b) }
           }
         }
       }

@@ -1,11 +1,12 @@
 // Arithmetic in which the caller names the result's format.
 import random
 import tapered { Format, Number }
+import ./checks { check_pair, check_root }
 import ./makers {
   format_of, number_of, random_format, random_format_near, random_number, real_numbers,
   scaled_formats_up_to,
 }
-import ./model { Exact, is_rounding_by, is_rounding_of, value }
+import ./model { Exact, is_rounding_of, value }
 
 test "pressures give answers at other scales" {
   pressure = format_of(16, 0, 16)
@@ -52,16 +53,8 @@ test "answers that are furthest out of range stop at its ends" {
 }
 
 fn check_answers(format: Format, a: Number, b: Number) {
-  x = value(a)
-  y = value(b)
-  root = format.sqrt(a.abs())
-  answers = [format.add(a, b), format.sub(a, b), format.mul(a, b), format.div(a, b), root]
-  expect answers.all(answer => answer.format == format)
-  expect is_rounding_of(answers[0], x.add(y))
-  expect is_rounding_of(answers[1], x.add(y.neg()))
-  expect is_rounding_of(answers[2], x.mul(y))
-  expect b.is_zero() or is_rounding_by(answers[3], other => x.compare(other.mul(y)) * y.sign())
-  expect is_rounding_by(root, other => x.abs().compare(other.mul(other)))
+  check_pair(format, a, b)
+  check_root(format, a)
 }
 
 test "every pair from two narrow formats gives the nearest answers in a third" {

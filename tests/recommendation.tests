@@ -1,7 +1,8 @@
 import random
 import tapered { Width, recommend, recommend_scaled }
+import ./checks { check_measurements }
 import ./makers { format_of, random_number }
-import ./model { RelativeError, error_of }
+import ./model { error_of, least_worst }
 
 fn recommended(width: Width, sample: [F64]) -> Int { recommend(width, sample).format.exponent_bits }
 
@@ -72,29 +73,11 @@ test "a sample has to have values, and they have to be finite" {
   expect "{tapered.SampleError.not_finite(3)}" == "the sample's value at position 3 isn't finite"
 }
 
-fn check_recommendation(width: Width, sample: [F64]) {
+fn check_recommend(width: Width, sample: [F64]) {
   recommendation = recommend(width, sample)
-  expect recommendation.measurements.size == 6
-
-  var worst = List<RelativeError>()
-  for exponent_bits, measured in recommendation.measurements {
-    format = format_of(width, exponent_bits)
-    x = sample[measured.worst_at]
-    error = error_of(format, x)
-    expect measured.format == format
-    expect sample.all(other => error_of(format, other).compare(error) <= 0)
-    expect error.is_nearest(measured.worst_error)
-    worst.push(error)
-
-    // Working it out in floats rounds twice.
-    rough = if x == 0.0 { 0.0 } else { ((format.from_float(x).to_float() - x) / x).abs() }
-    expect measured.worst_error == rough or (measured.worst_error / rough - 1.0).abs() < 1.0e-15
-  }
-
-  chosen = Int(recommendation.format.exponent_bits)
-  expect recommendation.format.width == width
-  expect worst.all(error => worst[chosen].compare(error) <= 0)
-  expect worst[..chosen].all(error => worst[chosen].compare(error) < 0)
+  formats = List.filled_by(6, bits => format_of(width, bits))
+  check_measurements(recommendation, formats, sample)
+  expect recommendation.format == least_worst(formats, sample)[0]
 }
 
 // The smallest number of 6 bits with no exponent is 2^-4, so the error on 2^-1028 is 2^1024 - 1.
@@ -103,12 +86,12 @@ test "an error only shows as infinity once it's too large for a float" {
   above = edge.nextafter(1.0)
   expect recommend(6, [edge]).measurements[0].worst_error == F64.infinity()
   expect recommend(6, [above]).measurements[0].worst_error.is_finite()
-  check_recommendation(6, [each(edge, above)])
+  check_recommend(6, [each(edge, above)])
 }
 
 test "no setting beats the recommended one on any floats" (width: Width, floats: List<F64>) {
   sample = floats.filter(x => x.is_finite())
-  if not sample.is_empty() { check_recommendation(width, sample) }
+  if not sample.is_empty() { check_recommend(width, sample) }
 }
 
 test "no setting beats the recommended one at any spread of scales" (width: Width, seed: Int) {
@@ -118,28 +101,21 @@ test "no setting beats the recommended one at any spread of scales" (width: Widt
       (rng.float() - 0.5).ldexp(rng.between(-spread, spread))
     })
 
-    check_recommendation(width, sample)
+    check_recommend(width, sample)
   }
 }
 
 test "no setting beats the recommended one when errors tie or nearly do" (width: Width, seed: Int) {
   var rng = random.new(seed)
   x = random_number(format_of(32, rng.below(6)), edit rng).to_float()
-  check_recommendation(width, [
-    x,
-    -x,
-    x.nextafter(0.0),
-    2.0 * x,
-    x.nextafter(F64.infinity()),
-    x / 2.0,
-  ])
-  check_recommendation(width, [random_number(format_of(width, rng.below(6)), edit rng).to_float()])
+  check_recommend(width, [x, -x, x.nextafter(0.0), 2.0 * x, x.nextafter(F64.infinity()), x / 2.0])
+  check_recommend(width, [random_number(format_of(width, rng.below(6)), edit rng).to_float()])
 }
 
 // Most of a long sample is ruled out by the cheap tests, which a short one seldom reaches.
 test "no setting beats the recommended one on a long sample" (width: Width, seed: Int) {
   var rng = random.new(seed)
   for (low, high) in [(0, 0), (-40, 0), (0, 40), (-300, 300)] {
-    check_recommendation(width, List.filled_by(60, _ => rng.normal().ldexp(rng.between(low, high))))
+    check_recommend(width, List.filled_by(60, _ => rng.normal().ldexp(rng.between(low, high))))
   }
 }

@@ -1,7 +1,8 @@
 import random { Rng }
-import tapered { Format, Measurement, Recommendation, Width, recommend, recommend_scaled }
+import tapered { Measurement, Recommendation, Width, recommend, recommend_scaled }
+import ./checks { check_measurements }
 import ./makers { format_of, random_format, random_number }
-import ./model { at_best_scale, best_reported, error_of, worst_error }
+import ./model { at_best_scale, best_reported, error_of }
 
 fn winner(recommendation: Recommendation) -> Measurement {
   recommendation.measurements[recommendation.format.exponent_bits]
@@ -121,25 +122,16 @@ test "it fails on the samples that the unscaled recommendation does" {
   expect recommend_scaled(8, [1.0, each(F64.nan(), F64.infinity())]) fails :not_finite(1)
 }
 
-fn check_recommendation(width: Width, sample: [F64]) {
+fn check_recommend_scaled(width: Width, sample: [F64]) {
   recommendation = recommend_scaled(width, sample)
-  expect recommendation.measurements.size == 6
-
-  for exponent_bits, measured in recommendation.measurements {
-    expect measured.format == at_best_scale(width, exponent_bits, sample)
-
-    error = worst_error(measured.format, sample)
-    expect error_of(measured.format, sample[measured.worst_at]).compare(error) == 0
-    expect error.is_nearest(measured.worst_error)
-  }
-
-  formats = recommendation.measurements.map(measured => measured.format)
+  formats = List.filled_by(6, bits => at_best_scale(width, bits, sample))
+  check_measurements(recommendation, formats, sample)
   expect recommendation.format == best_reported(formats, sample)
 }
 
 test "no format beats the recommended one at the ends of the floats" {
   tiny = F64.from_bits(1)
-  check_recommendation(each(6, 32), match each(0..5) {
+  check_recommend_scaled(each(6, 32), match each(0..5) {
     0 => [tiny]
     1 => [F64.max_value()]
     2 => [tiny, -F64.max_value(), 0.0]
@@ -152,7 +144,7 @@ test "no format beats the recommended one at any spread of scales" {
   spread = each(0, 3, 20, 100, 400, 1000)
   var rng = random.new(1000 * each(0..4) + spread)
   centre = rng.between(spread - 1020, 1020 - spread)
-  check_recommendation(
+  check_recommend_scaled(
     u8(rng.between(6, 32)),
     List.filled_by(rng.between(2, 12), _ => {
       (rng.float() - 0.5).ldexp(centre + rng.between(-spread, spread))
@@ -164,7 +156,7 @@ test "no format beats the recommended one when many are exact or tie" {
   var rng = random.new(each(0..12))
   format = random_format(edit rng)
   sample = List.filled_by(rng.between(1, 4), _ => random_number(format, edit rng).to_float())
-  check_recommendation(u8(rng.between(format.width, 32)), sample)
+  check_recommend_scaled(u8(rng.between(format.width, 32)), sample)
 }
 
 // A value of either sign that's at or beyond one end of the reachable sizes.
