@@ -25,10 +25,9 @@ pub fn Number.add(self, other: Number) -> Number {
   claim never panics
   claim result.format == @format
   claim result.is_error() == (@is_error() or other.is_error())
-  claim result.is_error() or result.sign() == (@bits() + other.bits()).sign()
+  claim result.is_error() or result.sign() == (@value() + other.value()).sign()
   claim result.is_error() or result.is_rounding_of(@value() + other.value(), 1)
 
-  proof sum_has_sign_of_bits(self, other)
   @format.add(self, other)
 }
 
@@ -37,7 +36,7 @@ pub fn Number.sub(self, other: Number) -> Number {
   claim never panics
   claim result.format == @format
   claim result.is_error() == (@is_error() or other.is_error())
-  claim result.is_error() or result.sign() == (@bits() - other.bits()).sign()
+  claim result.is_error() or result.sign() == (@value() - other.value()).sign()
   claim result.is_error() or result.is_rounding_of(@value() - other.value(), 1)
 
   @add(other.neg())

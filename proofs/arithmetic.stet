@@ -119,13 +119,3 @@ proof fn magnitude_is_at_rank(x: Number) {
   require not x.is_zero(), not x.is_error()
   claim Magnitude.at_rank(x.rank()) == x.magnitude()
 }
-
-// In one format, the sum of two patterns has the sign of the sum of their values.
-proof fn sum_has_sign_of_bits(x: Number, y: Number) {
-  require x.format == y.format
-  claim x.is_error()
-    or y.is_error()
-    or (x.value() + y.value()).sign() == (x.bits() + y.bits()).sign()
-
-  if not x.is_error() and not y.is_error() { patterns_sort_as_values(x, y.neg()) }
-}
