@@ -182,6 +182,7 @@ fn best_of(candidates: [ExactMeasurement]) -> read ExactMeasurement {
 
   var best = 0
   for at in 1..candidates.size {
+    // The ranking doesn't use positions, so the candidates can come in any order.
     invariant best < at and every i in 0..at { candidates[best].ranks_first(candidates[i]) }
 
     order = candidates[at].worst_error.compare(candidates[best].worst_error)

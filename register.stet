@@ -96,9 +96,7 @@ spec fn Register.sum(self) -> Int { @span.sum_of(@slots) }
 inline fn Register.new(span: Span) -> Register {
   claim result.span == span and result.sum() == 0 and not result.has_error
 
-  slots = List.filled(span.slot_count(), i128(0))
-  proof zeros_add_nothing(slots, 0, slots.size, span.register_exponent())
-  Register { span, slots }
+  Register { span, slots: List.filled(span.slot_count(), 0) }
 }
 
 fn Register.clear(edit self) {

@@ -209,7 +209,6 @@ proof fn shift_leaves_enough_bits(exact: Written, size: Int, shift: Int, shifted
   top = max(order, 0)
   order_bounds_value(exact, size, top, 0)
   scaling_keeps_order(1 << (4 * top), Int(10).power(top), denominator)
-  scaling_keeps_order(exact.numerator(), denominator * (1 << (4 * top)), 1 << shift)
   shift_of_sum(4 * top, shift)
 
   // This upper bound keeps the result's exponent in range.
@@ -250,7 +249,6 @@ proof fn leading_bits_stand(
 
   big_power_is_shift(extra_bits)
   big_power_is_shift(extra_bits + intact_bits + 1)
-  shift_of_sum(extra_bits, intact_bits)
   shift_of_sum(extra_bits, intact_bits + 1)
 
   numerator = exact.numerator() * (1 << shift)
@@ -305,7 +303,6 @@ proof fn only_near_number_is_rounding(x: Number, y: Number, written: Written) {
 
   claim y == x
 
-  tests_follow_values(x)
   tests_follow_values(y)
   patterns_sort_as_values(x, y)
   if y != x and x.value() != 0 {

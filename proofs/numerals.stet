@@ -40,8 +40,6 @@ proof fn digits_have_bounds(digits: [u8]) {
 proof fn leading_zeros_add_nothing(digits: [u8], count: Int) {
   require 0 <= count <= digits.size, every i in 0..count { digits[i] == '0' }
   claim value_of_digits(digits[count..], 10) == value_of_digits(digits, 10)
-
-  digits_have_bounds(digits[..count])
 }
 
 proof fn first_digits_truncate(digits: [u8], kept: Int, is_inexact: Bool) {

@@ -136,12 +136,8 @@ proof fn window_splits_total(digits: [i128], top: Int, exponent: Int) {
 
   // The window is the total's last three terms, or all of them if there are fewer.
   unfold total(digits, top + 1, exponent)
-  unfold total(digits, top, exponent)
-  unfold total(digits, top - 1, exponent)
-  unfold total(digits, 0, exponent)
   two_to_shifts(exponent + (top - 2) * digit_bits, 32)
   two_to_shifts(exponent + (top - 2) * digit_bits, 64)
-  cases top == 0, top == 1
 }
 
 proof fn window_stands(
@@ -247,11 +243,6 @@ proof fn term_is_within_limit(span: Span, x: Number, y: Number) {
     magnitudes_multiply(x, y)
     two_to_shifts(exponent, 2 * point)
     two_to_rises(a.binade + b.binade, span.highest)
-    scaling_keeps_order(
-      a.significand * b.significand,
-      4 << (2 * point),
-      two_to(exponent) * two_to(0),
-    )
     scaling_keeps_order(two_to(a.binade + b.binade), two_to(span.highest), two_to(0))
   }
 }

@@ -31,7 +31,6 @@ proof fn root_is_rounded(format: Format, x: Number, root: Int, units: Int) {
     taken_root_is_rounded(rounded, ((1 << 33) + 6) * fine, ((1 << 33) + 8) * fine, x.value())
   } else {
     units_are_taken(format, false, units, exponent, is_inexact)
-    squares_scale(low, 4 * radicand, high, unit)
 
     // The root is between the units on either side, and all of those round alike.
     taken_root_is_rounded(rounded, low * unit, high * unit, x.value())
@@ -66,15 +65,6 @@ proof fn radicand_is_square(square: Magnitude) {
   two_to_multiplies(exponent, exponent)
   two_to_shifts(2 * exponent, 33 + (square.binade & 1))
   prove square.binade - point == 2 * exponent + 33 + (square.binade & 1)
-}
-
-proof fn squares_scale(low: Int, square: Int, high: Int, unit: Int) {
-  require is_within(low * low, square, high * high), unit > 0
-  claim is_within(
-    (low * unit) * (low * unit),
-    square * (unit * unit),
-    (high * unit) * (high * unit),
-  )
 }
 
 proof fn taken_root_is_rounded(x: Number, low: Int, high: Int, square: Int) {

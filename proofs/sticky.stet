@@ -73,6 +73,8 @@ proof fn midpoint_is_short(format: Format, word: Int) {
 
   gap_bits = format.gap_bits(word)
   offset = midpoint_offset(gap_bits)
+
+  // A number's own place has zeros this far down, so a midpoint's last bits come from its offset.
   prove format.place(word) % (1 << 30) == 0
   prove gap_bits == 64 or offset % (1 << 29) == 0
   if gap_bits == 64 {
